@@ -1,0 +1,3 @@
+# Passengers on the Pumice
+
+A pass-the-hand drafting game for two to six players, served over TCP.

@@ -1,0 +1,46 @@
+// These tests run the real main on a simulated network and clock, so a wait takes no time and a
+// race can be repeated.
+import server/scenarios { checkpoint, send_sigterm, write_bytes }
+
+fn with_server(scenario: fn()) {
+  scenarios.run(main, settings: ["--listen", "127.0.0.1:8090"], scenario)
+}
+
+// Sends a line on the named connection, which stays open, and returns what arrives within a second.
+fn send(connection: Str, line: Str) -> Text {
+  write_bytes(connection, "{line}\n", 1s).bytes().utf8_lossy()
+}
+
+fn receive(connection: Str) -> Text { write_bytes(connection, "", 1s).bytes().utf8_lossy() }
+
+test "a player is welcomed, is forgiven a typo, and can quit" with scenarios {
+  with_server(() => {
+    expect receive("ann").starts_with("~~~ Passengers on the Pumice ~~~\n")
+    expect send("ann", "hlep") == "! I don't know that command. Type help for a list.\n"
+    expect send("ann", " ") == ""
+    expect send("ann", "help\r").starts_with("Commands:\n")
+
+    reply = write_bytes("ann", "quit\nhelp\n", 1s)
+    expect reply.bytes() == "Fair winds!\n" and reply.is_closed()
+  })
+}
+
+test "a web page's request is cut off before its body is obeyed" with scenarios {
+  with_server(() => {
+    _ = receive("browser")
+    reply = write_bytes("browser", "POST / HTTP/1.1\r\nHost: a\r\n\r\nhelp\n", 1s)
+    expect reply.is_closed() and not reply.bytes().contains("Commands")
+  })
+}
+
+test "a shutdown doesn't wait for an idle player" with scenarios {
+  with_server(() => {
+    _ = receive("ann")
+    since = checkpoint()
+    send_sigterm()
+    expect receive("ann") == "The server is shutting down.\n"
+    expect since.exit_codes() == [0]
+    elapsed_ms = checkpoint().at - since.at
+    expect elapsed_ms < 3000
+  })
+}

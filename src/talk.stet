@@ -1,0 +1,65 @@
+// Handles one connection: it passes each line to the lobby, and sends whatever is in its outbox.
+import net
+import shared_state
+import tasks
+import server/listener
+import ./command
+import ./lobby { Shared }
+import ./mail { ClientId }
+
+const max_line_size = 512
+
+pub const options: listener.Options = listener.Options {
+  idle_timeout: 1h,
+  shutdown_timeout: 4s,
+  files_per_connection: 0,
+  memory_per_connection: 128 << 10,
+  limits: tasks.Limits { cpu: :per_slice(10s), memory: 8 << 20 },
+}
+
+// However the connection ends, even in a panic, its Session is dropped, and that runs the cleanup.
+unique type Session { client: ClientId } cleanup disconnect(client)
+
+fn disconnect(client: ClientId) {
+  shared_state.change(Shared, (state, _) => state.disconnect(client))
+}
+
+pub fn handle_connection(edit connection: listener.Connection) {
+  session = Session { client: shared_state.change(Shared, (state, tx) => state.connect(edit tx)) }
+  loop {
+    outbox = shared_state.change(Shared, (state, _) => state.mail.take_outbox(session.client))
+    connection.send(outbox.text)
+    if outbox.is_last { return }
+
+    connection.mark_idle()
+    line = connection.read_line_or(
+      max_line_size,
+      mail.arrival(session.client),
+      () => shared_state.read(Shared, state => state.mail.has_output(session.client)),
+    ) else continue
+
+    if not line.trim().is_empty() { handle_line(session.client, line) }
+  }
+}
+
+fn handle_line(client: ClientId, line: [u8]) {
+  shared_state.change(
+    Shared,
+    (state, tx) => state.obey(edit tx, client, command.parse(line)),
+  ) catch e {
+    shared_state.change(Shared, (state, tx) => state.mail.tell(edit tx, client, "! {e.reason}"))
+  }
+}
+
+// The listener calls this whenever a connection ends, unless handle_connection returned normally.
+pub fn send_goodbye(socket: net.Conn, reason: listener.EndReason) {
+  goodbye = match reason {
+    :full => "The server is full. Try again later.\n"
+    :draining => "The server is shutting down.\n"
+    :idle => "You've been silent for too long. Goodbye.\n"
+    :too_long => "That line is too long. Goodbye.\n"
+    :stopped(_) | :closed | :aborted => return
+  }
+
+  _ = Net.write(socket, goodbye)
+}
