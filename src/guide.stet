@@ -1,4 +1,6 @@
 // The fixed texts that teach the game.
+import unicode
+import ./species { Species }
 
 pub const welcome = """
   ~~~ Passengers on the Pumice ~~~
@@ -8,6 +10,25 @@ pub const welcome = """
 
 pub const help = """
   Commands:
+    species                list every creature, and what it eats
     help                   show this list
     quit                   disconnect
   """
+
+// A table with a row for each card.
+pub fn cards(cards: [Species]) -> Text {
+  var rows: List<List<Text>> = [["", "species", "space", "needs", "gives", "points"]]
+  for card in cards {
+    needs = if card.is_plant() { "-" } else { "{card.appetite} {card.eats.name}" }
+    gives = if card.gives is some(food) { "{card.portions} {food.name}" } else { "-" }
+    rows.push(["", card.name, "{card.space}", needs, gives, "{card.points}"])
+  }
+
+  unicode.format_table(rows, [:left, :left, :right, :left, :left, :right]).trim_end()
+}
+
+expect cards([:algae, :moray]).lines() == [
+  "  species  space  needs   gives   points",
+  "  algae        1  -       2 weed       1",
+  "  moray        2  2 fish  -           13",
+]

@@ -4,6 +4,7 @@ import shared_state { SharedState, Tx, Visitor }
 import ./command { Command }
 import ./guide
 import ./mail { ClientId, Mail }
+import ./species { Species }
 
 pub shared port Shared = SharedState<Lobby>
 
@@ -23,6 +24,7 @@ pub fn Lobby.disconnect(edit self, client: ClientId) { @mail.close(client) }
 
 pub fn Lobby.obey(edit self, edit tx: Tx, client: ClientId, command: Command) {
   match command {
+    :species => @mail.tell(edit tx, client, guide.cards(Species.all))
     :help => @mail.tell(edit tx, client, guide.help)
     :quit => @mail.hang_up(edit tx, client, "Fair winds!")
   }

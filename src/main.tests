@@ -25,6 +25,13 @@ test "a player is welcomed, is forgiven a typo, and can quit" with scenarios {
   })
 }
 
+test "anyone can list the species" with scenarios {
+  with_server(() => {
+    _ = receive("ann")
+    expect send("ann", "species").lines().size == 16
+  })
+}
+
 test "a web page's request is cut off before its body is obeyed" with scenarios {
   with_server(() => {
     _ = receive("browser")
