@@ -26,6 +26,11 @@ pub table Species | space: Size | appetite: Size | eats: Food | portions: Size |
 
 pub fn Species.is_plant(self) -> Bool { @eats == :light }
 
+// What one of these adds to a place's stock of a food, or takes from it.
+pub fn Species.surplus(self, food: Food) -> Int {
+  (if @gives == food { @portions } else { 0 }) - (if @eats == food { @appetite } else { 0 })
+}
+
 // Only plants get by without food.
 claim every species: Species { species.is_plant() == (species.appetite == 0) }
 

@@ -1,0 +1,158 @@
+// Works out who eats and who starves in one place, which is the raft or an island.
+import ./species { Food, Species }
+
+// Creatures are numbered in the order that they boarded, and `owner` is a player's seat.
+pub data Creature { number: Int, owner: Size, species: Species }
+
+// `spare` is how many of its portions nobody has eaten.
+pub data Diner { creature: Creature, is_fed: Bool = false, spare: Size = 0 }
+
+// One portion that was eaten. Both fields are positions among the diners.
+pub data Bite { eater: Size, host: Size }
+
+pub type Meal { pub readonly diners: List<Diner>, pub readonly bites: List<Bite> = [] }
+  // Every portion comes from a survivor in this place, and is the food that its eater needs.
+  claim every bite in @bites { is_right_food(@diners, bite) }
+
+  // A survivor has eaten its fill, and a creature that starves takes nothing from the others.
+  claim every at, diner in @diners {
+    @bites.count(bite => bite.eater == at)
+      == if diner.is_fed { diner.creature.species.appetite } else { 0 }
+  }
+
+  // No portion is eaten twice: each of a survivor's portions is either eaten once or spare.
+  claim every at, diner in @diners {
+    @bites.count(bite => bite.host == at) + diner.spare
+      == if diner.is_fed { diner.creature.species.portions } else { 0 }
+  }
+
+  // Counted another way, the survivors never eat more of a food than the survivors give.
+  claim every food: Food { left_over(@diners, food) == spare(@diners, food) }
+
+spec fn is_right_food(diners: [Diner], bite: Bite) -> Bool {
+  bite.eater < diners.size
+    and bite.host < diners.size
+    and diners[bite.host].is_fed
+    and diners[bite.host].creature.species.gives == diners[bite.eater].creature.species.eats
+}
+
+// What the survivors give of a food, less what they need of it.
+spec fn left_over(diners: [Diner], food: Food) -> Int {
+  diners.sum(diner => if diner.is_fed { diner.creature.species.surplus(food) } else { 0 })
+}
+
+spec fn spare(diners: [Diner], food: Food) -> Int { diners.sum(diner => diner.spare_of(food)) }
+
+// There isn't enough left for this diner, or else it has eaten.
+spec fn has_no_complaint(diners: [Diner], diner: Diner) -> Bool {
+  diner.is_fed or left_over(diners, diner.creature.species.eats) < diner.creature.species.appetite
+}
+
+// Feeds the chain from the bottom up, so a creature that starves is never anyone's food. Among
+// those that want the same food, the earlier in the list eats first.
+pub fn feed(creatures: [Creature]) -> Meal {
+  claim result.diners.size == creatures.size
+  claim every at, diner in result.diners { diner.creature == creatures[at] }
+
+  // Nobody starves while enough of its food is left over.
+  claim every diner in result.diners { has_no_complaint(result.diners, diner) }
+
+  var meal = Meal { diners: creatures.map(creature => Diner { creature }) }
+  for level in 0..Food.all.size {
+    invariant has_served(meal.diners, creatures, level, 0)
+
+    for at, creature in creatures {
+      invariant has_served(meal.diners, creatures, level, at)
+
+      if Int(creature.species.eats) == level { meal.serve(at) }
+    }
+  }
+
+  meal
+}
+
+// Those below `level` have had their turn, and so have those on it that come before `next`.
+spec fn has_served(diners: [Diner], creatures: [Creature], level: Int, next: Int) -> Bool {
+  diners.size == creatures.size and every at, diner in diners {
+    own_level = Int(diner.creature.species.eats)
+    has_had_turn = own_level < level or (own_level == level and at < next)
+    diner.creature == creatures[at]
+      and if has_had_turn { has_no_complaint(diners, diner) } else { not diner.is_fed }
+  }
+}
+
+// Feeds one creature, if there's enough for it.
+fn Meal.serve(edit self, at: Size) {
+  proved require at < @diners.size and not @diners[at].is_fed
+  claim @diners.size == (old @diners).size
+  claim every other, diner in @diners {
+    diner.creature == (old @diners)[other].creature
+      and (other == at or diner.is_fed == (old @diners)[other].is_fed)
+  }
+
+  claim has_no_complaint(@diners, @diners[at])
+  claim every food: Food {
+    if Int(food) <= Int(@diners[at].creature.species.eats) {
+      left_over(@diners, food) <= left_over(old @diners, food)
+    }
+  }
+
+  Creature { owner, species, .. } = @diners[at].creature
+  if @diners.sum(diner => diner.spare_of(species.eats)) < species.appetite { return }
+
+  for eaten in 0..species.appetite {
+    invariant @diners.size == (old @diners).size
+    invariant every other, diner in @diners {
+      diner.creature == (old @diners)[other].creature
+        and diner.is_fed == (old @diners)[other].is_fed
+        and @bites.count(bite => bite.host == other) + diner.spare
+          == if diner.is_fed { diner.creature.species.portions } else { 0 }
+        and @bites.count(bite => bite.eater == other)
+          == if other == at {
+            eaten
+          } else if diner.is_fed {
+            diner.creature.species.appetite
+          } else {
+            0
+          }
+    }
+
+    invariant every bite in @bites { is_right_food(@diners, bite) }
+    invariant every food: Food {
+      left_over(@diners, food) == left_over(old @diners, food)
+        and spare(@diners, food)
+          == spare(old @diners, food) - if food == species.eats { eaten } else { 0 }
+    }
+
+    host = find_host(@diners, species.eats, owner)
+    @diners[host].spare -= 1
+    @bites.push(Bite { eater: at, host })
+  }
+
+  @diners[at] = Diner { ..@diners[at], is_fed: true, spare: species.portions }
+}
+
+// A creature eats its owner's food first, and then the eldest that's left.
+fn find_host(diners: [Diner], food: Food, owner: Size) -> Size {
+  diners.find_where(diner => diner.spare_of(food) > 0 and diner.creature.owner == owner)
+    else diners.find_where(diner => diner.spare_of(food) > 0)
+    else panic("the spare portions were counted first")
+}
+
+fn Diner.spare_of(self, food: Food) -> Size {
+  if @creature.species.gives == food { @spare } else { 0 }
+}
+
+pub fn Meal.survivors(self) -> List<Creature> {
+  @diners.filter(diner => diner.is_fed).map(diner => diner.creature)
+}
+
+pub fn Meal.starved(self) -> List<Creature> {
+  @diners.filter(diner => not diner.is_fed).map(diner => diner.creature)
+}
+
+// The portions of a food that these creatures would have to spare if all of them lived. It's
+// negative if there's a shortage.
+pub fn surplus(creatures: [Creature], food: Food) -> Int {
+  creatures.sum(creature => creature.species.surplus(food))
+}
