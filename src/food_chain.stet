@@ -37,7 +37,7 @@ spec fn is_right_food(diners: [Diner], bite: Bite) -> Bool {
 }
 
 // What the survivors give of a food, less what they need of it.
-spec fn left_over(diners: [Diner], food: Food) -> Int {
+pub spec fn left_over(diners: [Diner], food: Food) -> Int {
   diners.sum(diner => if diner.is_fed { diner.creature.species.surplus(food) } else { 0 })
 }
 
