@@ -1,0 +1,90 @@
+// One game, with its secrets: the hands, the deals to come, and the choices that aren't revealed
+// yet. Other modules can learn of them only through a player's own View.
+import ./board { Board, Boarding, Choice, Objection, View }
+import ./raft { Raft }
+import ./voyage { Hand, Voyage }
+
+pub type Game {
+  pub readonly board: Board,
+  deals: List<List<Hand>>,
+  hands: List<Hand>,
+  choices: List<Choice?>,
+}
+  // Nothing in plain sight changes, and no hand moves, until everyone has chosen.
+  claim every method {
+    (old @choices).all(choice => choice is not none)
+      or (@board == old @board and @hands == old @hands)
+  }
+
+pub fn Game.new(take voyage: Voyage) -> Game {
+  Voyage { players, route, deals } = take voyage
+  Game {
+    board: Board { players, route, raft: Raft(players) },
+    hands: deals[0],
+    deals,
+    choices: List.filled(players, none),
+  }
+}
+
+pub fn Game.has_chosen(self, seat: Size) -> Bool { @choices[seat] is not none }
+
+pub fn Game.view(self, seat: Size) -> View {
+  has_chosen = @choices.map(choice => choice is not none)
+  View { board: @board, seat, hand: @hands[seat], choice: @choices[seat], has_chosen }
+}
+
+// A player sees the same, whatever the others hold or have chosen, and whatever will be dealt.
+pub proof fn secrets_are_kept(one: Game, other: Game, seat: Size) {
+  require seat < one.hands.size and seat < other.hands.size
+  require seat < one.choices.size and one.choices.size == other.choices.size
+  require one.board == other.board
+  require one.hands[seat] == other.hands[seat] and one.choices[seat] == other.choices[seat]
+  require every at, choice in one.choices { (choice is none) == (other.choices[at] is none) }
+
+  claim one.view(seat) == other.view(seat)
+}
+
+// Notes a player's secret choice, in place of any that they made earlier this turn.
+pub fn Game.choose(edit self, seat: Size, take choice: Choice) fails Objection {
+  claim @board == old @board and @hands == old @hands
+  claim @choices.size == (old @choices).size
+  claim every at, noted in @choices {
+    if at == seat and succeeds { noted == choice } else { noted == (old @choices)[at] }
+  }
+
+  if @board.objection(@hands[seat], choice) is some(objection) { fail objection }
+  @choices[seat] = choice
+}
+
+pub type Report = picks(List<Boarding>)
+
+// Carries out all the choices at once. Returns none, and does nothing, until everyone has chosen.
+pub fn Game.reveal(edit self) -> Report? {
+  claim (result is none) == (old @choices).any(choice => choice is none)
+  claim if result is none {
+    identical(self, old self)
+  } else {
+    @choices.all(choice => choice is none)
+  }
+
+  if @choices.any(choice => choice is none) { return none }
+  choices = replace(edit @choices, List.filled(@board.players, none)).filter_map(choice => choice)
+  :picks(draft(edit @board, edit @hands, choices))
+}
+
+// Boards each player's pick, and passes the hands on.
+fn draft(edit board: Board, edit hands: List<Hand>, choices: [Choice]) -> List<Boarding> {
+  var boardings = List<Boarding>(), passed = List.filled(board.players, Hand())
+  for seat in board.boarding_order() {
+    :pick(card, wanted) = choices[seat]
+    boardings.push(board.take_aboard(seat, card, wanted))
+
+    var hand = hands[seat]
+    hand.remove(hand.find(card) else panic("a pick was checked when it was chosen"))
+    passed[board.passes_to(seat)] = hand
+  }
+
+  board.picks += 1
+  hands = if board.phase() is :drafting { passed } else { List.filled(board.players, Hand()) }
+  boardings
+}
