@@ -1,13 +1,13 @@
 // The part of a game that's in plain sight, and what one player can see beyond that.
 import ./food_chain { Creature }
 import ./island { Settlement }
-import ./raft { Piece, PlayerCount, Raft }
+import ./raft { Piece, PlayerCount, Raft, Sinking }
 import ./species { Species }
 import ./voyage { Hand, Stop, picks_per_leg }
 
 pub type Phase = drafting | landing | over
 
-pub type Choice = pick(card: Species, piece: Piece?)
+pub type Choice = pick(card: Species, piece: Piece?) | land(numbers: List<Int>)
 
 // There's a settlement for each island that the raft has passed. `picks` counts this leg's.
 pub data Board {
@@ -26,6 +26,30 @@ pub fn Board.phase(self) -> Phase {
   if @leg() >= @route.size { :over } else if @picks < picks_per_leg { :drafting } else { :landing }
 }
 
+// The island that the raft is coming to.
+pub fn Board.stop(self) -> Stop { @route[@leg()] }
+
+pub fn Board.is_last_leg(self) -> Bool { @leg() == @route.size - 1 }
+
+pub fn Board.score(self, seat: Size) -> Int { @settlements.sum(each => each.score(seat)) }
+
+// The seats with the highest score, who share the win if there are several.
+pub fn Board.leaders(self) -> List<Size> {
+  seats: List<Size> = List.filled_by(@players, seat => seat)
+  seats.filter(seat => seats.all(rival => @score(rival) <= @score(seat)))
+}
+
+pub fn Board.creatures_of(self, seat: Size) -> List<Creature> {
+  @raft.creatures().filter(creature => creature.owner == seat)
+}
+
+// How much of the shore a player's landing party would fill.
+pub fn Board.party_space(self, seat: Size, numbers: [Int]) -> Int {
+  @raft.creatures().sum(creature => {
+    if creature.owner == seat and numbers.has(creature.number) { creature.species.space } else { 0 }
+  })
+}
+
 // The seats in the order that their next picks will board. A different one is first each time.
 pub fn Board.boarding_order(self) -> List<Size> {
   first = @leg() * picks_per_leg + @picks
@@ -40,16 +64,35 @@ pub fn Board.passes_to(self, seat: Size) -> Size {
 // All that one player may know. Screens and the autopilot are given only this.
 pub data View { board: Board, seat: Size, hand: Hand, choice: Choice?, has_chosen: List<Bool> }
 
-pub type Objection = not_now(Phase) | not_in_hand(Species) | no_room(Piece)
+pub type Objection =
+  | not_now(Phase)
+  | not_in_hand(Species)
+  | no_room(Piece)
+  | not_yours(Int)
+  | shore_too_small(needed: Int, space: Int)
 
 // Why a player may not make this choice. It never depends on a secret of someone else's.
-pub fn Board.objection(self, hand: [Species], choice: Choice) -> Objection? {
+pub fn Board.objection(self, seat: Size, hand: [Species], choice: Choice) -> Objection? {
   match choice {
     :pick(card, wanted) => {
       if @phase() is not :drafting { return :not_now(@phase()) }
       if not hand.has(card) { return :not_in_hand(card) }
       piece = try wanted
       if @raft.has_room(piece, card.space) { none } else { :no_room(piece) }
+    }
+    :land(numbers) => {
+      if @phase() is not :landing { return :not_now(@phase()) }
+      own = @creatures_of(seat).map(creature => creature.number)
+      if numbers.first_where(number => not own.has(number)) is some(number) {
+        return :not_yours(number)
+      }
+
+      needed = @party_space(seat, numbers)
+      if needed <= @stop().shore_space {
+        none
+      } else {
+        :shore_too_small(needed, @stop().shore_space)
+      }
     }
   }
 }
@@ -61,4 +104,40 @@ pub fn Board.take_aboard(edit self, seat: Size, card: Species, wanted: Piece?) -
   @boarded += 1
   creature = Creature { number: @boarded, owner: seat, species: card }
   Boarding { creature, wanted, piece: @raft.board(creature, wanted) }
+}
+
+pub data Landfall {
+  landed: List<Creature>,
+  settlement: Settlement,
+  sinkings: List<Sinking> = [],
+  starved_aboard: List<Creature> = [],
+}
+
+// The parties go ashore, waterlogged pieces sink, and then both places feed. After the last island
+// the raft no longer matters.
+pub fn Board.make_landfall(edit self, parties: [List<Int>]) -> Landfall {
+  proved require parties.size == @players
+  proved require @leg() < @route.size
+  proved require every seat, party in parties { @party_space(seat, party) <= @stop().shore_space }
+
+  // Only its owner can send a creature ashore, and nobody takes more than their share of the shore.
+  claim every creature in result.landed {
+    creature.owner < parties.size and parties[creature.owner].has(creature.number)
+  }
+
+  claim every seat in 0..parties.size {
+    result.landed.sum(creature => if creature.owner == seat { creature.species.space } else { 0 })
+      <= (old self).stop().shore_space
+  }
+
+  landed = @raft.disembark(parties)
+  var landfall = Landfall { landed, settlement: island.settle(@stop().island, landed) }
+  if not @is_last_leg() {
+    landfall.sinkings = @raft.soak()
+    landfall.starved_aboard = @raft.feed()
+  }
+
+  @settlements.push(landfall.settlement)
+  @picks = 0
+  landfall
 }

@@ -1,6 +1,6 @@
 // One game, with its secrets: the hands, the deals to come, and the choices that aren't revealed
 // yet. Other modules can learn of them only through a player's own View.
-import ./board { Board, Boarding, Choice, Objection, View }
+import ./board { Board, Boarding, Choice, Landfall, Objection, View }
 import ./raft { Raft }
 import ./voyage { Hand, Voyage }
 
@@ -10,6 +10,14 @@ pub type Game {
   hands: List<Hand>,
   choices: List<Choice?>,
 }
+  claim @hands.size == @board.players and @choices.size == @board.players
+  claim every hands in @deals { hands.size == @board.players }
+
+  // Every choice that's waiting to be revealed is allowed.
+  claim every seat, noted in @choices {
+    if noted is some(choice) { @board.objection(seat, @hands[seat], choice) is none }
+  }
+
   // Nothing in plain sight changes, and no hand moves, until everyone has chosen.
   claim every method {
     (old @choices).all(choice => choice is not none)
@@ -52,11 +60,11 @@ pub fn Game.choose(edit self, seat: Size, take choice: Choice) fails Objection {
     if at == seat and succeeds { noted == choice } else { noted == (old @choices)[at] }
   }
 
-  if @board.objection(@hands[seat], choice) is some(objection) { fail objection }
+  if @board.objection(seat, @hands[seat], choice) is some(objection) { fail objection }
   @choices[seat] = choice
 }
 
-pub type Report = picks(List<Boarding>)
+pub type Report = picks(List<Boarding>) | landfall(Landfall)
 
 // Carries out all the choices at once. Returns none, and does nothing, until everyone has chosen.
 pub fn Game.reveal(edit self) -> Report? {
@@ -69,14 +77,23 @@ pub fn Game.reveal(edit self) -> Report? {
 
   if @choices.any(choice => choice is none) { return none }
   choices = replace(edit @choices, List.filled(@board.players, none)).filter_map(choice => choice)
-  :picks(draft(edit @board, edit @hands, choices))
+  if @board.phase() is :drafting { return :picks(draft(edit @board, edit @hands, choices)) }
+
+  landfall = @board.make_landfall(choices.map(party_of))
+  if @board.phase() is :drafting { @hands = @deals[@board.leg()] }
+  :landfall(landfall)
+}
+
+fn party_of(choice: Choice) -> List<Int> {
+  :land(numbers) = choice else panic("nobody can pick during a landing")
+  numbers
 }
 
 // Boards each player's pick, and passes the hands on.
 fn draft(edit board: Board, edit hands: List<Hand>, choices: [Choice]) -> List<Boarding> {
   var boardings = List<Boarding>(), passed = List.filled(board.players, Hand())
   for seat in board.boarding_order() {
-    :pick(card, wanted) = choices[seat]
+    :pick(card, wanted) = choices[seat] else panic("nobody can land during a draft")
     boardings.push(board.take_aboard(seat, card, wanted))
 
     var hand = hands[seat]

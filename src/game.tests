@@ -1,3 +1,4 @@
+import ./food_chain { Creature }
 import ./raft { Piece, PlayerCount }
 import ./samples
 import ./species { Species }
@@ -53,4 +54,93 @@ test "the draft ends after five picks, and the last card is dropped" {
   for _ in 0..5 { _ = game.pick_firsts() }
   expect game.view(0).hand == []
   expect game.choose(0, :pick(:crab, none)) fails :not_now(:landing)
+}
+
+// Both players draft these cards in order onto the given piece.
+fn game_at_first_island(cards: Hand, piece: Piece?) -> Game {
+  var game = game_with([cards, cards])
+  for _ in 0..5 { _ = game.pick_firsts(piece) }
+  game
+}
+
+fn Game.number_of(self, seat: Size, card: Species) -> Int {
+  found = @board.creatures_of(seat).first_where(creature => creature.species == card)
+  found?.number else panic("there's no such creature")
+}
+
+fn Game.land(edit self, parties: [Hand]) -> Landfall {
+  for seat, party in parties {
+    @choose(seat, :land(party.map(card => @number_of(seat, card))))
+  }
+
+  :landfall(landfall) = @reveal() else panic("the landing wasn't revealed")
+  landfall
+}
+
+fn cards_of(creatures: [Creature]) -> List<(Size, Species)> {
+  creatures.map(creature => (creature.owner, creature.species)).sorted_by(card => card.0)
+}
+
+const chain: Hand = [:algae, :shrimp, :wrasse, :moray, :diatoms, :diatoms]
+
+test "a landing party has to be the player's own, and fit on the shore" {
+  var game = game_at_first_island(chain, none)
+  rivals = game.number_of(1, :algae)
+  expect game.choose(0, :land([rivals])) fails :not_yours(_)
+  expect game.choose(0, :land([99])) fails :not_yours(99)
+
+  all = game.board.creatures_of(0).map(creature => creature.number)
+  expect game.choose(0, :land(all)) fails :shore_too_small(7, 4)
+  game.choose(0, :land(all.first_items(3).list()))
+  expect game.reveal() is none and game.board.raft.passengers.size == 10
+}
+
+test "two players can land a chain that's too long for either" {
+  var game = game_at_first_island(chain, none)
+  landfall = game.land([[:algae, :shrimp, :wrasse], [:moray]])
+  expect landfall.settlement.starved == []
+  expect game.board.score(1) == 13 and game.board.leaders() == [1]
+
+  // The one wrasse that's left can feed the one moray that's left.
+  expect landfall.starved_aboard == []
+}
+
+test "a broken promise starves the chain ashore, and taking the food starves the chain aboard" {
+  var game = game_at_first_island(chain, none)
+  landfall = game.land([[:algae, :wrasse], [:algae, :moray]])
+  expect cards_of(landfall.settlement.starved) == [(0, :wrasse), (1, :moray)]
+  expect cards_of(landfall.starved_aboard)
+    == [(0, :shrimp), (0, :moray), (1, :shrimp), (1, :wrasse)]
+  expect game.board.leaders() == [0, 1]
+}
+
+test "pieces sink after the landing, and before the raft feeds" {
+  var game = game_with([chain, chain])
+  for piece in [Piece.a, :a, :e, :d, :c] { _ = game.pick_firsts(piece) }
+  landfall = game.land([[:algae], []])
+  expect cards_of(landfall.landed) == [(0, :algae)]
+  expect landfall.sinkings.map(sinking => (sinking.piece, sinking.drowned.size)) == [(:a, 3)]
+  expect cards_of(game.board.raft.creatures()) == [(0, :diatoms), (1, :diatoms)]
+}
+
+test "the next leg has new hands, which pass the other way" {
+  var game = game_with([six(:algae), six(:crab), six(:moray)])
+  expect game.choose(0, :land([])) fails :not_now(:drafting)
+  for _ in 0..5 { _ = game.pick_firsts() }
+  _ = game.land([[], [], []])
+  expect game.view(1).hand == six(:crab)
+  _ = game.pick_firsts()
+  expect game.view(0).hand == List.filled(5, Species.crab)
+}
+
+test "the game ends at the fourth island" {
+  var game = game_with([six(:algae), six(:algae)])
+  for _ in 0..4 {
+    for _ in 0..5 { _ = game.pick_firsts() }
+    _ = game.land([[:algae], []])
+  }
+
+  expect game.board.score(0) == 4 and game.board.leaders() == [0]
+  expect game.choose(0, :land([])) fails :not_now(:over)
+  expect game.reveal() is none
 }

@@ -77,11 +77,18 @@ pub fn Raft.board(edit self, creature: Creature, wanted: Piece?) -> Piece? {
   piece
 }
 
-// Takes the creatures with these numbers off the raft, and returns them with the eldest first.
-pub fn Raft.remove(edit self, numbers: [Int]) -> List<Creature> {
-  leaving = @creatures().filter(creature => numbers.has(creature.number))
-  @passengers.retain(passenger => not numbers.has(passenger.creature.number))
+// Takes off the creatures that their owners have named, and returns them with the eldest first.
+// `parties` has a list of creatures' numbers for each seat.
+pub fn Raft.disembark(edit self, parties: [List<Int>]) -> List<Creature> {
+  claim result == (old self).creatures().filter(creature => is_sent(creature, parties))
+
+  leaving = @creatures().filter(creature => is_sent(creature, parties))
+  @passengers.retain(passenger => not is_sent(passenger.creature, parties))
   leaving
+}
+
+pub fn is_sent(creature: Creature, parties: [List<Int>]) -> Bool {
+  parties.get(creature.owner) is some(party) and party.has(creature.number)
 }
 
 pub data Sinking { piece: Piece, drowned: List<Creature> }

@@ -38,7 +38,7 @@ test "a load sinks a piece sooner, unless it goes ashore" {
   expect raft.soak().map(sinking => (sinking.piece, numbers(sinking.drowned))) == [(:a, [1, 3])]
   expect numbers(raft.creatures()) == [2]
 
-  expect numbers(lightened.remove([3])) == [3]
+  expect numbers(lightened.disembark([[3], [1]])) == [3]
   expect lightened.soak() == [] and lightened.float(:a) == 1
 }
 

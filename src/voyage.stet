@@ -18,6 +18,7 @@ pub data Stop { island: Island, shore_space: Int }
 
 // `deals` has a hand for each player, for each stop on the route.
 pub data Voyage { players: PlayerCount, route: List<Stop>, deals: List<List<Hand>> }
+  where deals.size == route.size and every hands in deals { hands.size == players }
 
 // `below(n)` has to return a random number from 0 to n - 1.
 pub fn draw(players: PlayerCount, below: fn(Int) -> Int) -> Voyage {
