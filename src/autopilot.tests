@@ -1,0 +1,79 @@
+import random
+import ./game { Game }
+import ./raft { PlayerCount }
+import ./samples
+
+// A view for seat 0, which has these creatures aboard and can land 4 space of them.
+fn view_with(aboard: [Species], hand: [Species]) -> View {
+  var view = Game(samples.seeded_voyage(2, 1)).view(0)
+  view.board.route[0].island = :cay
+  for card in aboard { _ = view.board.take_aboard(0, card, none) }
+  view.board.picks = aboard.size
+  view.hand = copy hand
+  view
+}
+
+test "it picks the card that extends its chain, and not one that would starve" {
+  expect choose(view_with([:algae, :shrimp], [:diatoms, :moray, :wrasse])) == :pick(:wrasse, none)
+}
+
+test "it lands the best chain that fits" {
+  expect choose(view_with([:moray, :wrasse, :diatoms, :shrimp, :algae], [])) == :land([5, 4, 2])
+}
+
+// Picks any card for any piece, or lands any party. The game may refuse it.
+fn any_choice(view: View, edit rng: random.Rng) -> Choice {
+  if rng.choice(view.hand) is some(card) {
+    return :pick(card, rng.choice(view.board.raft.pieces_afloat()))
+  }
+
+  :land(rng.sample(view.board.creatures_of(view.seat), rng.below(6)).map(each => each.number))
+}
+
+// Returns the final board, and the creatures that were reported lost. The first `random_seats`
+// players choose at random when they can.
+fn play(players: PlayerCount, seed: Int, random_seats: Int) -> (Board, List<Creature>) {
+  var game = Game(samples.seeded_voyage(players, seed)), rng = random.new(seed)
+  var lost = List<Creature>()
+  for _ in 0..24 {
+    for seat in 0..players {
+      game.choose(seat, choose(game.view(seat)))
+      if seat < random_seats {
+        game.choose(seat, any_choice(game.view(seat), edit rng)) catch _ {}
+      }
+    }
+
+    match game.reveal() else panic("everyone has chosen") {
+      :picks(boardings) => {
+        lost.extend(boardings.filter(each => each.piece is none).map(each => each.creature))
+      }
+      :landfall(landfall) => {
+        lost.extend(landfall.settlement.starved + landfall.starved_aboard)
+        lost.extend(landfall.sinkings.flat_map(sinking => sinking.drowned))
+      }
+    }
+  }
+
+  (game.board, lost)
+}
+
+type RandomSeats = Int where 0 <= it <= 6
+
+test "in a whole game, each pick meets just one fate" (
+  players: PlayerCount,
+  seed: Int,
+  random_seats: RandomSeats,
+) {
+  (board, lost) = play(players, seed, random_seats)
+  expect board.phase() is :over
+
+  settled = board.settlements.flat_map(each => each.colonies.map(colony => colony.creature))
+  everyone = lost + settled + board.raft.creatures()
+  expect everyone.map(each => each.number).sorted() == List.filled_by(20 * players, at => at + 1)
+  for seat in 0..players { expect everyone.count(each => each.owner == seat) == 20 }
+}
+
+test "it nearly always beats a player who chooses at random" {
+  wins = List.filled_by(50, seed => play(2, seed, 1).0.leaders()).count(leaders => leaders == [1])
+  expect wins >= 45
+}
