@@ -50,10 +50,12 @@ pub fn Board.party_space(self, seat: Size, numbers: [Int]) -> Int {
   })
 }
 
-// The seats in the order that their next picks will board. A different one is first each time.
+// The seats in the order that their next picks will board. The lowest score goes first, and those
+// who are tied take turns.
 pub fn Board.boarding_order(self) -> List<Size> {
   first = @leg() * picks_per_leg + @picks
-  List.filled_by(@players, place => (first + place) % @players)
+  in_turn: List<Size> = List.filled_by(@players, place => (first + place) % @players)
+  in_turn.sorted_by(seat => @score(seat))
 }
 
 // Who gets this seat's hand. The direction changes with each leg.

@@ -41,8 +41,10 @@ test "hands go round the table, and a different player boards first each time" {
 }
 
 test "a pick has to be in the hand, and fit on the piece that it names" {
-  var game = game_with([six(:turtle), six(:turtle)])
+  hand: Hand = [:coral, :turtle, :turtle]
+  var game = game_with([hand, hand])
   expect game.choose(0, :pick(:moray, none)) fails :not_in_hand(:moray)
+  _ = game.pick_firsts(:e)
 
   // Both picks fit when they're chosen, and the one that boards second has to move.
   expect game.pick_firsts(:e).map(each => each.piece) == [:e, :d]
@@ -143,4 +145,12 @@ test "the game ends at the fourth island" {
   expect game.board.score(0) == 4 and game.board.leaders() == [0]
   expect game.choose(0, :land([])) fails :not_now(:over)
   expect game.reveal() is none
+}
+
+test "the player who is behind boards first" {
+  var game = game_with([six(:algae), six(:algae), six(:algae)])
+  for _ in 0..5 { _ = game.pick_firsts() }
+  _ = game.land([[:algae], [], [:algae]])
+  expect game.pick_firsts().map(each => each.creature.owner) == [1, 2, 0]
+  expect game.pick_firsts().map(each => each.creature.owner) == [1, 0, 2]
 }

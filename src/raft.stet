@@ -2,13 +2,14 @@
 import ./food_chain { Creature }
 import ./species { Food }
 
-// Both numbers are for each player, so the raft grows with the table. The roomy pieces sink first.
+// Both numbers are for each player, so the raft grows with the table.
+// `float` is how much water a piece can take on before it sinks.
 pub table Piece | space: Size | float: Size {
-  a             | 4           | 2
+  a             | 3           | 2
   b             | 3           | 3
   c             | 3           | 5
-  d             | 2           | 7
-  e             | 2           | 10
+  d             | 3           | 9
+  e             | 4           | 16
 }
 
 pub data Passenger { creature: Creature, piece: Piece }

@@ -15,13 +15,13 @@ const turtle = Creature { number: 99, owner: 1, species: :turtle }
 
 test "a creature that doesn't fit takes the most buoyant piece with room, or is washed away" {
   var raft = raft_with([(:coral, :e)])
-  places = List.filled_by(8, _ => raft.board(turtle, :e)?.name else "sea")
-  expect places == ["d", "c", "c", "b", "b", "a", "a", "sea"]
+  places = List.filled_by(11, _ => raft.board(turtle, :e)?.name else "sea")
+  expect places == ["e", "e", "d", "d", "c", "c", "b", "b", "a", "a", "sea"]
 }
 
 test "a piece can be filled exactly" {
-  var raft = raft_with([(:algae, :e)])
-  expect raft.board(turtle, none) == :e and raft.load(:e) == 4
+  var raft = raft_with([(:turtle, :e), (:coral, :e)])
+  expect raft.board(turtle, none) == :e and raft.load(:e) == 8
 }
 
 test "empty pieces sink slowly, and take nobody once they have" {
