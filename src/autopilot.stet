@@ -75,7 +75,7 @@ fn best_extension(party: Party, candidates: [Creature], stop: Stop) -> Party {
   best
 }
 
-fn Party.with_member(self, creature: Creature, stop: Stop) -> Party {
+fn Party.with_member(take self, creature: Creature, stop: Stop) -> Party {
   Party {
     members: @members + [creature],
     points: @points + stop.island.points_for(creature.species),

@@ -15,13 +15,14 @@ pub const help = """
     quit                   disconnect
   """
 
-// A table with a row for each card.
-pub fn cards(cards: [Species]) -> Text {
+// A table with a row for each card. `tags` go in front of the rows, if there are any.
+pub fn cards(cards: [Species], tags: [Text] = []) -> Text {
   var rows: List<List<Text>> = [["", "species", "space", "needs", "gives", "points"]]
-  for card in cards {
+  for at, card in cards {
     needs = if card.is_plant() { "-" } else { "{card.appetite} {card.eats.name}" }
     gives = if card.gives is some(food) { "{card.portions} {food.name}" } else { "-" }
-    rows.push(["", card.name, "{card.space}", needs, gives, "{card.points}"])
+    name = if tags.get(at) is some(tag) { "{tag} {card.name}" } else { "{card.name}" }
+    rows.push(["", name, "{card.space}", needs, gives, "{card.points}"])
   }
 
   unicode.format_table(rows, [:left, :left, :right, :left, :left, :right]).trim_end()

@@ -1,0 +1,149 @@
+// Shows a player where the game stands. `names` has the players' names, by seat.
+import unicode
+import ./board { Board, Choice, Objection, View }
+import ./food_chain { Creature }
+import ./guide
+import ./island { favor_bonus }
+import ./raft { Piece }
+import ./species { Food }
+import ./voyage { picks_per_leg }
+
+const creatures_per_line = 3
+
+// What a player is shown at the start of each turn.
+pub fn turn(view: View, names: [Text]) -> Text {
+  board = view.board
+  stage = if board.phase() is :drafting {
+    "pick {board.picks + 1} of {picks_per_leg}"
+  } else {
+    "landing"
+  }
+
+  [
+    "\n== Leg {board.leg() + 1} of {board.route.size}, to {board.stop().island.title}: {stage} ==",
+    pieces(board),
+    players(board, names),
+    spare_food(board),
+    prompt(view, names),
+  ].join("\n")
+}
+
+// The islands to come, and the colonies on those that have been passed.
+pub fn route(board: Board, names: [Text]) -> Text {
+  var lines: List<Text> = ["\nThe currents lead past:"]
+  for leg, stop in board.route {
+    bonus = "{stop.island.favors.name} +{favor_bonus}"
+    lines.push("  {leg + 1}. {stop.island.title}: {stop.shore_space} space each, {bonus}")
+    settlement = board.settlements.get(leg) else continue
+    for seat, name in names {
+      own = settlement.colonies.map(colony => colony.creature).filter(each => each.owner == seat)
+      if not own.is_empty() {
+        lines.push("       {name}: {own.map(each => each.species.name).join(", ")}")
+      }
+    }
+  }
+
+  lines.join("\n")
+}
+
+fn pieces(board: Board) -> Text {
+  raft = board.raft
+  var rows: List<List<Text>> = [["", "piece", "space", "float", "after this island"]]
+  for piece in raft.pieces_afloat() {
+    space = "{raft.load(piece)}/{raft.space(piece)}"
+    rows.push(["", piece.name, space, "{raft.float(piece)}", outlook(board, piece)])
+  }
+
+  unicode.format_table(rows, [:left, :left, :right, :right]).trim_end()
+}
+
+fn outlook(board: Board, piece: Piece) -> Text {
+  if board.is_last_leg() { return "drifts away" }
+
+  // A piece takes on some water even when it's empty.
+  raft = board.raft
+  fatal_load = raft.float(piece) - (raft.soaking(piece) - raft.load(piece))
+  if fatal_load <= 0 { return "SINKS" }
+  if fatal_load > raft.space(piece) { return "floats" }
+  verb = if raft.load(piece) >= fatal_load { "SINKS" } else { "sinks" }
+  "{verb} if {fatal_load} or more space stays"
+}
+
+// Each player's score and creatures, with a mark on those that would starve as things stand.
+fn players(board: Board, names: [Text]) -> Text {
+  hungry = food_chain.feed(board.raft.creatures()).starved()
+  var rows = List<List<Text>>()
+  for seat, name in names {
+    own = board.raft.passengers.filter(each => each.creature.owner == seat).map(each => {
+      mark = if hungry.has(each.creature) { "!" } else { "" }
+      "{label(each.creature)} on {each.piece.name}{mark}"
+    })
+
+    var start: List<Text> = ["", name, "{board.score(seat)} pts"]
+    if own.is_empty() { rows.push(start) }
+    for line in own.chunks(creatures_per_line) {
+      rows.push(start + line)
+      start = ["", "", ""]
+    }
+  }
+
+  legend = if hungry.is_empty() { "" } else { " (! is short of food)" }
+  "Aboard{legend}:\n{unicode.format_table(rows, [:left, :left, :right]).trim_end()}"
+}
+
+fn spare_food(board: Board) -> Text {
+  survivors = food_chain.feed(board.raft.creatures()).survivors()
+  spare = Food.all.filter(food => food_chain.surplus(survivors, food) > 0)
+  amounts = spare.map(food => "{food_chain.surplus(survivors, food)} {food.name}")
+  "Spare food: {if amounts.is_empty() { "none" } else { amounts.join(", ") }}"
+}
+
+fn prompt(view: View, names: [Text]) -> Text {
+  View { board, seat, hand, .. } = view
+  if board.phase() is :drafting {
+    fate = if board.picks + 1 < picks_per_leg {
+      "the rest go to {names[board.passes_to(seat)]}"
+    } else {
+      "the last pick of this leg"
+    }
+
+    return "Your hand ({fate}):\n{guide.cards(hand)}\nYour move: pick SPECIES [PIECE]"
+  }
+
+  own = board.creatures_of(seat)
+  if own.is_empty() { return "You have nobody to send ashore.\nYour move: stay" }
+  stop = board.stop()
+  bonus = "Each {stop.island.favors.name} scores +{favor_bonus} here."
+  cards = guide.cards(own.map(each => each.species), own.map(each => "#{each.number}"))
+  "You may land {stop.shore_space} space. {bonus}\n{cards}\nYour move: land NUMBER..., or stay"
+}
+
+pub fn label(creature: Creature) -> Text { "#{creature.number} {creature.species.name}" }
+
+// Tells a player what they've chosen, and warns of anyone in a party who depends on a rival.
+pub fn choice(view: View, chosen: Choice) -> Text {
+  match chosen {
+    :pick(card, none) => "You pick the {card.name}."
+    :pick(card, some(piece)) => "You pick the {card.name}, for piece {piece.name}."
+    :land(numbers) => {
+      party = view.board.creatures_of(view.seat).filter(each => numbers.has(each.number))
+      if party.is_empty() { return "You send nobody ashore." }
+      sending = "You send ashore {party.map(label).join(", ")}."
+      hungry = food_chain.feed(party).starved()
+      if hungry.is_empty() { return sending }
+      "{sending}\nWithout a rival's food, these will starve: {hungry.map(label).join(", ")}."
+    }
+  }
+}
+
+pub fn objection(reason: Objection) -> Text {
+  match reason {
+    :not_now(:drafting) => "No island is in reach yet. It's time to pick."
+    :not_now(:landing) => "The draft is over for this leg. It's time to land or stay."
+    :not_now(:over) => "The game is over."
+    :not_in_hand(card) => "There's no {card.name} in your hand."
+    :no_room(piece) => "Piece {piece.name} has sunk, or has no room for that."
+    :not_yours(number) => "You have no creature #{number} aboard."
+    :shore_too_small(needed, space) => "They need {needed} space, and you may land only {space}."
+  }
+}
