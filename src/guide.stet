@@ -5,11 +5,15 @@ import ./species { Species }
 pub const welcome = """
   ~~~ Passengers on the Pumice ~~~
   Draft sea creatures onto a drifting stone raft, and land them with what they eat.
-  Type help for the commands.
+  Type join ROOM NAME to sit down, or help for the commands.
   """
 
 pub const help = """
   Commands:
+    rooms                  list the rooms that are waiting for players
+    join ROOM NAME         sit down in a room, or open a new one
+    say WORDS              talk to the room; promises aren't binding
+    leave                  give up your seat
     species                list every creature, and what it eats
     help                   show this list
     quit                   disconnect

@@ -1,16 +1,29 @@
 // The state that all connections share. A change runs on a draft, so if it's refused or panics, the
 // state stays as it was and the other connections carry on.
-import shared_state { SharedState, Tx, Visitor }
-import ./command { Command }
+import shared_state { SharedState, Table, Tx, Visitor }
+import ./command { Command, Name }
 import ./guide
 import ./mail { ClientId, Mail }
+import ./refusal { refuse }
+import ./room { Room }
 import ./species { Species }
+
+const max_rooms_listed = 50
 
 pub shared port Shared = SharedState<Lobby>
 
-pub type Lobby { pub mail: Mail = Mail() }
+// `places` has the room of each client that's in one.
+pub type Lobby {
+  pub mail: Mail = Mail(),
+  rooms: Table<Name, Room> = Table(),
+  places: Table<ClientId, Name> = Table(),
+}
 
-fn Lobby.visit_tables(edit self, edit visitor: Visitor) { @mail.visit_tables(edit visitor) }
+fn Lobby.visit_tables(edit self, edit visitor: Visitor) {
+  @mail.visit_tables(edit visitor)
+  @rooms.visit(edit visitor)
+  @places.visit(edit visitor)
+}
 
 pub fn new() -> SharedState<Lobby> { shared_state.new(Lobby {}, Lobby.visit_tables) }
 
@@ -20,12 +33,62 @@ pub fn Lobby.connect(edit self, edit tx: Tx) -> ClientId {
   client
 }
 
-pub fn Lobby.disconnect(edit self, client: ClientId) { @mail.close(client) }
+pub fn Lobby.disconnect(edit self, edit tx: Tx, client: ClientId) {
+  if @places.get(client) is some(name) {
+    @change_room(edit tx, name, (edit room) => room.leave(room.seat_of(client)))
+    @places.remove(client)
+  }
+
+  @mail.close(client)
+}
 
 pub fn Lobby.obey(edit self, edit tx: Tx, client: ClientId, command: Command) {
   match command {
+    :rooms => @mail.tell(edit tx, client, @open_rooms())
+    :join(name, player) => {
+      @enter(client, name)
+      if not @rooms.has(name) { @rooms.put(name, Room(name)) }
+      @change_room(edit tx, name, (edit room) => room.join(client, player))
+    }
+    :say(words) => @at_seat(edit tx, client, (edit room, seat) => room.say(seat, words))
+    :leave => {
+      @at_seat(edit tx, client, (edit room, seat) => room.leave(seat))
+      @places.remove(client)
+      @mail.tell(edit tx, client, "You leave the room.")
+    }
     :species => @mail.tell(edit tx, client, guide.cards(Species.all))
     :help => @mail.tell(edit tx, client, guide.help)
     :quit => @mail.hang_up(edit tx, client, "Fair winds!")
   }
+}
+
+fn Lobby.open_rooms(self) -> Text {
+  names = @rooms.keys_where((_, room) => room.is_open()).sorted()
+  if names.is_empty() {
+    return "No room is waiting for players. Join any name to open one."
+  }
+
+  var lines = names.first_items(max_rooms_listed)
+    .map(name => "  {name}: {@rooms.at(name).names().join(", ")}")
+  if names.size > lines.size { lines.push("  and {names.size - lines.size} more") }
+  "Waiting for players:\n{lines.join("\n")}"
+}
+
+fn Lobby.enter(edit self, client: ClientId, name: Name) {
+  if @places.get(client) is some(current) { refuse("You're in {current}. Type leave first.") }
+  @places.put(client, name)
+}
+
+// Lets a client act from its own seat, and no other.
+fn Lobby.at_seat<E>(edit self, edit tx: Tx, client: ClientId, act: fn(edit Room, Size) fails E) {
+  name = @places.get(client) else refuse("Join a room first: join ROOM NAME")
+  @change_room(edit tx, name, (edit room) => act(edit room, room.seat_of(client)))
+}
+
+// Every change to a room goes through here, so that its notices are always delivered.
+fn Lobby.change_room<E>(edit self, edit tx: Tx, name: Name, change: fn(edit Room) fails E) {
+  edit room = @rooms.at_to_edit(name)
+  change(edit room)
+  for notice in room.take_notices() { @mail.tell(edit tx, notice.client, notice.lines) }
+  if room.is_deserted() { @rooms.remove(name) }
 }

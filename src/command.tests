@@ -1,0 +1,23 @@
+expect parse("  HELP ") == :help
+expect parse("Join Tonga Ann2") == :join("tonga", "ann2")
+expect parse(" SAY  Land your Algae, s'il te plaît") == :say("Land your Algae, s'il te plaît")
+expect parse([0xff]) fails Refusal { .. }
+
+test "a bad line is refused" {
+  line = each(
+    "dance",
+    "join tonga",
+    "join tonga <bo>",
+    "join thirteenchars ann",
+    "say",
+    "say a\rb",
+    "say \u{1b}[2J",
+  )
+  expect parse(line) fails Refusal { .. }
+}
+
+test "no line makes the parser panic" (verb: Verb, rest: List<u8>) {
+  _ = parse(concat([verb.name, " ", rest])) catch _ {}
+}
+
+type Verb = join | say
