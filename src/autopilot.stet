@@ -68,7 +68,7 @@ fn best_extension(party: Party, candidates: [Creature], stop: Stop) -> Party {
     if party.space + card.space > stop.shore_space { continue }
     if food_chain.surplus(party.members, card.eats) < card.appetite { continue }
 
-    found = best_extension(party.with_member(candidate, stop), candidates[at + 1..], stop)
+    found = best_extension((copy party).with_member(candidate, stop), candidates[at + 1..], stop)
     if found.points > best.points { best = found }
   }
 

@@ -1,5 +1,8 @@
 // Turns a player's line into a command.
+import ./board { Choice }
+import ./raft { Piece }
 import ./refusal { Refusal, refuse }
+import ./species { Species }
 
 const max_name_size = 12
 
@@ -10,6 +13,10 @@ pub type Name = Text
 pub type Command =
   | rooms
   | join(room: Name, player: Name)
+  | bots(Size)
+  | start
+  | choose(Choice)
+  | look
   | say(Text)
   | leave
   | species
@@ -18,10 +25,22 @@ pub type Command =
 
 pub fn parse(line: [u8]) -> Command {
   text = (line.utf8() else refuse("That isn't UTF-8 text.")).trim()
-  match text.lower_ascii().words().list() {
+  lower = text.lower_ascii()
+  words = lower.words().list()
+  match words {
     ["rooms"] => :rooms
     ["join", room, player] => :join(parse_name(room), parse_name(player))
     ["join", ..] => refuse("Type join ROOM NAME, as in: join tonga ann")
+    ["bots", count] => :bots(parse_number(count))
+    ["bots", ..] => refuse("Type bots N, as in: bots 2")
+    ["start"] => :start
+    ["pick", card] => :choose(:pick(parse_species(card), none))
+    ["pick", card, piece] => :choose(:pick(parse_species(card), parse_piece(piece)))
+    ["pick", ..] => refuse("Type pick SPECIES or pick SPECIES PIECE, as in: pick crab e")
+    ["land"] => refuse("Type the numbers of those who go ashore, as in: land 3 7")
+    ["land", ..] => :choose(:land(words[1..].map(word => parse_number(word.trim_prefix("#")))))
+    ["stay"] => :choose(:land([]))
+    ["look"] => :look
     ["say", _, ..] => :say(parse_speech(text["say".size..].trim()))
     ["leave"] => :leave
     ["species"] => :species
@@ -33,6 +52,21 @@ pub fn parse(line: [u8]) -> Command {
 
 fn parse_name(word: Str) -> Name {
   Name.of(word) else refuse("A name is up to {max_name_size} letters and digits.")
+}
+
+fn parse_number(word: Str) -> Size {
+  Size.of(word.parse_digits(10) else refuse("That takes a number."))
+    else refuse("That number is too large.")
+}
+
+// A card is picked by its name and not its place, so that a line that arrives just after the hands
+// have passed can't take a different one.
+fn parse_species(word: Str) -> Species {
+  Species.from_name(word) else refuse("There's no such species. Pick a card by its name.")
+}
+
+fn parse_piece(word: Str) -> Piece {
+  Piece.from_name(word) else refuse("The raft's pieces are a to e.")
 }
 
 // A control character could redraw another player's screen.

@@ -12,6 +12,12 @@ pub const help = """
   Commands:
     rooms                  list the rooms that are waiting for players
     join ROOM NAME         sit down in a room, or open a new one
+    bots N                 have N computer players in your room
+    start                  begin the game, with two to six players
+    pick SPECIES [PIECE]   draft a card, and say which piece it should board
+    land NUMBER...         send these creatures ashore
+    stay                   send nobody ashore
+    look                   show the route, the raft and your move again
     say WORDS              talk to the room; promises aren't binding
     leave                  give up your seat
     species                list every creature, and what it eats

@@ -50,6 +50,10 @@ pub fn Lobby.obey(edit self, edit tx: Tx, client: ClientId, command: Command) {
       if not @rooms.has(name) { @rooms.put(name, Room(name)) }
       @change_room(edit tx, name, (edit room) => room.join(client, player))
     }
+    :bots(count) => @at_seat(edit tx, client, (edit room, _) => room.set_bots(count))
+    :start => @at_seat(edit tx, client, (edit room, _) => room.start(n => Random.below(n)))
+    :choose(choice) => @at_seat(edit tx, client, (edit room, seat) => room.choose(seat, choice))
+    :look => @at_seat(edit tx, client, (edit room, seat) => room.look(seat))
     :say(words) => @at_seat(edit tx, client, (edit room, seat) => room.say(seat, words))
     :leave => {
       @at_seat(edit tx, client, (edit room, seat) => room.leave(seat))
@@ -85,10 +89,12 @@ fn Lobby.at_seat<E>(edit self, edit tx: Tx, client: ClientId, act: fn(edit Room,
   @change_room(edit tx, name, (edit room) => act(edit room, room.seat_of(client)))
 }
 
-// Every change to a room goes through here, so that its notices are always delivered.
+// Every change to a room goes through here, so that no turn is left ready to end, and no notice
+// is left undelivered.
 fn Lobby.change_room<E>(edit self, edit tx: Tx, name: Name, change: fn(edit Room) fails E) {
   edit room = @rooms.at_to_edit(name)
   change(edit room)
+  room.advance()
   for notice in room.take_notices() { @mail.tell(edit tx, notice.client, notice.lines) }
   if room.is_deserted() { @rooms.remove(name) }
 }

@@ -20,6 +20,28 @@ fn gather(players: [Str]) {
   for player in players { _ = receive(player) }
 }
 
+// Starts a game, and returns the screen that each player is shown.
+fn set_sail(players: [Str]) -> List<Text> {
+  gather(players)
+  first = send(players[0], "start")
+  [first].list() + players[1..].map(receive)
+}
+
+// The first word of each row in the last table of cards: a species, or a creature's number.
+fn options(screen: Str) -> List<Text> {
+  lines = screen.lines()
+  heading = lines.find_last_where(line => line.starts_with("  species")) else panic("{screen}")
+  rows = lines[heading + 1..].filter(line => line.starts_with("  "))
+  rows.map(row => Text(row.words().first() else panic("{screen}")))
+}
+
+// A legal move for the last turn on this screen.
+fn simple_move(screen: Str) -> Text {
+  prompt = screen.lines().last_where(line => line.starts_with("Your move")) else panic("{screen}")
+  if prompt == "Your move: stay" { return "stay" }
+  "{if prompt.contains("pick") { "pick" } else { "land" }} {options(screen)[0]}"
+}
+
 test "a player is welcomed, is forgiven a typo, and can quit" with scenarios {
   with_server(() => {
     expect receive("ann").starts_with("~~~ Passengers on the Pumice ~~~\n")
@@ -89,5 +111,71 @@ test "of seven players who join at once, six get a seat" with scenarios {
     replies = simulate(only: [], () => tasks.map_index(7, i => send("p{i}", "join tonga p{i}")))
     expect replies.count(reply => reply.contains("! That room is full.")) == 1
     expect replies.count(reply => reply.contains(" joins.")) == 6
+  })
+}
+
+test "the others learn only that a player has chosen, until everyone has" with scenarios {
+  with_server(() => {
+    screens = set_sail(["ann", "bo"])
+    hand = options(screens[0])
+    before = send("bo", "look")
+    expect send("ann", "pick {hand[0]} a")
+      .starts_with("You pick the {hand[0]}, for piece a.\nWaiting for bo.")
+    expect receive("bo") == "ann has chosen.\n"
+    _ = send("ann", "pick {hand[5]} b")
+    expect send("bo", "look") == before
+
+    revealed = "ann's #1 {hand[5]} boards b.\n  bo's #2 {options(screens[1])[0]} boards e.\n"
+    next = send("bo", simple_move(screens[1]))
+    expect next.contains(revealed) and receive("ann").contains(revealed)
+    expect options(next) == hand[..5]
+  })
+}
+
+test "players who pick at once see one reveal" with scenarios {
+  with_server(() => {
+    players = ["ann", "bo", "cy"]
+    screens = set_sail(players)
+    replies =
+      simulate(only: [], () => tasks.map_index(3, i => send(players[i], simple_move(screens[i]))))
+    for i, reply in replies {
+      heard = reply + receive(players[i])
+      expect heard.count("The picks are revealed") == 1 and heard.count(" boards ") == 3
+    }
+  })
+}
+
+test "a game needs two to six players, and takes no more once it has begun" with scenarios {
+  with_server(() => {
+    gather(["ann"])
+    expect send("ann", "start").starts_with("! It takes two.")
+    expect send("ann", "stay").starts_with("! The game hasn't begun.")
+    expect send("ann", "bots 6") == "! The room has seats for only 5 bots.\n"
+    _ = send("ann", "bots 5")
+    expect send("ann", "bots 1") == "In tonga: ann, bot-1.\n"
+    _ = send("ann", "start")
+    expect send("ann", "stay") == "! No island is in reach yet. It's time to pick.\n"
+    for line in ["start", "bots 0"] {
+      expect send("ann", line) == "! A game is under way in tonga.\n"
+    }
+
+    expect send("bo", "join tonga bo").ends_with("! A game is under way in tonga.\n")
+    expect send("bo", "rooms").starts_with("No room is waiting")
+  })
+}
+
+test "a game goes on to its end when a player leaves, and the room can play again" with scenarios {
+  with_server(() => {
+    screens = set_sail(["ann", "bo"])
+    _ = send("ann", simple_move(screens[0]))
+    _ = send("bo", "leave")
+    var screen = receive("ann")
+    expect screen.starts_with("bo leaves, and the autopilot takes over.\n\nThe picks are revealed")
+    for _ in 1..24 { screen = send("ann", simple_move(screen)) }
+    expect screen.contains("== The voyage is over ==")
+    expect screen.ends_with("In tonga: ann. Type start to sail again.\n")
+
+    _ = send("bo", "join tonga bo")
+    expect send("bo", "start").contains("== Leg 1 of 4")
   })
 }

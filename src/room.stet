@@ -1,16 +1,33 @@
-// The players who sit together. A room uses no ports: it leaves what they should be told in
-// `notices`, for the lobby to deliver.
+// The players who sit together, and their game. A room uses no ports: it leaves what they should be
+// told in `notices`, for the lobby to deliver.
+import ./autopilot
+import ./board { Choice }
 import ./command { Name }
+import ./game { Game }
 import ./mail { ClientId }
+import ./narration
+import ./raft { PlayerCount }
 import ./refusal { refuse }
+import ./screen
+import ./voyage
 
 const max_players = 6
 
-data Seat { name: Text, client: ClientId }
+// The autopilot plays for everyone who isn't here. A seat that's `gone` lasts until the game ends.
+type Presence = here(ClientId) | gone | bot
+
+data Seat { name: Text, presence: Presence }
+
+fn Seat.client(self) -> ClientId? {
+  match @presence {
+    :here(client) => client
+    :gone | :bot => none
+  }
+}
 
 pub data Notice { client: ClientId, lines: Text }
 
-pub type Room { name: Name, seats: List<Seat> = [], notices: List<Notice> = [] }
+pub type Room { name: Name, seats: List<Seat> = [], game: Game? = none, notices: List<Notice> = [] }
 
 pub fn Room.new(take name: Name) -> Room { Room { name } }
 
@@ -18,36 +35,133 @@ pub fn Room.take_notices(edit self) -> List<Notice> { @notices.take() }
 
 pub fn Room.names(self) -> List<Text> { @seats.map(seat => seat.name) }
 
-pub fn Room.is_open(self) -> Bool { @seats.size < max_players }
+pub fn Room.is_open(self) -> Bool { @game is none and @seats.size < max_players }
 
 // Nobody is here, and nobody can come back.
-pub fn Room.is_deserted(self) -> Bool { @seats.is_empty() }
+pub fn Room.is_deserted(self) -> Bool { @seats.all(seat => seat.presence is :gone | :bot) }
 
 pub fn Room.seat_of(self, client: ClientId) -> Size {
-  @seats.find_where(seat => seat.client == client) else panic("the lobby knows who is where")
+  @seats.find_where(seat => seat.client() == client) else panic("the lobby knows who is where")
 }
 
 fn Room.tell(edit self, seat: Size, lines: Str) {
-  @notices.push(Notice { client: @seats[seat].client, lines })
+  if @seats[seat].client() is some(client) { @notices.push(Notice { client, lines }) }
 }
 
 fn Room.tell_all(edit self, lines: Str) {
   for seat in 0..@seats.size { @tell(seat, lines) }
 }
 
+fn Room.tell_others(edit self, actor: Size, lines: Str) {
+  for seat in 0..@seats.size {
+    if seat != actor { @tell(seat, lines) }
+  }
+}
+
 fn Room.roster(self) -> Text { "In {@name}: {@names().join(", ")}." }
 
+fn Room.refuse_if_under_way(self) {
+  if @game is not none { refuse("A game is under way in {@name}.") }
+}
+
 pub fn Room.join(edit self, client: ClientId, name: Name) {
+  @refuse_if_under_way()
   if not @is_open() { refuse("That room is full.") }
   if @names().has(name) { refuse("Someone in that room has that name.") }
-  @seats.push(Seat { name, client })
+  @seats.push(Seat { name, presence: :here(client) })
   @tell_all("{name} joins. {@roster()}")
+  @tell(@seats.size - 1, "Type start when everyone is here, or bots N to add computer players.")
 }
 
 pub fn Room.leave(edit self, seat: Size) {
-  name = @seats.remove(seat).name
-  @tell_all("{name} leaves. {@roster()}")
+  name = @seats[seat].name
+  if @game is none {
+    @seats.remove(seat)
+    return @tell_all("{name} leaves. {@roster()}")
+  }
+
+  @seats[seat].presence = :gone
+  @tell_all("{name} leaves, and the autopilot takes over.")
 }
 
 // The brackets keep a player's words from passing for the server's.
 pub fn Room.say(edit self, seat: Size, words: Str) { @tell_all("<{@seats[seat].name}> {words}") }
+
+pub fn Room.set_bots(edit self, count: Size) {
+  @refuse_if_under_way()
+  free = max_players - @seats.count(seat => seat.presence is not :bot)
+  if count > free {
+    refuse("The room has seats for only {free.with_noun("bot", "bots")}.")
+  }
+
+  // No player's name can have a hyphen, so these are never taken.
+  @seats.retain(seat => seat.presence is not :bot)
+  for number in 1..=count { @seats.push(Seat { name: "bot-{number}", presence: :bot }) }
+  @tell_all(@roster())
+}
+
+// `below(n)` has to return a random number from 0 to n - 1.
+pub fn Room.start(edit self, below: fn(Int) -> Int) {
+  @refuse_if_under_way()
+  players =
+    PlayerCount.of(@seats.size) else refuse("It takes two. Wait for a friend, or type bots 1.")
+  game = Game(voyage.draw(players, below))
+  @tell_all(screen.route(game.board, @names()))
+  @begin_turn(game)
+}
+
+fn Room.begin_turn(edit self, take game: Game) {
+  for seat in 0..@seats.size {
+    if @seats[seat].client() is not none { @tell(seat, screen.turn(game.view(seat), @names())) }
+  }
+
+  @game = game
+}
+
+pub fn Room.look(edit self, seat: Size) {
+  game = @game else return @tell(seat, "{@roster()} Type start when everyone is here.")
+  view = game.view(seat)
+  var lines = [screen.route(view.board, @names()), screen.turn(view, @names())].list()
+  if view.choice is some(choice) { lines.push(screen.choice(view, choice)) }
+  @tell(seat, lines.join("\n"))
+}
+
+pub fn Room.choose(edit self, seat: Size, choice: Choice) {
+  edit game = @game else refuse("The game hasn't begun. Type start when everyone is here.")
+  had_chosen = game.has_chosen(seat)
+  game.choose(seat, choice) catch objection { refuse(screen.objection(objection)) }
+  @tell(seat, screen.choice(game.view(seat), choice))
+
+  awaited = @awaited().map(each => @seats[each].name)
+  if awaited.is_empty() { return }
+  @tell(seat, "Waiting for {awaited.join(", ")}. You can change your mind until then.")
+  if not had_chosen { @tell_others(seat, "{@seats[seat].name} has chosen.") }
+}
+
+// The players who are here and have yet to choose.
+fn Room.awaited(self) -> List<Size> {
+  game = @game else return []
+  seats: List<Size> = List.filled_by(@seats.size, seat => seat)
+  seats.filter(seat => @seats[seat].presence is :here(_) and not game.has_chosen(seat))
+}
+
+// Ends the turn if everyone who is here has chosen. The autopilot chooses for the others only now,
+// and never plays on in an empty room.
+pub fn Room.advance(edit self) {
+  if not @awaited().is_empty() or not @seats.any(seat => seat.presence is :here(_)) { return }
+  var game = @game.take() else return
+  for seat in 0..@seats.size {
+    if game.has_chosen(seat) { continue }
+    game.choose(seat, autopilot.choose(game.view(seat))) catch _ {
+      panic("the autopilot keeps to the rules")
+    }
+  }
+
+  report = game.reveal() else panic("everyone has chosen")
+  @tell_all(narration.report(report, @names()))
+  if game.board.phase() is not :over { return @begin_turn(game) }
+
+  @tell_all(narration.final_scores(game.board, @names()))
+  @seats.retain(seat => seat.client() is not none or seat.presence is :bot)
+  @tell_all("{@roster()} Type start to sail again.")
+}
