@@ -19,6 +19,7 @@ pub type Command =
   | look
   | say(Text)
   | leave
+  | resume(room: Name, key: Text)
   | species
   | help
   | quit
@@ -43,6 +44,8 @@ pub fn parse(line: [u8]) -> Command {
     ["look"] => :look
     ["say", _, ..] => :say(parse_speech(text["say".size..].trim()))
     ["leave"] => :leave
+    ["resume", room, key] => :resume(parse_name(room), key)
+    ["resume", ..] => refuse("Type resume ROOM KEY, as you were told when the game began.")
     ["species"] => :species
     ["help"] => :help
     ["quit"] => :quit

@@ -32,4 +32,4 @@ test "no line makes the parser panic" (verb: Verb, rest: List<u8>) {
   _ = parse(concat([verb.name, " ", rest])) catch _ {}
 }
 
-type Verb = join | bots | pick | land | say
+type Verb = join | bots | pick | land | say | resume

@@ -20,6 +20,7 @@ pub const help = """
     look                   show the route, the raft and your move again
     say WORDS              talk to the room; promises aren't binding
     leave                  give up your seat
+    resume ROOM KEY        take your seat again after being cut off
     species                list every creature, and what it eats
     help                   show this list
     quit                   disconnect

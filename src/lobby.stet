@@ -1,5 +1,6 @@
 // The state that all connections share. A change runs on a draft, so if it's refused or panics, the
 // state stays as it was and the other connections carry on.
+import codec
 import shared_state { SharedState, Table, Tx, Visitor }
 import ./command { Command, Name }
 import ./guide
@@ -35,7 +36,7 @@ pub fn Lobby.connect(edit self, edit tx: Tx) -> ClientId {
 
 pub fn Lobby.disconnect(edit self, edit tx: Tx, client: ClientId) {
   if @places.get(client) is some(name) {
-    @change_room(edit tx, name, (edit room) => room.leave(room.seat_of(client)))
+    @change_room(edit tx, name, (edit room) => room.cut_off(room.seat_of(client)))
     @places.remove(client)
   }
 
@@ -48,7 +49,8 @@ pub fn Lobby.obey(edit self, edit tx: Tx, client: ClientId, command: Command) {
     :join(name, player) => {
       @enter(client, name)
       if not @rooms.has(name) { @rooms.put(name, Room(name)) }
-      @change_room(edit tx, name, (edit room) => room.join(client, player))
+      key = codec.hex(Random.bytes(16))
+      @change_room(edit tx, name, (edit room) => room.join(client, player, key))
     }
     :bots(count) => @at_seat(edit tx, client, (edit room, _) => room.set_bots(count))
     :start => @at_seat(edit tx, client, (edit room, _) => room.start(n => Random.below(n)))
@@ -60,6 +62,7 @@ pub fn Lobby.obey(edit self, edit tx: Tx, client: ClientId, command: Command) {
       @places.remove(client)
       @mail.tell(edit tx, client, "You leave the room.")
     }
+    :resume(name, key) => @resume(edit tx, client, name, key)
     :species => @mail.tell(edit tx, client, guide.cards(Species.all))
     :help => @mail.tell(edit tx, client, guide.help)
     :quit => @mail.hang_up(edit tx, client, "Fair winds!")
@@ -81,6 +84,19 @@ fn Lobby.open_rooms(self) -> Text {
 fn Lobby.enter(edit self, client: ClientId, name: Name) {
   if @places.get(client) is some(current) { refuse("You're in {current}. Type leave first.") }
   @places.put(client, name)
+}
+
+// The old connection may be dead without the server knowing it yet, so the new one replaces it.
+fn Lobby.resume(edit self, edit tx: Tx, client: ClientId, name: Name, key: Str) {
+  seat = @rooms.get(name)?.seat_with_key(key)
+    else return @mail.hang_up(edit tx, client, "! No seat has that key. The game may be over.")
+  @enter(client, name)
+  if @rooms.at(name).client_at(seat) is some(replaced) {
+    @places.remove(replaced)
+    @mail.hang_up(edit tx, replaced, "Your seat was resumed on another connection.")
+  }
+
+  @change_room(edit tx, name, (edit room) => room.resume(seat, client))
 }
 
 // Lets a client act from its own seat, and no other.

@@ -42,6 +42,10 @@ fn simple_move(screen: Str) -> Text {
   "{if prompt.contains("pick") { "pick" } else { "land" }} {options(screen)[0]}"
 }
 
+fn resume_line(screen: Str) -> Text {
+  screen.lines().first_where(line => line.starts_with("  resume ")) else panic("{screen}")
+}
+
 test "a player is welcomed, is forgiven a typo, and can quit" with scenarios {
   with_server(() => {
     expect receive("ann").starts_with("~~~ Passengers on the Pumice ~~~\n")
@@ -177,5 +181,46 @@ test "a game goes on to its end when a player leaves, and the room can play agai
 
     _ = send("bo", "join tonga bo")
     expect send("bo", "start").contains("== Leg 1 of 4")
+  })
+}
+
+test "a player who is cut off comes back to the same hand" with scenarios {
+  with_server(() => {
+    screens = set_sail(["ann", "bo"])
+    expect resume_line(screens[0]) != resume_line(screens[1])
+    close("ann")
+    close("bo")
+
+    // The autopilot hasn't played on in the empty room.
+    back = send("phone", resume_line(screens[1]))
+    expect back.contains("bo is back.") and options(back) == options(screens[1])
+
+    // It does play for ann, now that bo would be kept waiting.
+    expect send("phone", simple_move(back)).contains("ann's #1 ")
+    expect send("ann", resume_line(screens[0])).contains("pick 2 of 5")
+  })
+}
+
+test "a key moves a seat to a new connection, and closes the old one" with scenarios {
+  with_server(() => {
+    screens = set_sail(["ann", "bo"])
+    expect send("ann", resume_line(screens[0])) == "! You're in tonga. Type leave first.\n"
+    line = "{resume_line(screens[0])}\n"
+    closed =
+      simulate(only: [], () => tasks.map_index(2, i => write_bytes("new{i}", line, 1s).is_closed()))
+    expect write_bytes("ann", "", 1s).is_closed()
+    expect closed.sorted() == [false, true]
+    expect receive("bo") == "ann is back.\nann is back.\n"
+  })
+}
+
+test "a wrong key, or the key of a seat that was given up, closes the connection" with scenarios {
+  with_server(() => {
+    screens = set_sail(["ann", "bo"])
+    _ = send("bo", "leave")
+    line = each("resume tonga 00", "resume fiji 00", resume_line(screens[1]))
+    reply = write_bytes("eve", "{line}\n", 1s)
+    expect reply.bytes().ends_with("! No seat has that key. The game may be over.\n")
+    expect reply.is_closed()
   })
 }

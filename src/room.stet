@@ -1,5 +1,6 @@
 // The players who sit together, and their game. A room uses no ports: it leaves what they should be
 // told in `notices`, for the lobby to deliver.
+import sha256
 import ./autopilot
 import ./board { Choice }
 import ./command { Name }
@@ -13,15 +14,17 @@ import ./voyage
 
 const max_players = 6
 
-// The autopilot plays for everyone who isn't here. A seat that's `gone` lasts until the game ends.
-type Presence = here(ClientId) | gone | bot
+// The autopilot plays for everyone who isn't here. A player who was cut off may come back, and
+// one who is `gone` may not. Both seats last until the game ends.
+type Presence = here(ClientId) | cut_off | gone | bot
 
-data Seat { name: Text, presence: Presence }
+// Whoever has the `key` can take the seat on a new connection.
+data Seat { name: Text, presence: Presence, key: Text? = none }
 
 fn Seat.client(self) -> ClientId? {
   match @presence {
     :here(client) => client
-    :gone | :bot => none
+    :cut_off | :gone | :bot => none
   }
 }
 
@@ -64,11 +67,11 @@ fn Room.refuse_if_under_way(self) {
   if @game is not none { refuse("A game is under way in {@name}.") }
 }
 
-pub fn Room.join(edit self, client: ClientId, name: Name) {
+pub fn Room.join(edit self, client: ClientId, name: Name, key: Str) {
   @refuse_if_under_way()
   if not @is_open() { refuse("That room is full.") }
   if @names().has(name) { refuse("Someone in that room has that name.") }
-  @seats.push(Seat { name, presence: :here(client) })
+  @seats.push(Seat { name, presence: :here(client), key })
   @tell_all("{name} joins. {@roster()}")
   @tell(@seats.size - 1, "Type start when everyone is here, or bots N to add computer players.")
 }
@@ -80,8 +83,26 @@ pub fn Room.leave(edit self, seat: Size) {
     return @tell_all("{name} leaves. {@roster()}")
   }
 
-  @seats[seat].presence = :gone
+  @seats[seat] = Seat { name, presence: :gone, key: none }
   @tell_all("{name} leaves, and the autopilot takes over.")
+}
+
+pub fn Room.cut_off(edit self, seat: Size) {
+  if @game is none { return @leave(seat) }
+  @seats[seat].presence = :cut_off
+  @tell_all("{@seats[seat].name} is cut off, and the autopilot takes over until they're back.")
+}
+
+pub fn Room.seat_with_key(self, key: Str) -> Size? {
+  @seats.find_where(seat => seat.key is some(own) and sha256.constant_time_eq(own, key))
+}
+
+pub fn Room.client_at(self, seat: Size) -> ClientId? { @seats[seat].client() }
+
+pub fn Room.resume(edit self, seat: Size, client: ClientId) {
+  @seats[seat].presence = :here(client)
+  @tell_all("{@seats[seat].name} is back.")
+  @look(seat)
 }
 
 // The brackets keep a player's words from passing for the server's.
@@ -106,6 +127,11 @@ pub fn Room.start(edit self, below: fn(Int) -> Int) {
   players =
     PlayerCount.of(@seats.size) else refuse("It takes two. Wait for a friend, or type bots 1.")
   game = Game(voyage.draw(players, below))
+  for seat in 0..@seats.size {
+    key = @seats[seat].key else continue
+    @tell(seat, "Off we drift! If you're cut off, reconnect and type:\n  resume {@name} {key}")
+  }
+
   @tell_all(screen.route(game.board, @names()))
   @begin_turn(game)
 }
