@@ -2,6 +2,7 @@
 // state stays as it was and the other connections carry on.
 import codec
 import shared_state { SharedState, Table, Tx, Visitor }
+import tasks
 import ./command { Command, Name }
 import ./guide
 import ./mail { ClientId, Mail }
@@ -9,12 +10,14 @@ import ./refusal { refuse }
 import ./room { Room }
 import ./species { Species }
 
+pub const max_rooms = 5_000
 const max_rooms_listed = 50
 
 pub shared port Shared = SharedState<Lobby>
 
 // `places` has the room of each client that's in one.
 pub type Lobby {
+  turn_limit: Duration,
   pub mail: Mail = Mail(),
   rooms: Table<Name, Room> = Table(),
   places: Table<ClientId, Name> = Table(),
@@ -26,7 +29,9 @@ fn Lobby.visit_tables(edit self, edit visitor: Visitor) {
   @places.visit(edit visitor)
 }
 
-pub fn new() -> SharedState<Lobby> { shared_state.new(Lobby {}, Lobby.visit_tables) }
+pub fn new(turn_limit: Duration) -> SharedState<Lobby> {
+  shared_state.new(Lobby { turn_limit }, Lobby.visit_tables)
+}
 
 pub fn Lobby.connect(edit self, edit tx: Tx) -> ClientId {
   client = @mail.open()
@@ -45,10 +50,10 @@ pub fn Lobby.disconnect(edit self, edit tx: Tx, client: ClientId) {
 
 pub fn Lobby.obey(edit self, edit tx: Tx, client: ClientId, command: Command) {
   match command {
-    :rooms => @mail.tell(edit tx, client, @open_rooms())
+    :rooms => @mail.tell(edit tx, client, @list_rooms())
     :join(name, player) => {
       @enter(client, name)
-      if not @rooms.has(name) { @rooms.put(name, Room(name)) }
+      if not @rooms.has(name) { @open_room(name) }
       key = codec.hex(Random.bytes(16))
       @change_room(edit tx, name, (edit room) => room.join(client, player, key))
     }
@@ -69,7 +74,7 @@ pub fn Lobby.obey(edit self, edit tx: Tx, client: ClientId, command: Command) {
   }
 }
 
-fn Lobby.open_rooms(self) -> Text {
+fn Lobby.list_rooms(self) -> Text {
   names = @rooms.keys_where((_, room) => room.is_open()).sorted()
   if names.is_empty() {
     return "No room is waiting for players. Join any name to open one."
@@ -79,6 +84,18 @@ fn Lobby.open_rooms(self) -> Text {
     .map(name => "  {name}: {@rooms.at(name).names().join(", ")}")
   if names.size > lines.size { lines.push("  and {names.size - lines.size} more") }
   "Waiting for players:\n{lines.join("\n")}"
+}
+
+// When there are too many rooms, the game that has been abandoned for longest makes way.
+fn Lobby.open_room(edit self, name: Name) {
+  if @rooms.size() >= max_rooms {
+    abandoned = @rooms.keys_where((_, room) => room.abandoned_at is not none)
+    oldest = abandoned.min_by(each => @rooms.at(each).abandoned_at else panic("it was abandoned"))
+      else refuse("The server has too many rooms. Try again later.")
+    @rooms.remove(oldest)
+  }
+
+  @rooms.put(name, Room(name, @turn_limit))
 }
 
 fn Lobby.enter(edit self, client: ClientId, name: Name) {
@@ -102,7 +119,11 @@ fn Lobby.resume(edit self, edit tx: Tx, client: ClientId, name: Name, key: Str) 
 // Lets a client act from its own seat, and no other.
 fn Lobby.at_seat<E>(edit self, edit tx: Tx, client: ClientId, act: fn(edit Room, Size) fails E) {
   name = @places.get(client) else refuse("Join a room first: join ROOM NAME")
-  @change_room(edit tx, name, (edit room) => act(edit room, room.seat_of(client)))
+  @change_room(edit tx, name, (edit room) => {
+    seat = room.seat_of(client)
+    room.wake(seat)
+    act(edit room, seat)
+  })
 }
 
 // Every change to a room goes through here, so that no turn is left ready to end, and no notice
@@ -110,7 +131,31 @@ fn Lobby.at_seat<E>(edit self, edit tx: Tx, client: ClientId, act: fn(edit Room,
 fn Lobby.change_room<E>(edit self, edit tx: Tx, name: Name, change: fn(edit Room) fails E) {
   edit room = @rooms.at_to_edit(name)
   change(edit room)
-  room.advance()
+  room.advance(Clock.monotonic())
   for notice in room.take_notices() { @mail.tell(edit tx, notice.client, notice.lines) }
   if room.is_deserted() { @rooms.remove(name) }
+}
+
+// Runs until the server stops. A panic in one room doesn't affect the others.
+pub fn keep_time() {
+  while tasks.sleep(1s) is :woke {
+    now = Clock.monotonic()
+    overdue =
+      shared_state.read(Shared, state => state.rooms.keys_where((_, room) => room.is_overdue(now)))
+    for name in overdue {
+      tasks.isolated(
+        () => shared_state.change(Shared, (state, tx) => state.time_out(edit tx, name, now))
+      ) catch why {
+        Log.line("a room's clock failed: {why}")
+      }
+    }
+  }
+}
+
+// The room may have moved on since it was found to be overdue.
+fn Lobby.time_out(edit self, edit tx: Tx, name: Name, now: MonotonicTime) {
+  found = @rooms.get(name) else return
+  if not found.is_overdue(now) { return }
+  if found.abandoned_at is not none { return @rooms.remove(name) }
+  @change_room(edit tx, name, (edit room) => room.stop_waiting())
 }

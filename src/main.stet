@@ -6,14 +6,17 @@ import server/listener
 import ./lobby { Shared }
 import ./talk
 
+type TurnLimit = Duration where 1s <= it <= 30m, "has to be from 1s to 30m"
+
 data Options is cli.Cli {
-  listen: net.Address,  // where players connect
+  listen: net.Address,         // where players connect
+  turn_limit: TurnLimit = 2m,  // how long one player may keep another waiting
 }
 
 // The exit code is 2 for a bad option, and 1 for any other failure.
 fn main() {
-  Options { listen: address } = cli.read<Options>("pumice")
-  with Shared = lobby.new() {
+  Options { listen: address, turn_limit } = cli.read<Options>("pumice")
+  with Shared = lobby.new(turn_limit) {
     has_listened = listener.serve(
       address.host,
       address.port,
@@ -21,6 +24,7 @@ fn main() {
       port => Console.line("listening on {address.line_with_port(port)}"),
       connection => talk.handle_connection(edit connection),
       talk.send_goodbye,
+      background: lobby.keep_time,
     )
     if not has_listened { tasks.quit(1) }
   }

@@ -1,7 +1,7 @@
 // These tests run the real main on a simulated network and clock, so a wait takes no time and a
 // race can be repeated.
 import tasks
-import server/scenarios { checkpoint, close, send_sigterm, write_bytes }
+import server/scenarios { checkpoint, close, send_sigterm, wait, write_bytes }
 
 fn with_server(scenario: fn()) {
   scenarios.run(main, settings: ["--listen", "127.0.0.1:8090"], scenario)
@@ -125,7 +125,7 @@ test "the others learn only that a player has chosen, until everyone has" with s
     before = send("bo", "look")
     expect send("ann", "pick {hand[0]} a")
       .starts_with("You pick the {hand[0]}, for piece a.\nWaiting for bo.")
-    expect receive("bo") == "ann has chosen.\n"
+    expect receive("bo") == "ann has chosen.\nYou have 120s to choose.\n"
     _ = send("ann", "pick {hand[5]} b")
     expect send("bo", "look") == before
 
@@ -222,5 +222,53 @@ test "a wrong key, or the key of a seat that was given up, closes the connection
     reply = write_bytes("eve", "{line}\n", 1s)
     expect reply.bytes().ends_with("! No seat has that key. The game may be over.\n")
     expect reply.is_closed()
+  })
+}
+
+test "a silent player holds up one turn for two minutes, and can come back" with scenarios {
+  with_server(() => {
+    screens = set_sail(["ann", "bo"])
+
+    // There's no clock until someone is waiting.
+    wait(10m)
+    expect receive("bo") == ""
+    _ = send("ann", simple_move(screens[0]))
+
+    // Talking doesn't buy more time.
+    wait(110s)
+    expect not send("bo", "say hmm").contains("Time's up")
+    wait(12s)
+    expect receive("bo").starts_with("Time's up.")
+    second = receive("ann")
+    expect second.contains("bo is out of time") and second.contains("pick 2 of 5")
+
+    third = send("ann", simple_move(second))
+    expect third.contains("pick 3 of 5")
+    expect send("bo", "look").contains("bo is back.")
+    expect send("ann", simple_move(third)).contains("Waiting for bo.")
+  })
+}
+
+test "the clock stops if the player who was waiting is cut off, and their choice stands"
+    with scenarios {
+  with_server(() => {
+    screens = set_sail(["ann", "bo"])
+    card = options(screens[0])[5]
+    _ = send("ann", "pick {card} a")
+    close("ann")
+    wait(5m)
+    expect not receive("bo").contains("Time's up")
+    expect send("bo", simple_move(screens[1])).contains("ann's #1 {card} boards a.")
+  })
+}
+
+test "an abandoned game is kept for half an hour" with scenarios {
+  with_server(() => {
+    screens = set_sail(["ann", "bo"])
+    close("ann")
+    close("bo")
+    minutes = each(29, 31)
+    wait(1m * minutes)
+    expect send("ann", resume_line(screens[0])).contains("ann is back.") == (minutes < 30)
   })
 }

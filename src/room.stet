@@ -14,25 +14,38 @@ import ./voyage
 
 const max_players = 6
 
-// The autopilot plays for everyone who isn't here. A player who was cut off may come back, and
-// one who is `gone` may not. Both seats last until the game ends.
-type Presence = here(ClientId) | cut_off | gone | bot
+// How long a game is kept once all of its players have been cut off.
+const abandonment_limit = 30m
+
+// The autopilot plays for everyone who isn't here. A player who ran out of time is `dozing`. One
+// who was cut off may come back, and one who is `gone` may not. Those seats last until the game
+// ends.
+type Presence = here(ClientId) | dozing(ClientId) | cut_off | gone | bot
 
 // Whoever has the `key` can take the seat on a new connection.
 data Seat { name: Text, presence: Presence, key: Text? = none }
 
 fn Seat.client(self) -> ClientId? {
   match @presence {
-    :here(client) => client
+    :here(client) | :dozing(client) => client
     :cut_off | :gone | :bot => none
   }
 }
 
 pub data Notice { client: ClientId, lines: Text }
 
-pub type Room { name: Name, seats: List<Seat> = [], game: Game? = none, notices: List<Notice> = [] }
+// A `deadline` is set while one player is waiting for another.
+pub type Room {
+  name: Name,
+  turn_limit: Duration,
+  seats: List<Seat> = [],
+  game: Game? = none,
+  deadline: MonotonicTime? = none,
+  pub readonly abandoned_at: MonotonicTime? = none,
+  notices: List<Notice> = [],
+}
 
-pub fn Room.new(take name: Name) -> Room { Room { name } }
+pub fn Room.new(take name: Name, turn_limit: Duration) -> Room { Room { name, turn_limit } }
 
 pub fn Room.take_notices(edit self) -> List<Notice> { @notices.take() }
 
@@ -171,11 +184,50 @@ fn Room.awaited(self) -> List<Size> {
   seats.filter(seat => @seats[seat].presence is :here(_) and not game.has_chosen(seat))
 }
 
-// Ends the turn if everyone who is here has chosen. The autopilot chooses for the others only now,
-// and never plays on in an empty room.
-pub fn Room.advance(edit self) {
-  if not @awaited().is_empty() or not @seats.any(seat => seat.presence is :here(_)) { return }
-  var game = @game.take() else return
+// Any command from a seat shows that its player is paying attention again.
+pub fn Room.wake(edit self, seat: Size) {
+  :dozing(client) = @seats[seat].presence else return
+  @seats[seat].presence = :here(client)
+  @tell_all("{@seats[seat].name} is back.")
+}
+
+pub fn Room.is_overdue(self, now: MonotonicTime) -> Bool {
+  (@deadline is some(deadline) and now >= deadline)
+    or (@abandoned_at is some(since) and now >= since + abandonment_limit)
+}
+
+// Stops waiting for the players who were holding things up.
+pub fn Room.stop_waiting(edit self) {
+  for seat in @awaited() {
+    @seats[seat].presence = :dozing(@seats[seat].client() else panic("an awaited player is here"))
+    @tell(seat, "Time's up. The autopilot plays for you until you're back. Type look to return.")
+    @tell_others(seat, "{@seats[seat].name} is out of time, and the autopilot takes over.")
+  }
+}
+
+// Ends the turn if everyone who is here has chosen, and starts the clock if only some have. While
+// nobody is waiting there's no clock, and the autopilot doesn't play on by itself.
+pub fn Room.advance(edit self, now: MonotonicTime) {
+  is_abandoned = @seats.all(seat => seat.client() is none)
+  @abandoned_at = if is_abandoned { @abandoned_at else now } else { none }
+
+  awaited = @awaited()
+  is_anyone_waiting =
+    @game is not none and @seats.count(seat => seat.presence is :here(_)) > awaited.size
+  if not is_anyone_waiting {
+    @deadline = none
+  } else if awaited.is_empty() {
+    @deadline = none
+    @end_turn()
+  } else if @deadline is none {
+    @deadline = now + @turn_limit
+    for seat in awaited { @tell(seat, "You have {@turn_limit} to choose.") }
+  }
+}
+
+// The autopilot chooses as late as it can, to give a missing player every chance to come back.
+fn Room.end_turn(edit self) {
+  var game = @game.take() else panic("only a game has turns")
   for seat in 0..@seats.size {
     if game.has_chosen(seat) { continue }
     game.choose(seat, autopilot.choose(game.view(seat))) catch _ {
