@@ -272,3 +272,24 @@ test "an abandoned game is kept for half an hour" with scenarios {
     expect send("ann", resume_line(screens[0])).contains("ann is back.") == (minutes < 30)
   })
 }
+
+test "a flood of talk is slowed, and none of it is lost" with scenarios {
+  with_server(() => {
+    gather(["ann", "bo"])
+    since = checkpoint()
+    _ = write_bytes("ann", "say spam\n".repeat(100), 1s)
+    var heard = ""
+    while heard.size < 100 * "<ann> spam\n".size { heard += receive("bo") }
+    expect heard == "<ann> spam\n".repeat(100)
+    elapsed_ms = checkpoint().at - since.at
+    expect elapsed_ms >= 6000
+  })
+}
+
+test "a line that's too long ends the connection" with scenarios {
+  with_server(() => {
+    _ = receive("ann")
+    reply = write_bytes("ann", "say {"a".repeat(600)}\n", 1s)
+    expect reply.bytes() == "That line is too long. Goodbye.\n" and reply.is_closed()
+  })
+}

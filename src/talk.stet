@@ -1,5 +1,6 @@
 // Handles one connection: it passes each line to the lobby, and sends whatever is in its outbox.
 import net
+import rate_limit
 import shared_state
 import tasks
 import server/listener
@@ -8,6 +9,9 @@ import ./lobby { Shared }
 import ./mail { ClientId }
 
 const max_line_size = 512
+
+// Faster lines are slowed down, so that nobody can flood another player's outbox and cut them off.
+const pace = rate_limit.BucketLimit { n: 10, per: 1s, burst: 40 }
 
 pub const options: listener.Options = listener.Options {
   idle_timeout: 1h,
@@ -26,6 +30,7 @@ fn disconnect(client: ClientId) {
 
 pub fn handle_connection(edit connection: listener.Connection) {
   session = Session { client: shared_state.change(Shared, (state, tx) => state.connect(edit tx)) }
+  var bucket = rate_limit.Bucket.full(pace, Clock.monotonic())
   loop {
     outbox = shared_state.change(Shared, (state, _) => state.mail.take_outbox(session.client))
     connection.send(outbox.text)
@@ -38,7 +43,15 @@ pub fn handle_connection(edit connection: listener.Connection) {
       () => shared_state.read(Shared, state => state.mail.has_output(session.client)),
     ) else continue
 
+    keep_pace(edit connection, edit bucket)
     if not line.trim().is_empty() { handle_line(session.client, line) }
+  }
+}
+
+fn keep_pace(edit connection: listener.Connection, edit bucket: rate_limit.Bucket) {
+  while bucket.try_take(pace, Clock.monotonic()) is :wait(delay) {
+    connection.flush()
+    if tasks.sleep(delay) is not :woke { fail listener.EndReason.aborted }
   }
 }
 
