@@ -20,6 +20,7 @@ pub type Command =
   | say(Text)
   | leave
   | resume(room: Name, key: Text)
+  | rules
   | species
   | help
   | quit
@@ -46,6 +47,7 @@ pub fn parse(line: [u8]) -> Command {
     ["leave"] => :leave
     ["resume", room, key] => :resume(parse_name(room), key)
     ["resume", ..] => refuse("Type resume ROOM KEY, as you were told when the game began.")
+    ["rules"] => :rules
     ["species"] => :species
     ["help"] => :help
     ["quit"] => :quit

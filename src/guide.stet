@@ -1,11 +1,13 @@
 // The fixed texts that teach the game.
 import unicode
+import ./island { favor_bonus }
 import ./species { Species }
+import ./voyage { picks_per_leg }
 
 pub const welcome = """
   ~~~ Passengers on the Pumice ~~~
   Draft sea creatures onto a drifting stone raft, and land them with what they eat.
-  Type join ROOM NAME to sit down, or help for the commands.
+  Type join ROOM NAME to sit down, rules to learn the game, or help.
   """
 
 pub const help = """
@@ -21,9 +23,37 @@ pub const help = """
     say WORDS              talk to the room; promises aren't binding
     leave                  give up your seat
     resume ROOM KEY        take your seat again after being cut off
+    rules                  explain the game
     species                list every creature, and what it eats
     help                   show this list
     quit                   disconnect
+  """
+
+pub const rules = """
+  The raft drifts past four islands. Score the most by settling colonies on them.
+
+  DRAFT. On the way to each island everyone is dealt a hand. Pick a card in
+  secret and pass the rest on, {picks_per_leg} times. The picks are revealed together and
+  board the raft, lowest score first. If you name no piece, or yours fills up,
+  your creature takes the piece with the most float that has room. If none has
+  room, it's washed away.
+
+  LAND. At the island, everyone secretly sends some of their own creatures
+  ashore, up to the space that the island allows each player. Later islands
+  allow more. Talk it over first if you like, but promises aren't binding.
+
+  SINK. Each piece then loses 1 float for each player in the game, and 1 for
+  each space still taken on it. At 0 it sinks, with everyone who is on it.
+
+  FEED. The island feeds, and so does the raft, each by itself and from the
+  bottom of the chain up. A creature needs its whole meal from survivors in the
+  same place, whoever owns them. The lowest numbers eat first, and take their
+  owner's food before a rival's. Each portion is eaten once, and being eaten
+  does no harm. A creature that goes short starves, and feeds nobody.
+
+  SCORE. Each colony that lasts on the island scores its points, {favor_bonus} more if the
+  island favors its species, and 1 for each of its portions that a rival eats.
+  Whoever is still on the raft after the last island scores nothing.
   """
 
 // A table with a row for each card. `tags` go in front of the rows, if there are any.

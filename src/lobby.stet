@@ -68,6 +68,7 @@ pub fn Lobby.obey(edit self, edit tx: Tx, client: ClientId, command: Command) {
       @mail.tell(edit tx, client, "You leave the room.")
     }
     :resume(name, key) => @resume(edit tx, client, name, key)
+    :rules => @mail.tell(edit tx, client, guide.rules)
     :species => @mail.tell(edit tx, client, guide.cards(Species.all))
     :help => @mail.tell(edit tx, client, guide.help)
     :quit => @mail.hang_up(edit tx, client, "Fair winds!")

@@ -58,9 +58,10 @@ test "a player is welcomed, is forgiven a typo, and can quit" with scenarios {
   })
 }
 
-test "anyone can list the species" with scenarios {
+test "anyone can read the rules and list the species" with scenarios {
   with_server(() => {
     _ = receive("ann")
+    expect send("ann", "rules").contains("pass the rest on, 5 times.")
     expect send("ann", "species").lines().size == 16
   })
 }
