@@ -60,8 +60,8 @@ pub const rules = """
 pub fn cards(cards: [Species], tags: [Text] = []) -> Text {
   var rows: List<List<Text>> = [["", "species", "space", "needs", "gives", "points"]]
   for at, card in cards {
-    needs = if card.is_plant() { "-" } else { "{card.appetite} {card.eats.name}" }
-    gives = if card.gives is some(food) { "{card.portions} {food.name}" } else { "-" }
+    needs = if card.is_plant() { "-" } else { card.eats.amount(card.appetite) }
+    gives = if card.gives is some(food) { food.amount(card.portions) } else { "-" }
     name = if tags.get(at) is some(tag) { "{tag} {card.name}" } else { "{card.name}" }
     rows.push(["", name, "{card.space}", needs, gives, "{card.points}"])
   }

@@ -94,7 +94,7 @@ fn players(board: Board, names: [Text]) -> Text {
 fn spare_food(board: Board) -> Text {
   survivors = food_chain.feed(board.raft.creatures()).survivors()
   spare = Food.all.filter(food => food_chain.surplus(survivors, food) > 0)
-  amounts = spare.map(food => "{food_chain.surplus(survivors, food)} {food.name}")
+  amounts = spare.map(food => food.amount(food_chain.surplus(survivors, food)))
   "Spare food: {if amounts.is_empty() { "none" } else { amounts.join(", ") }}"
 }
 

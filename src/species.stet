@@ -3,6 +3,12 @@
 // From the bottom of the food chain to the top. Plants live on light, which never runs out.
 pub type Food = light | plankton | weed | polyps | shellfish | crustaceans | fish
 
+pub fn Food.amount(self, portions: Int) -> Text {
+  "{portions} {if portions == 1 { @name.trim_suffix("s") } else { @name }}"
+}
+
+expect Food.polyps.amount(1) == "1 polyp" and Food.polyps.amount(2) == "2 polyps"
+
 // A creature needs `appetite` portions of what it `eats`, and while it lives it offers `portions`
 // of what it `gives`. `copies` is its number of cards in each leg's deck.
 pub table Species | space: Size | appetite: Size | eats: Food | portions: Size | gives: Food?
