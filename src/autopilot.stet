@@ -61,6 +61,8 @@ fn best_party(creatures: [Creature], stop: Stop) -> Party {
 // Tries every way to add candidates that fit and can be fed. Creatures of one species are next to
 // each other, and it makes no difference which of them is taken first.
 fn best_extension(party: Party, candidates: [Creature], stop: Stop) -> Party {
+  claim terminates
+
   var best = party
   for at, candidate in candidates {
     card = candidate.species
@@ -68,6 +70,7 @@ fn best_extension(party: Party, candidates: [Creature], stop: Stop) -> Party {
     if party.space + card.space > stop.shore_space { continue }
     if food_chain.surplus(party.members, card.eats) < card.appetite { continue }
 
+    // allow(deep-input): each level fills some of the shore, which has 8 space at most.
     found = best_extension((copy party).with_member(candidate, stop), candidates[at + 1..], stop)
     if found.points > best.points { best = found }
   }

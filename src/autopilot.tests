@@ -77,3 +77,11 @@ test "it nearly always beats a player who chooses at random" {
   wins = List.filled_by(50, seed => play(2, seed, 1).0.leaders()).count(leaders => leaders == [1])
   expect wins >= 45
 }
+
+test "it copes with the most creatures that a player can have, on the largest shore" {
+  creatures =
+    List.filled_by(20, at => Creature { number: at + 1, owner: 0, species: Species.all[at % 15] })
+  party = best_party(creatures, Stop { island: :cay, shore_space: 8 })
+  expect party.space == 8 and party.points >= 28
+  expect food_chain.feed(party.members.sorted_by(each => each.number)).starved() == []
+}

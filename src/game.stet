@@ -75,6 +75,13 @@ pub fn Game.reveal(edit self) -> Report? {
     @choices.all(choice => choice is none)
   }
 
+  // Whoever goes ashore was named by its own owner.
+  claim if result is some(:landfall(landfall)) {
+    every creature in landfall.landed {
+      (old @choices)[creature.owner] is some(:land(numbers)) and numbers.has(creature.number)
+    }
+  }
+
   if @choices.any(choice => choice is none) { return none }
   choices = replace(edit @choices, List.filled(@board.players, none)).filter_map(choice => choice)
   if @board.phase() is :drafting { return :picks(draft(edit @board, edit @hands, choices)) }

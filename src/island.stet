@@ -36,10 +36,15 @@ pub fn settle(island: Island, landed: [Creature]) -> Settlement {
 
   claim every colony in result.colonies { landed.has(colony.creature) }
 
+  // Everyone who is fed becomes a colony.
+  claim result.colonies.map(colony => colony.creature) == food_chain.feed(landed).survivors()
+
   meal = food_chain.feed(landed)
   var colonies = List<Colony>()
   for at, Diner { creature, is_fed, .. } in meal.diners {
     invariant every colony in colonies { landed.has(colony.creature) }
+    invariant colonies.map(colony => colony.creature)
+      == meal.diners[..at].filter(diner => diner.is_fed).map(diner => diner.creature)
     invariant every food: Food {
       colonies.sum(colony => colony.creature.species.surplus(food))
         == food_chain.left_over(meal.diners[..at], food)

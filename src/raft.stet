@@ -116,10 +116,15 @@ pub fn Raft.feed(edit self) -> List<Creature> {
   // Whoever is left aboard can live on what the others left aboard give.
   claim every food: Food { stock(@passengers, food) >= 0 }
 
+  // Everyone who is fed stays aboard.
+  claim @creatures() == food_chain.feed((old self).creatures()).survivors()
+
   meal = food_chain.feed(@creatures())
   var survivors = List<Passenger>()
   for at, passenger in @passengers {
     invariant every survivor in survivors { @passengers.has(survivor) }
+    invariant survivors.map(survivor => survivor.creature)
+      == meal.diners[..at].filter(diner => diner.is_fed).map(diner => diner.creature)
     invariant every piece: Piece {
       load_on(survivors, piece) <= load_on(@passengers[..at], piece)
     }
