@@ -1,0 +1,47 @@
+import random
+
+type Step = join | leave | cut_off | resume | bots | start | move | time_passes
+
+// Does what the lobby would for this client, unless the step makes no sense for it just now.
+fn Room.take_step(edit self, step: Step, client: ClientId, edit rng: random.Rng) {
+  name = "p{Int(client)}"
+  seated = @seats.find_where(seat => seat.client() == client)
+  if step is :time_passes { return }
+  seat = seated else {
+    if step is :join { @join(client, Name(name), name) }
+    if step is :resume and @seat_with_key(name) is some(own) { @resume(own, client) }
+    return
+  }
+
+  if step is :cut_off { return @cut_off(seat) }
+  @wake(seat)
+  match step {
+    :leave => @leave(seat)
+    :bots => @set_bots(rng.below(6))
+    :start => @start(n => rng.below(n))
+    :move => if @game is some(game) { @choose(seat, autopilot.choose(game.view(seat))) }
+    :join | :resume | :cut_off | :time_passes => @look(seat)
+  }
+}
+
+test "however players come and go, nobody is left waiting without a clock" (seed: Int) {
+  var rng = random.new(seed), room = Room("tonga", 2m), now = Clock.monotonic()
+  for _ in 0..300 {
+    // Half of the steps are moves, so that games get to their end.
+    step: Step = if rng.chance(0.5) { :move } else { Step.all[rng.below(Step.all.size)] }
+    room.take_step(step, ClientId(rng.below(3)), edit rng) catch _ {}
+    if step is :time_passes { now += 2m }
+    if room.is_overdue(now) { room.stop_waiting() }
+    room.advance(now)
+    _ = room.take_notices()
+    if room.is_deserted() { room = Room("tonga", 2m) }
+
+    game = room.game else continue
+    expect game.board.players == room.seats.size
+    for at, seat in room.seats {
+      if seat.presence is :here(_) and game.has_chosen(at) {
+        expect room.deadline is some(deadline) and now < deadline <= now + 2m
+      }
+    }
+  }
+}
