@@ -18,3 +18,22 @@ SPEC.md is a brief, so the species, the numbers and the commands are ours. These
 5. No piece of the raft and no shore takes more than it has space for.
 6. Only I can send my creatures ashore, and I score only for colonies that last.
 7. Nobody can hold up my game for good by leaving or falling silent.
+
+## Other rules
+
+The game's own rules are the text that the `rules` command prints, in src/guide.stet.
+
+- Each leg is dealt from a whole deck. A hand has two plants and four animals, and its last card is dropped.
+- Hands pass to the next seat on legs 1 and 3, and to the previous one on legs 2 and 4.
+- Players who are tied on score take turns to board first. Those who are tied at the end share the win.
+- Creatures starve only at an island, so an animal may be drafted before its food.
+- A colony is scored once. Nothing happens to an island after the raft has passed it.
+- A choice can be changed until the reveal, and it stands if its player is then cut off.
+- Anyone in a room may set its bots or start its game. Nobody can join a game that's under way, or watch one.
+- After a game the room stays together for another, without those who left or were cut off.
+- The turn clock runs only while a player who is connected has chosen and is waiting. A player who runs out of time isn't waited for again until they act in the room, as with `look`.
+- The autopilot sees only what its seat would, and never moves unless a player is waiting.
+- `leave` gives up a seat for good. After `quit` or a lost connection, the key that's shown at the start of the game resumes it, and closes any older connection to that seat. A wrong key closes the connection.
+- A game whose players have all been cut off is kept for 30 minutes. The server holds 5,000 rooms, and when it's full the game that has been abandoned for longest makes way.
+- Names of rooms and players are up to 12 letters and digits, and are put in lower case. `rooms` lists the first 50.
+- After a burst of 40 lines, a connection is slowed to 10 a second. It's closed after a line of over 512 bytes, an hour of silence, or falling 64 KB behind.
