@@ -64,8 +64,10 @@ pub fn Raft.creatures(self) -> List<Creature> { @passengers.map(passenger => pas
 // Returns none if there's no room anywhere.
 pub fn Raft.board(edit self, creature: Creature, wanted: Piece?) -> Piece? {
   // It's washed away only if no piece has room for it.
-  claim (result is none)
-    == every piece: Piece { not (old self).has_room(piece, creature.species.space) }
+  claim (result is none) == every piece: Piece {
+    (old @water)[Int(piece)] >= piece.float * @players
+      or load_on(old @passengers, piece) + creature.species.space > piece.space * @players
+  }
 
   space = creature.species.space
   piece = if wanted is some(choice) and @has_room(choice, space) {
