@@ -29,11 +29,44 @@ pub type Meal { pub readonly diners: List<Diner>, pub readonly bites: List<Bite>
   // Counted another way, the survivors never eat more of a food than the survivors give.
   claim every food: Food { left_over(@diners, food) == spare(@diners, food) }
 
+  // The bites are in the order that they were taken: from the bottom of the chain, eldest first.
+  claim every later, bite in @bites {
+    every earlier in 0..later { not eats_before(@diners, bite.eater, @bites[earlier].eater) }
+  }
+
+  // Each is taken from the eater's first choice among the hosts that still had a portion.
+  claim every at, bite in @bites { is_first_choice(@diners, @bites[..at], bite) }
+
 spec fn is_right_food(diners: [Diner], bite: Bite) -> Bool {
   bite.eater < diners.size
     and bite.host < diners.size
     and diners[bite.host].is_fed
     and diners[bite.host].creature.species.gives == diners[bite.eater].creature.species.eats
+}
+
+spec fn eats_before(diners: [Diner], one: Size, other: Size) -> Bool {
+  if one >= diners.size or other >= diners.size { return false }
+  level = Int(diners[one].creature.species.eats)
+  other_level = Int(diners[other].creature.species.eats)
+  level < other_level or (level == other_level and one < other)
+}
+
+// An eater prefers its owner's food to a rival's, and otherwise the elder host.
+spec fn is_first_choice(diners: [Diner], earlier: [Bite], bite: Bite) -> Bool {
+  if bite.eater >= diners.size or bite.host >= diners.size { return false }
+  eater = diners[bite.eater].creature
+  is_own = diners[bite.host].creature.owner == eater.owner
+  every at, other in diners {
+    is_preferred = if (other.creature.owner == eater.owner) == is_own {
+      at < bite.host
+    } else {
+      not is_own
+    }
+
+    if is_preferred and other.is_fed and other.creature.species.gives == eater.species.eats {
+      earlier.count(each => each.host == at) == other.creature.species.portions
+    }
+  }
 }
 
 // What the survivors give of a food, less what they need of it.
@@ -84,6 +117,10 @@ spec fn has_served(diners: [Diner], creatures: [Creature], level: Int, next: Int
 // Feeds one creature, if there's enough for it.
 fn Meal.serve(edit self, at: Size) {
   proved require at < @diners.size and not @diners[at].is_fed
+  proved require every other, diner in @diners {
+    if diner.is_fed { eats_before(@diners, other, at) }
+  }
+
   claim @diners.size == (old @diners).size
   claim every other, diner in @diners {
     diner.creature == (old @diners)[other].creature
@@ -118,6 +155,12 @@ fn Meal.serve(edit self, at: Size) {
     }
 
     invariant every bite in @bites { is_right_food(@diners, bite) }
+    invariant every bite in @bites { not eats_before(@diners, at, bite.eater) }
+    invariant every later, bite in @bites {
+      every earlier in 0..later { not eats_before(@diners, bite.eater, @bites[earlier].eater) }
+    }
+
+    invariant every taken, bite in @bites { is_first_choice(@diners, @bites[..taken], bite) }
     invariant every food: Food {
       left_over(@diners, food) == left_over(old @diners, food)
         and spare(@diners, food)
