@@ -81,6 +81,27 @@ spec fn has_no_complaint(diners: [Diner], diner: Diner) -> Bool {
   diner.is_fed or left_over(diners, diner.creature.species.eats) < diner.creature.species.appetite
 }
 
+// What these creatures give of a food, less what they need of it.
+pub spec fn stock(creatures: [Creature], food: Food) -> Int {
+  creatures.sum(creature => creature.species.surplus(food))
+}
+
+// The food rules, as a player would check them once a place has fed. Each creature that was
+// `present` has either survived or starved, the survivors can live on what the survivors give, and
+// what's left over wouldn't feed any of the starved.
+pub spec fn has_fed(present: [Creature], survivors: [Creature], starved: [Creature]) -> Bool {
+  is_split(present, survivors, starved)
+    and every food: Food { stock(survivors, food) >= 0 }
+    and every each in starved { stock(survivors, each.species.eats) < each.species.appetite }
+}
+
+// Each of `all` is in just one of the two groups, and nobody else is in either.
+pub spec fn is_split(all: [Creature], one: [Creature], other: [Creature]) -> Bool {
+  every creature: Creature {
+    all.count_of(creature) == one.count_of(creature) + other.count_of(creature)
+  }
+}
+
 // Feeds the chain from the bottom up, so a creature that starves is never anyone's food. Among
 // those that want the same food, the earlier in the list eats first.
 pub fn feed(creatures: [Creature]) -> Meal {
@@ -89,6 +110,7 @@ pub fn feed(creatures: [Creature]) -> Meal {
 
   // Nobody starves while enough of its food is left over.
   claim every diner in result.diners { has_no_complaint(result.diners, diner) }
+  claim has_fed(creatures, result.survivors(), result.starved())
 
   var meal = Meal { diners: creatures.map(creature => Diner { creature }) }
   for level in 0..Food.all.size {
@@ -101,7 +123,19 @@ pub fn feed(creatures: [Creature]) -> Meal {
     }
   }
 
+  proof sorts_out(meal.diners)
+  prove meal.diners.map(diner => diner.creature) == creatures
   meal
+}
+
+// Relates the lists of survivors and of the starved to the diners that they're made from.
+proof fn sorts_out(diners: [Diner]) {
+  spec fed = diners.filter(diner => diner.is_fed).map(diner => diner.creature)
+  spec starved = diners.filter(diner => not diner.is_fed).map(diner => diner.creature)
+  claim is_split(diners.map(diner => diner.creature), fed, starved)
+  claim every food: Food { stock(fed, food) == left_over(diners, food) }
+
+  if diners.size > 0 { sorts_out(diners[..diners.size - 1]) }
 }
 
 // Those below `level` have had their turn, and so have those on it that come before `next`.

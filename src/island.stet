@@ -38,6 +38,7 @@ pub fn settle(island: Island, landed: [Creature]) -> Settlement {
 
   // Everyone who is fed becomes a colony.
   claim result.colonies.map(colony => colony.creature) == food_chain.feed(landed).survivors()
+  claim food_chain.has_fed(landed, result.colonies.map(colony => colony.creature), result.starved)
 
   meal = food_chain.feed(landed)
   var colonies = List<Colony>()

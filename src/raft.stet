@@ -120,6 +120,7 @@ pub fn Raft.feed(edit self) -> List<Creature> {
 
   // Everyone who is fed stays aboard.
   claim @creatures() == food_chain.feed((old self).creatures()).survivors()
+  claim food_chain.has_fed((old self).creatures(), @creatures(), result)
 
   meal = food_chain.feed(@creatures())
   var survivors = List<Passenger>()
