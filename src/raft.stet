@@ -69,6 +69,13 @@ pub fn Raft.board(edit self, creature: Creature, wanted: Piece?) -> Piece? {
       or load_on(old @passengers, piece) + creature.species.space > piece.space * @players
   }
 
+  // Nobody else comes, goes or moves.
+  claim if result is some(piece) {
+    @passengers == old @passengers + [Passenger { creature, piece }]
+  } else {
+    @passengers == old @passengers
+  }
+
   space = creature.species.space
   piece = if wanted is some(choice) and @has_room(choice, space) {
     choice
@@ -83,14 +90,24 @@ pub fn Raft.board(edit self, creature: Creature, wanted: Piece?) -> Piece? {
 // Takes off the creatures that their owners have named, and returns them with the eldest first.
 // `parties` has a list of creatures' numbers for each seat.
 pub fn Raft.disembark(edit self, parties: [List<Int>]) -> List<Creature> {
-  claim result == (old self).creatures().filter(creature => is_sent(creature, parties))
+  claim result == (old self).creatures().filter(creature => is_named(creature, parties))
+  claim @passengers == staying(old @passengers, parties)
 
   leaving = @creatures().filter(creature => is_sent(creature, parties))
   @passengers.retain(passenger => not is_sent(passenger.creature, parties))
   leaving
 }
 
-pub fn is_sent(creature: Creature, parties: [List<Int>]) -> Bool {
+// Says the same as `is_sent`, so that a slip in that can't change the claims too.
+pub spec fn is_named(creature: Creature, parties: [List<Int>]) -> Bool {
+  creature.owner < parties.size and parties[creature.owner].has(creature.number)
+}
+
+pub spec fn staying(passengers: [Passenger], parties: [List<Int>]) -> [Passenger] {
+  passengers.filter(passenger => not is_named(passenger.creature, parties))
+}
+
+fn is_sent(creature: Creature, parties: [List<Int>]) -> Bool {
   parties.get(creature.owner) is some(party) and party.has(creature.number)
 }
 
@@ -98,8 +115,31 @@ pub data Sinking { piece: Piece, drowned: List<Creature> }
 
 // Every piece takes on water, and those that are waterlogged sink with whoever is on them.
 pub fn Raft.soak(edit self) -> List<Sinking> {
+  claim has_soaked(old self, old @passengers, result, self)
+  claim @passengers == (old @passengers).filter(passenger => @is_afloat(passenger.piece))
+
   var sinkings = List<Sinking>()
-  for piece in @pieces_afloat() {
+  afloat = @pieces_afloat()
+  for at, piece in afloat {
+    invariant every each: Piece {
+      @water[Int(each)]
+        == (old @water)[Int(each)]
+          + if afloat[..at].has(each) { @players + load_on(old @passengers, each) } else { 0 }
+    }
+
+    invariant @passengers == above_water(old @passengers, @water, @players)
+    invariant every each: Piece {
+      sinkings.count(sinking => sinking.piece == each)
+        == if afloat[..at].has(each) and @water[Int(each)] >= each.float * @players { 1 } else { 0 }
+    }
+
+    invariant every sinking in sinkings {
+      sinking.drowned == riders(old @passengers, sinking.piece)
+    }
+
+    prove not afloat[..at].has(piece)
+    prove load_on(@passengers, piece) == load_on(old @passengers, piece)
+    spec water = @water
     soaking = @soaking(piece)
     if soaking >= @float(piece) {
       aboard = @passengers.filter(passenger => passenger.piece == piece)
@@ -108,9 +148,31 @@ pub fn Raft.soak(edit self) -> List<Sinking> {
     }
 
     @water[Int(piece)] += soaking
+    proof soaking_one(old @passengers, water, @water, @players, piece)
   }
 
   sinkings
+}
+
+// Each piece has lost 1 float for each player, and 1 for each space that those `aboard` take on it.
+// Each one that has gone down is reported once, with all who were on it.
+pub spec fn has_soaked(
+  before: Raft,
+  aboard: [Passenger],
+  sinkings: [Sinking],
+  after: Raft,
+) -> Bool {
+  every piece: Piece {
+    load = aboard.sum(each => if each.piece == piece { each.creature.species.space } else { 0 })
+    has_sunk = before.float(piece) > 0 and after.float(piece) <= 0
+    after.float(piece)
+        == before.float(piece) - (if before.float(piece) > 0 { before.players + load } else { 0 })
+      and sinkings.count(sinking => sinking.piece == piece) == if has_sunk { 1 } else { 0 }
+  } and every sinking in sinkings { sinking.drowned == riders(aboard, sinking.piece) }
+}
+
+spec fn riders(passengers: [Passenger], piece: Piece) -> [Creature] {
+  passengers.filter(passenger => passenger.piece == piece).map(passenger => passenger.creature)
 }
 
 // Works through the food chain, which spans all the pieces. Removes and returns those who starve.
@@ -145,4 +207,33 @@ pub fn Raft.feed(edit self) -> List<Creature> {
 
 spec fn stock(passengers: [Passenger], food: Food) -> Int {
   passengers.sum(passenger => passenger.creature.species.surplus(food))
+}
+
+spec fn above_water(passengers: [Passenger], water: [Size; 5], players: Int) -> [Passenger] {
+  passengers.filter(each => water[Int(each.piece)] < each.piece.float * players)
+}
+
+// Water in one piece makes no difference to those on the others.
+proof fn soaking_one(
+  all: [Passenger],
+  before: [Size; 5],
+  after: [Size; 5],
+  players: Int,
+  piece: Piece,
+) {
+  require before[Int(piece)] < piece.float * players
+  require every other: Piece { other == piece or after[Int(other)] == before[Int(other)] }
+
+  spec dry = above_water(all, before, players)
+  claim dry.filter(each => each.piece == piece) == all.filter(each => each.piece == piece)
+  claim above_water(all, after, players)
+    == if after[Int(piece)] < piece.float * players {
+      dry
+    } else {
+      dry.filter(each => each.piece != piece)
+    }
+
+  if all.size > 0 {
+    soaking_one(all[..all.size - 1], before, after, players, piece)
+  }
 }
