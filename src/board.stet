@@ -1,7 +1,7 @@
 // The part of a game that's in plain sight, and what one player can see beyond that.
 import ./food_chain { Creature }
 import ./island { Settlement }
-import ./raft { Piece, PlayerCount, Raft, Sinking }
+import ./raft { Passenger, Piece, PlayerCount, Raft, Sinking }
 import ./species { Species }
 import ./voyage { Hand, Stop, picks_per_leg }
 
@@ -115,12 +115,60 @@ pub data Landfall {
   starved_aboard: List<Creature> = [],
 }
 
+// All that a landfall has to do, given each seat's landing party.
+pub spec fn is_landfall(
+  before: Board,
+  parties: [List<Int>],
+  landfall: Landfall,
+  after: Board,
+) -> Bool {
+  landfall.landed == before.raft.creatures().filter(creature => raft.is_named(creature, parties))
+    and has_settled(before, landfall, after)
+    and has_drifted_on(before, raft.staying(before.raft.passengers, parties), landfall, after)
+}
+
+// The next island has fed just those who landed, and the earlier ones are as they were.
+spec fn has_settled(before: Board, landfall: Landfall, after: Board) -> Bool {
+  settlement = landfall.settlement
+  stop = before.route.get(before.settlements.size) else return false
+  settlement.island == stop.island
+    and food_chain.has_fed(
+      landfall.landed,
+      settlement.colonies.map(colony => colony.creature),
+      settlement.starved,
+    )
+    and after.settlements == before.settlements + [settlement]
+}
+
+// The raft has soaked with just those who `stayed`, and has then fed just those who didn't go down.
+spec fn has_drifted_on(
+  before: Board,
+  stayed: [Passenger],
+  landfall: Landfall,
+  after: Board,
+) -> Bool {
+  if after.settlements.size == before.route.size {
+    return after.raft.passengers == stayed
+      and landfall.sinkings == []
+      and landfall.starved_aboard == []
+  }
+
+  afloat = stayed.filter(each => after.raft.is_afloat(each.piece)).map(each => each.creature)
+  raft.has_soaked(before.raft, stayed, landfall.sinkings, after.raft)
+    and food_chain.has_fed(afloat, after.raft.creatures(), landfall.starved_aboard)
+}
+
 // The parties go ashore, waterlogged pieces sink, and then both places feed. After the last island
 // the raft no longer matters.
 pub fn Board.make_landfall(edit self, parties: [List<Int>]) -> Landfall {
   proved require parties.size == @players
   proved require @leg() < @route.size
   proved require every seat, party in parties { @party_space(seat, party) <= @stop().shore_space }
+
+  claim is_landfall(old self, parties, result, self)
+
+  // Nobody can land twice, or be food in both places.
+  claim every creature in result.landed { not @raft.creatures().has(creature) }
 
   // Only its owner can send a creature ashore, and nobody takes more than their share of the shore.
   claim every creature in result.landed {
@@ -135,11 +183,19 @@ pub fn Board.make_landfall(edit self, parties: [List<Int>]) -> Landfall {
   landed = @raft.disembark(parties)
   var landfall = Landfall { landed, settlement: island.settle(@stop().island, landed) }
   if not @is_last_leg() {
+    spec stayed = @raft.passengers
     landfall.sinkings = @raft.soak()
+    prove raft.has_soaked(old @raft, stayed, landfall.sinkings, @raft)
+    spec soaked = @raft
     landfall.starved_aboard = @raft.feed()
+    prove raft.has_soaked(old @raft, stayed, landfall.sinkings, @raft)
+    prove soaked.passengers == stayed.filter(each => @raft.is_afloat(each.piece))
   }
 
+  prove every each in @raft.passengers { not raft.is_named(each.creature, parties) }
   @settlements.push(landfall.settlement)
   @picks = 0
+  prove has_settled(old self, landfall, self)
+  prove has_drifted_on(old self, raft.staying((old @raft).passengers, parties), landfall, self)
   landfall
 }

@@ -75,20 +75,33 @@ pub fn Game.reveal(edit self) -> Report? {
     @choices.all(choice => choice is none)
   }
 
-  // Whoever goes ashore was named by its own owner.
+  // Whoever goes ashore was named by its own owner, and is no longer on the raft.
   claim if result is some(:landfall(landfall)) {
     every creature in landfall.landed {
-      (old @choices)[creature.owner] is some(:land(numbers)) and numbers.has(creature.number)
+      (old @choices)[creature.owner] is some(:land(numbers))
+        and numbers.has(creature.number)
+        and not @board.raft.creatures().has(creature)
     }
+  }
+
+  // The landfall is the one for the parties that were chosen.
+  claim if result is some(:landfall(landfall)) {
+    board.is_landfall(old @board, (old @choices).map(noted => named_in(noted)), landfall, @board)
   }
 
   if @choices.any(choice => choice is none) { return none }
   choices = replace(edit @choices, List.filled(@board.players, none)).filter_map(choice => choice)
   if @board.phase() is :drafting { return :picks(draft(edit @board, edit @hands, choices)) }
 
-  landfall = @board.make_landfall(choices.map(party_of))
+  parties = choices.map(party_of)
+  prove parties == (old @choices).map(noted => named_in(noted))
+  landfall = @board.make_landfall(parties)
   if @board.phase() is :drafting { @hands = @deals[@board.leg()] }
   :landfall(landfall)
+}
+
+spec fn named_in(noted: Choice?) -> List<Int> {
+  if noted is some(:land(numbers)) { numbers } else { [] }
 }
 
 fn party_of(choice: Choice) -> List<Int> {

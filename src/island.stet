@@ -29,6 +29,8 @@ pub data Settlement { island: Island, colonies: List<Colony>, starved: List<Crea
 
 // Works through the food chain among those who have landed, who are listed with the eldest first.
 pub fn settle(island: Island, landed: [Creature]) -> Settlement {
+  claim result.island == island
+
   // The colonies can live on what the colonies give, and each one has landed here.
   claim every food: Food {
     result.colonies.sum(colony => colony.creature.species.surplus(food)) >= 0

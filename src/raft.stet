@@ -184,6 +184,9 @@ pub fn Raft.feed(edit self) -> List<Creature> {
   claim @creatures() == food_chain.feed((old self).creatures()).survivors()
   claim food_chain.has_fed((old self).creatures(), @creatures(), result)
 
+  // Nobody moves to another piece.
+  claim every passenger in @passengers { (old @passengers).has(passenger) }
+
   meal = food_chain.feed(@creatures())
   var survivors = List<Passenger>()
   for at, passenger in @passengers {
