@@ -53,8 +53,12 @@ pub fn Board.party_space(self, seat: Size, numbers: [Int]) -> Int {
 // The seats in the order that their next picks will board. The lowest score goes first, and those
 // who are tied take turns.
 pub fn Board.boarding_order(self) -> List<Size> {
+  claim result.size == @players and every seat in result { seat < @players }
+  claim every seat in 0..@players { result.count_of(seat) == 1 }
+
   first = @leg() * picks_per_leg + @picks
   in_turn: List<Size> = List.filled_by(@players, place => (first + place) % @players)
+  prove every seat in 0..@players { in_turn.count_of(seat) == 1 } by { cases @players }
   in_turn.sorted_by(seat => @score(seat))
 }
 

@@ -1,7 +1,7 @@
 // One game, with its secrets: the hands, the deals to come, and the choices that aren't revealed
 // yet. Other modules can learn of them only through a player's own View.
 import ./board { Board, Boarding, Choice, Landfall, Objection, View }
-import ./raft { Raft }
+import ./raft { Passenger, Raft }
 import ./voyage { Hand, Voyage }
 
 pub type Game {
@@ -75,6 +75,14 @@ pub fn Game.reveal(edit self) -> Report? {
     @choices.all(choice => choice is none)
   }
 
+  claim if result is some(report) { (report is :picks(_)) == ((old @board).phase() is :drafting) }
+
+  // The picks that are revealed are the ones that were chosen, and they're what boards the raft.
+  claim if result is some(:picks(boardings)) {
+    are_chosen(boardings, (old @choices).filter_map(choice => choice))
+      and has_boarded(old @board, boardings, @board)
+  }
+
   // Whoever goes ashore was named by its own owner, and is no longer on the raft.
   claim if result is some(:landfall(landfall)) {
     every creature in landfall.landed {
@@ -100,6 +108,35 @@ pub fn Game.reveal(edit self) -> Report? {
   :landfall(landfall)
 }
 
+// There's one boarding for each seat, with the card and the piece that it chose.
+spec fn are_chosen(boardings: [Boarding], choices: [Choice]) -> Bool {
+  every seat in 0..choices.size { boardings.count(each => each.creature.owner == seat) == 1 }
+    and every each in boardings { is_chosen(each, choices) }
+}
+
+spec fn is_chosen(boarding: Boarding, choices: [Choice]) -> Bool {
+  choices.get(boarding.creature.owner) is some(:pick(card, wanted))
+    and boarding.creature.species == card
+    and boarding.wanted == wanted
+}
+
+// The newcomers have the next numbers, and those that found a piece are on it. Nobody else has come
+// or gone, and nothing has been scored.
+spec fn has_boarded(before: Board, boardings: [Boarding], after: Board) -> Bool {
+  after.raft.passengers == before.raft.passengers + boardings.flat_map(each => as_passenger(each))
+    and every at, each in boardings { each.creature.number == before.boarded + at + 1 }
+    and after.boarded == before.boarded + boardings.size
+    and after.settlements == before.settlements
+}
+
+spec fn as_passenger(boarding: Boarding) -> List<Passenger> {
+  if boarding.piece is some(piece) {
+    [Passenger { creature: boarding.creature, piece }]
+  } else {
+    []
+  }
+}
+
 spec fn named_in(noted: Choice?) -> List<Int> {
   if noted is some(:land(numbers)) { numbers } else { [] }
 }
@@ -111,8 +148,22 @@ fn party_of(choice: Choice) -> List<Int> {
 
 // Boards each player's pick, and passes the hands on.
 fn draft(edit board: Board, edit hands: List<Hand>, choices: [Choice]) -> List<Boarding> {
+  proved require choices.size == board.players
+  claim hands.size == board.players and board.players == (old board).players
+  claim are_chosen(result, choices)
+  claim has_boarded(old board, result, board)
+
   var boardings = List<Boarding>(), passed = List.filled(board.players, Hand())
-  for seat in board.boarding_order() {
+  order = board.boarding_order()
+  for at, seat in order {
+    invariant passed.size == board.players
+    invariant has_boarded(old board, boardings, board)
+    invariant every owner in 0..choices.size {
+      boardings.count(each => each.creature.owner == owner) == order[..at].count_of(owner)
+    }
+
+    invariant every each in boardings { is_chosen(each, choices) }
+
     :pick(card, wanted) = choices[seat] else panic("nobody can land during a draft")
     boardings.push(board.take_aboard(seat, card, wanted))
 
