@@ -31,7 +31,12 @@ pub fn Board.stop(self) -> Stop { @route[@leg()] }
 
 pub fn Board.is_last_leg(self) -> Bool { @leg() == @route.size - 1 }
 
-pub fn Board.score(self, seat: Size) -> Int { @settlements.sum(each => each.score(seat)) }
+pub fn Board.score(self, seat: Size) -> Int {
+  // Only a player's own colonies count, and never a creature that starved or is still aboard.
+  claim result == @settlements.sum(each => island.total(each.colonies, seat))
+
+  @settlements.sum(each => each.score(seat))
+}
 
 // The seats with the highest score, who share the win if there are several.
 pub fn Board.leaders(self) -> List<Size> {
@@ -171,6 +176,11 @@ pub fn Board.make_landfall(edit self, parties: [List<Int>]) -> Landfall {
 
   claim is_landfall(old self, parties, result, self)
 
+  claim every seat: Size {
+    island.total(result.settlement.colonies, seat)
+      == island.earned(result.settlement.island, food_chain.feed(result.landed), seat)
+  }
+
   // Nobody can land twice, or be food in both places.
   claim every creature in result.landed { not @raft.creatures().has(creature) }
 
@@ -185,6 +195,11 @@ pub fn Board.make_landfall(edit self, parties: [List<Int>]) -> Landfall {
   }
 
   landed = @raft.disembark(parties)
+  prove every seat in 0..parties.size {
+    landed.sum(creature => if creature.owner == seat { creature.species.space } else { 0 })
+      <= (old self).stop().shore_space
+  }
+
   var landfall = Landfall { landed, settlement: island.settle(@stop().island, landed) }
   if not @is_last_leg() {
     spec stayed = @raft.passengers

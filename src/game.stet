@@ -1,6 +1,8 @@
 // One game, with its secrets: the hands, the deals to come, and the choices that aren't revealed
 // yet. Other modules can learn of them only through a player's own View.
 import ./board { Board, Boarding, Choice, Landfall, Objection, View }
+import ./food_chain
+import ./island
 import ./raft { Passenger, Raft }
 import ./voyage { Hand, Voyage }
 
@@ -95,6 +97,14 @@ pub fn Game.reveal(edit self) -> Report? {
   // The landfall is the one for the parties that were chosen.
   claim if result is some(:landfall(landfall)) {
     board.is_landfall(old @board, (old @choices).map(noted => named_in(noted)), landfall, @board)
+  }
+
+  // A player's new colonies are worth just what the rules give for the meal of those who landed.
+  claim if result is some(:landfall(Landfall { landed, settlement, .. })) {
+    every seat: Size {
+      island.total(settlement.colonies, seat)
+        == island.earned(settlement.island, food_chain.feed(landed), seat)
+    }
   }
 
   if @choices.any(choice => choice is none) { return none }

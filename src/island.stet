@@ -1,5 +1,5 @@
 // The islands, and how the colonies on them are scored.
-import ./food_chain { Creature, Diner, Meal }
+import ./food_chain { Bite, Creature, Diner, Meal }
 import ./species { Food, Species }
 
 pub const favor_bonus = 3
@@ -27,6 +27,29 @@ pub fn Colony.score(self) -> Int { @points + @shared }
 
 pub data Settlement { island: Island, colonies: List<Colony>, starved: List<Creature> }
 
+// What the rules give a seat for an island's meal: the points of its creatures that were fed, and
+// one for each of its portions that a rival ate. A Meal's claims say whose portions those are, and
+// that only survivors eat or are eaten from.
+pub spec fn earned(island: Island, meal: Meal, seat: Size) -> Int {
+  points_of(island, meal.diners, seat)
+    + meal.bites.count(bite => feeds_rival(meal.diners, bite, seat))
+}
+
+spec fn points_of(island: Island, diners: [Diner], seat: Size) -> Int {
+  diners.sum(diner => if diner.is_fed and diner.creature.owner == seat {
+    diner.creature.species.points + if diner.creature.species == island.favors { 3 } else { 0 }
+  } else {
+    0
+  })
+}
+
+spec fn feeds_rival(diners: [Diner], bite: Bite, seat: Size) -> Bool {
+  bite.host < diners.size
+    and bite.eater < diners.size
+    and diners[bite.host].creature.owner == seat
+    and diners[bite.eater].creature.owner != seat
+}
+
 // Works through the food chain among those who have landed, who are listed with the eldest first.
 pub fn settle(island: Island, landed: [Creature]) -> Settlement {
   claim result.island == island
@@ -42,6 +65,10 @@ pub fn settle(island: Island, landed: [Creature]) -> Settlement {
   claim result.colonies.map(colony => colony.creature) == food_chain.feed(landed).survivors()
   claim food_chain.has_fed(landed, result.colonies.map(colony => colony.creature), result.starved)
 
+  claim every seat: Size {
+    total(result.colonies, seat) == earned(island, food_chain.feed(landed), seat)
+  }
+
   meal = food_chain.feed(landed)
   var colonies = List<Colony>()
   for at, Diner { creature, is_fed, .. } in meal.diners {
@@ -53,12 +80,24 @@ pub fn settle(island: Island, landed: [Creature]) -> Settlement {
         == food_chain.left_over(meal.diners[..at], food)
     }
 
+    invariant every seat: Size {
+      total(colonies, seat)
+        == points_of(island, meal.diners[..at], seat)
+          + meal.bites.count(bite => bite.host < at and feeds_rival(meal.diners, bite, seat))
+    }
+
     if is_fed {
       points = island.points_for(creature.species)
       colonies.push(Colony { creature, points, shared: eaten_by_rivals(meal, at) })
     }
   }
 
+  prove every seat: Size {
+    meal.bites.count(bite => bite.host < meal.diners.size and feeds_rival(meal.diners, bite, seat))
+      == meal.bites.count(bite => feeds_rival(meal.diners, bite, seat))
+  }
+
+  prove every seat: Size { total(colonies, seat) == earned(island, meal, seat) }
   Settlement { island, colonies, starved: meal.starved() }
 }
 
@@ -68,5 +107,11 @@ fn eaten_by_rivals(meal: Meal, host: Size) -> Int {
 }
 
 pub fn Settlement.score(self, seat: Size) -> Int {
+  claim result == total(@colonies, seat)
+
   @colonies.filter(colony => colony.creature.owner == seat).sum(colony => colony.score())
+}
+
+pub spec fn total(colonies: [Colony], seat: Size) -> Int {
+  colonies.sum(each => if each.creature.owner == seat { each.points + each.shared } else { 0 })
 }
