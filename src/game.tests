@@ -1,3 +1,4 @@
+import random
 import ./food_chain { Creature }
 import ./raft { Piece, PlayerCount }
 import ./samples
@@ -7,6 +8,19 @@ import ./species { Species }
 fn game_with(hands: [Hand]) -> Game {
   drawn = samples.seeded_voyage(PlayerCount(hands.size), 1)
   Game(Voyage { ..drawn, deals: List.filled(4, copy hands) })
+}
+
+// Replaces the deals to come, and the hand and any choice of every seat but the one that's spared.
+pub fn change_secrets(edit game: Game, spared: Size?, edit rng: random.Rng) {
+  game.deals = voyage.draw(game.board.players, n => rng.below(n)).deals
+  for seat in 0..game.board.players {
+    if seat == spared { continue }
+    had_chosen = game.choices[seat].take() is not none
+    game.hands[seat] = rng.sample(Species.all, game.hands[seat].size)
+    if had_chosen {
+      game.choices[seat] = samples.allowed_choice(game.view(seat), edit rng)
+    }
+  }
 }
 
 fn six(card: Species) -> Hand { List.filled(6, card) }

@@ -1,5 +1,19 @@
 import ./refusal { Refusal }
 
+pub fn empty() -> Lobby { Lobby { turn_limit: 2m } }
+
+pub fn share(take state: Lobby) -> SharedState<Lobby> {
+  shared_state.new(state, Lobby.visit_tables)
+}
+
+pub fn get_room(state: Lobby, name: Name) -> Room? { copy state.rooms.get(name) }
+
+pub fn put_room(edit state: Lobby, name: Name, take room: Room) { state.rooms.put(name, room) }
+
+pub fn check_clock(edit state: Lobby, edit tx: Tx, name: Name) {
+  state.time_out(edit tx, name, Clock.monotonic())
+}
+
 // Connects a new client, who begins a game with a bot in a room of their own.
 fn Lobby.start_alone(edit self, name: Name) -> ClientId {
   var tx = Tx.for_test()

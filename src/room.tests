@@ -1,4 +1,21 @@
 import random
+import ./board { View }
+
+// These find a seat by its player's name, and so don't rely on how the code matches it to a client.
+pub fn view_of(room: Room, player: Str) -> View? {
+  (try room.game).view(try room.names().find(player))
+}
+
+pub fn key_of(room: Room, player: Str) -> Text? { room.seats[try room.names().find(player)].key }
+
+// Replaces everything that this player mustn't learn.
+pub fn change_secrets(edit room: Room, player: Str, edit rng: random.Rng) {
+  spared = room.names().find(player)
+  if edit room.game is some(playing) { game.change_secrets(edit playing, spared, edit rng) }
+  for edit seat in room.seats {
+    if seat.name != player and seat.key is not none { seat.key = "{rng.next()}" }
+  }
+}
 
 type Step = join | leave | cut_off | resume | bots | start | move | time_passes
 

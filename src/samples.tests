@@ -1,9 +1,37 @@
 // Helpers that several modules' tests share.
 import random
-import ./raft { PlayerCount }
+import ./board { Choice, View }
+import ./raft { Piece, PlayerCount }
+import ./species { Species }
 import ./voyage { Voyage }
 
 pub fn seeded_voyage(players: PlayerCount, seed: Int) -> Voyage {
   var rng = random.new(seed)
   voyage.draw(players, n => rng.below(n))
+}
+
+// Any card for any piece, or any few creatures, whoever owns them and whatever the phase is.
+pub fn wild_choice(view: View, edit rng: random.Rng) -> Choice {
+  if rng.chance(0.5) {
+    return :land(rng.sample(view.board.raft.creatures(), rng.below(5)).map(each => each.number))
+  }
+
+  card = Species.all[rng.below(Species.all.size)]
+  :pick(card, if rng.chance(0.5) { rng.choice(Piece.all) } else { none })
+}
+
+pub fn allowed_choice(view: View, edit rng: random.Rng) -> Choice {
+  loop {
+    own = rng.sample(view.board.creatures_of(view.seat), rng.below(5)).map(each => each.number)
+    choice: Choice = if rng.chance(0.5) { :land(own) } else { wild_choice(view, edit rng) }
+    if view.board.objection(view.seat, view.hand, choice) is none { return choice }
+  }
+}
+
+pub fn refused_choice(view: View, edit rng: random.Rng) -> Choice {
+  loop {
+    own = view.board.creatures_of(view.seat).map(each => each.number)
+    choice: Choice = if rng.chance(0.2) { :land(own) } else { wild_choice(view, edit rng) }
+    if view.board.objection(view.seat, view.hand, choice) is not none { return choice }
+  }
 }

@@ -1,0 +1,239 @@
+// Follows each line from a connection to the outboxes, in two worlds that differ only in what one
+// player mustn't know. Whatever anyone does, that player has to be sent the same text in both.
+import clock { FakeRandom }
+import random
+import shared_state { Tx }
+import ./board { View }
+import ./lobby { Lobby }
+import ./room { Room }
+import ./samples
+import ./screen
+
+with Random = FakeRandom()
+
+const step_count = 600
+const players: List<Text> = ["ann", "bo", "cy", "di", "ed", "flo"]
+
+// `weight` is how often a step is taken.
+table Step    | weight: F64 {
+  move        | 10.0
+  bad_move    | 8.0
+  second_try  | 4.0
+  join        | 1.0
+  bots        | 1.0
+  start       | 3.0
+  look        | 6.0
+  say         | 1.0
+  rooms       | 1.0
+  leave       | 0.1
+  quit        | 1.0
+  drop        | 1.0
+  resume      | 5.0
+  wrong_key   | 1.0
+  time_passes | 5.0
+}
+
+data Link { player: Text, client: ClientId }
+
+// A server with one room. `links` has the connections that are open, with the newest last.
+data World { state: Lobby = lobby.empty(), links: List<Link> = [] }
+
+fn World.room(self) -> Room? { lobby.get_room(@state, "tonga") }
+
+fn World.view(self, player: Str) -> View? { room.view_of(try @room(), player) }
+
+fn World.screen(self, player: Str) -> Text? {
+  screen.turn(try @view(player), (try @room()).names())
+}
+
+fn World.key(self, player: Str) -> Text? { room.key_of(try @room(), player) }
+
+fn World.with_other_secrets(take self, watcher: Str, edit rng: random.Rng) -> World {
+  var changed = @room() else return self
+  room.change_secrets(edit changed, watcher, edit rng)
+  lobby.put_room(edit @state, "tonga", changed)
+  self
+}
+
+// Returns none if the step isn't a line, or makes no sense for this player just now.
+fn World.line_for(self, step: Step, player: Str, edit rng: random.Rng) -> Text? {
+  match step {
+    :move => typed(samples.allowed_choice(try @view(player), edit rng))
+    :bad_move => typed(samples.refused_choice(try @view(player), edit rng))
+    :second_try => {
+      // Once a player has chosen, it's a secret even whether another choice is refused.
+      view = try @view(player)
+      if view.choice is none { none } else { typed(samples.wild_choice(view, edit rng)) }
+    }
+    :join => "join tonga {player}"
+    :bots => "bots {rng.below(3)}"
+    :say => "say hello"
+    :resume => "resume tonga {try @key(player)}"
+    :wrong_key => "resume tonga {rng.below(10)}"
+    :start | :look | :rooms | :leave | :quit => Text(step.name)
+    :drop | :time_passes => none
+  }
+}
+
+fn typed(choice: board.Choice) -> Text {
+  match choice {
+    :pick(card, piece) => "pick {card.name} {piece?.name else ""}"
+    :land([]) => "stay"
+    :land(numbers) => "land {numbers.map(number => "{number}").join(" ")}"
+  }
+}
+
+fn World.connect(edit self, edit tx: Tx, player: Str) -> ClientId {
+  client = @state.connect(edit tx)
+  @links.push(Link { player, client })
+  client
+}
+
+fn World.close(edit self, edit tx: Tx, client: ClientId) {
+  @state.disconnect(edit tx, client)
+  @links.retain(link => link.client != client)
+}
+
+// Returns what each player is sent.
+fn World.take_step(edit self, step: Step, player: Str, take rng: random.Rng) -> Map<Text, Text> {
+  var tx = Tx.for_test()
+  open = @links.last_where(link => link.player == player)?.client
+  is_reconnecting = step is :resume and rng.chance(0.5)
+  client = if open is some(found) and not is_reconnecting {
+    found
+  } else {
+    @connect(edit tx, player)
+  }
+
+  if step is :drop { @close(edit tx, client) }
+  if step is :time_passes { lobby.check_clock(edit @state, edit tx, "tonga") }
+  if @line_for(step, player, edit rng) is some(line) {
+    with Shared = lobby.share(@state) {
+      handle_line(client, line)
+      @state = shared_state.read(Shared, state => copy state)
+    }
+  }
+
+  @deliver(edit tx)
+}
+
+fn World.deliver(edit self, edit tx: Tx) -> Map<Text, Text> {
+  var sent = Map.of(players, player => (player, Text("")))
+  loop {
+    link = copy @links.first_where(each => @state.mail.has_output(each.client)) else return sent
+    outbox = @state.mail.take_outbox(link.client)
+    sent[link.player] += outbox.text
+    if outbox.is_last { @close(edit tx, link.client) }
+  }
+}
+
+// The leg and the number of picks so far, or none between games.
+fn World.turn(self) -> (Size, Size)? {
+  view = try players.filter_map(player => @view(player)).first()
+  (view.board.leg(), view.board.picks)
+}
+
+// Chooses the next step and which of `count` players takes it, and lets any time pass.
+fn World.next_step(self, count: Size, edit rng: random.Rng) -> (Step, Text) {
+  seated = players.filter(player => @key(player) is not none)
+  if @turn() is none and rng.chance(0.8) and seated.size < count {
+    return (:join, players[rng.below(count)])
+  }
+
+  // Most turns are picks, so those are hurried, to leave as many steps for the landings.
+  is_hurried = rng.chance(if @turn() is some((_, 5)) { 0.05 } else { 0.5 })
+  late = seated.filter(player => @view(player) is some(view) and view.choice is none)
+  if is_hurried and rng.choice(late) is some(player) {
+    return (if rng.chance(0.2) { :resume } else { :move }, player)
+  }
+
+  step = Step.all[rng.weighted(Step.all.map(each => each.weight)) else panic("there are steps")]
+  if step is :time_passes { _ = tasks.sleep(1m * rng.between(1, 3)) }
+  (step, players[rng.below(count)])
+}
+
+test "the steps reach every kind of refusal, a time-out, a resumed seat and the end of a game" {
+  var heard = ""
+  for count in 2..=6 {
+    var rng = random.new(count), world = World {}
+    for _ in 0..step_count {
+      (step, actor) = world.next_step(count, edit rng)
+      heard += world.take_step(step, actor, random.new(rng.next()))["ann"]
+    }
+  }
+
+  phrases = [
+    "It's time to pick",
+    "It's time to land",
+    "in your hand",
+    "has no room",
+    "You have no creature",
+    "you may land only",
+    "Time's up",
+    "is cut off",
+    "resumed on another",
+    "No seat has that key",
+    "You send ashore",
+    "The voyage is over",
+  ]
+  expect phrases.filter(phrase => not heard.contains(phrase)) == []
+}
+
+// What was sent ahead of a deal or a reveal, such as word of the time-out that led to it.
+fn before_news(text: Str) -> Str {
+  text.cut_text("Off we drift").0.cut_text("The picks are revealed").0.cut_text("Landfall at").0
+}
+
+test "nothing that a player is sent depends on a rival's hand, choice or key" (seed: Int) {
+  set_time_limit(120s)
+  var rng = random.new(seed), real = World {}, twin = World {}, watcher = players[0]
+  count = rng.between(2, 6)
+  for _ in 0..step_count {
+    (step, actor) = real.next_step(count, edit rng)
+    dice = random.new(rng.next())
+    turn = real.turn()
+    sent = real.take_step(step, actor, dice)
+    is_secret = actor != watcher and step is :move | :bad_move | :second_try
+    sent_in_twin =
+      twin.take_step(step, actor, if is_secret { random.new(rng.next()) } else { dice })
+    expect twin.turn() == real.turn()
+    if real.turn() == turn {
+      expect sent[watcher] == sent_in_twin[watcher]
+    } else {
+      expect before_news(sent[watcher]) == before_news(sent_in_twin[watcher])
+
+      // A deal or a reveal is meant to tell, so a new pair of worlds starts from here.
+      watcher = players[rng.below(count)]
+      twin = (copy real).with_other_secrets(watcher, edit rng)
+    }
+  }
+}
+
+test "a connection is shown only its own player's cards and key, and chooses only for them" (
+  seed: Int,
+) {
+  set_time_limit(120s)
+  var rng = random.new(seed), world = World {}
+  count = rng.between(2, 6)
+  for _ in 0..step_count {
+    (step, actor) = world.next_step(count, edit rng)
+    before = copy world
+    sent = world.take_step(step, actor, random.new(rng.next()))
+    is_same_turn = world.turn() == before.turn()
+    for player in players[..count] {
+      if (world.key(player) else before.key(player)) is some(key) {
+        expect sent.all((reader, text) => reader == player or not text.contains(key))
+      }
+
+      if is_same_turn and player != actor {
+        expect world.view(player)?.choice == before.view(player)?.choice
+      }
+
+      // Every table of cards has this heading. A player whose return ends the turn sees two.
+      tables = sent[player].count("space  needs")
+      if tables == 0 { continue }
+      own_screens = Set.of([before.screen(player), world.screen(player)].filter_map(each => each))
+      expect own_screens.keys().sum(each => sent[player].count(each)) == tables
+    }
+  }
+}
