@@ -42,6 +42,16 @@ fn simple_move(screen: Str) -> Text {
   "{if prompt.contains("pick") { "pick" } else { "land" }} {options(screen)[0]}"
 }
 
+// Plays a leg's five picks from these screens, and returns each player's screen for the landing.
+fn draft(players: [Str], take screens: List<Text>) -> List<Text> {
+  for _ in 0..5 {
+    for at, player in players { screens[at] = send(player, simple_move(screens[at])) }
+    for at, player in players { screens[at] += receive(player) }
+  }
+
+  screens
+}
+
 fn resume_line(screen: Str) -> Text {
   screen.lines().first_where(line => line.starts_with("  resume ")) else panic("{screen}")
 }
@@ -150,6 +160,54 @@ test "players who pick at once see one reveal" with scenarios {
   })
 }
 
+test "a landing party stays secret through a refusal and a resumed seat, until a time-out"
+    with scenarios {
+  with_server(() => {
+    players = ["ann", "bo", "cy"]
+    first = set_sail(players)
+    own = options(draft(players, first)[0])
+    before = send("bo", "look")
+
+    expect send("ann", "land {own[0]}").starts_with("You send ashore {own[0]} ")
+    expect send("ann", "land 99") == "! You have no creature #99 aboard.\n"
+    _ = send("ann", "land {own[1]}")
+    close("ann")
+    expect receive("bo")
+      == "ann has chosen.\nYou have 120s to choose.\n"
+        + "ann is cut off, and the autopilot takes over until they're back.\n"
+    expect send("phone", resume_line(first[0])).contains("You send ashore {own[1]} ")
+    expect receive("bo") == "ann is back.\nYou have 120s to choose.\n"
+
+    // A rival is refused in the same words, whether or not the creature is in the party.
+    for number in own {
+      expect send("bo", "land {number}") == "! You have no creature {number} aboard.\n"
+    }
+
+    expect send("bo", "look") == before
+    _ = send("bo", "stay")
+    wait(2m)
+    landfall = receive("bo")
+    expect landfall.starts_with("cy is out of time, and the autopilot takes over.\n\nLandfall at")
+    expect own.filter(number => landfall.contains("\n    {number} ")) == [own[1]]
+  })
+}
+
+test "players who land at once see one landfall, with each one's party" with scenarios {
+  with_server(() => {
+    players = ["ann", "bo", "cy"]
+    parties = draft(players, set_sail(players)).map(screen => options(screen)[0])
+    replies =
+      simulate(only: [], () => tasks.map_index(3, i => send(players[i], "land {parties[i]}")))
+    for i, reply in replies {
+      heard = reply + receive(players[i])
+      expect heard.count("Landfall at") == 1 and heard.count("\n    #") == 3
+      expect parties.all(number => heard.contains("\n    {number} "))
+      until_then = heard.cut_text("Landfall at").0
+      expect parties.filter(number => until_then.contains("{number} ")) == [parties[i]]
+    }
+  })
+}
+
 test "a game needs two to six players, and takes no more once it has begun" with scenarios {
   with_server(() => {
     gather(["ann"])
@@ -223,6 +281,38 @@ test "a wrong key, or the key of a seat that was given up, closes the connection
     reply = write_bytes("eve", "{line}\n", 1s)
     expect reply.bytes().ends_with("! No seat has that key. The game may be over.\n")
     expect reply.is_closed()
+  })
+}
+
+test "a key that's nearly right, or is for another room, shows nothing of the seat" with scenarios {
+  with_server(() => {
+    key = Text(resume_line(set_sail(["ann", "bo"])[0]).trim_prefix("  resume tonga "))
+    expect key.size == 32
+    _ = send("cy", "join fiji cy")
+    _ = receive("eve")
+    guess = each(
+      "tonga {key[..31]}",
+      "tonga {key[..31]}x",
+      "tonga x{key[1..]}",
+      "tonga {key}0",
+      "fiji {key}",
+    )
+    expect send("eve", "resume {guess}") == "! No seat has that key. The game may be over.\n"
+    expect receive("ann") == ""
+  })
+}
+
+test "a player who has chosen ends the turn by coming back to an empty room" with scenarios {
+  with_server(() => {
+    screens = set_sail(["ann", "bo"])
+    _ = send("ann", simple_move(screens[0]))
+    close("ann")
+    _ = receive("bo")
+    close("bo")
+    wait(1s)
+    (until_then, rest) = send("ann", resume_line(screens[0])).cut_text("The picks are revealed")
+    expect options(until_then) == options(screens[0])
+    expect rest is some(next) and next.contains("pick 2 of 5")
   })
 }
 
