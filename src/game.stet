@@ -54,6 +54,22 @@ pub proof fn secrets_are_kept(one: Game, other: Game, seat: Size) {
   claim one.view(seat) == other.view(seat)
 }
 
+// The games differ only in their secrets: the hands, what was chosen, and the deals to come.
+pub spec fn look_alike(one: Game, other: Game) -> Bool {
+  one.board == other.board
+    and one.choices.size == other.choices.size
+    and every at, choice in one.choices { (choice is none) == (other.choices[at] is none) }
+}
+
+pub spec fn noted(game: Game, seat: Int) -> Choice? {
+  if 0 <= seat < game.choices.size { game.choices[seat] } else { none }
+}
+
+// This seat has the same secrets in both games.
+pub spec fn agree_at(one: Game, other: Game, seat: Size) -> Bool {
+  one.hands.get(seat) == other.hands.get(seat) and one.choices.get(seat) == other.choices.get(seat)
+}
+
 // Notes a player's secret choice, in place of any that they made earlier this turn.
 pub fn Game.choose(edit self, seat: Size, take choice: Choice) fails Objection {
   claim @board == old @board and @hands == old @hands

@@ -4,7 +4,26 @@ import net
 import tasks
 import server/listener
 import ./lobby { Shared }
+import ./room { Room }
 import ./talk
+
+// A room speaks only in these, and secrecy.stet proves that none of them gives a secret away.
+// Before you list another, give it a method of Twins there.
+claim never uses Room.tell except [
+  Room.join,
+  Room.leave,
+  Room.cut_off,
+  Room.resume,
+  Room.say,
+  Room.set_bots,
+  Room.set_sail,
+  Room.look,
+  Room.choose,
+  Room.wake,
+  Room.stop_waiting,
+  Room.set_clock,
+  Room.end_turn,
+]
 
 type TurnLimit = Duration where 1s <= it <= 30m, "has to be from 1s to 30m"
 

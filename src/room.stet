@@ -1,10 +1,12 @@
 // The players who sit together, and their game. A room uses no ports: it leaves what they should be
 // told in `notices`, for the lobby to deliver.
+part secrecy, proofs/room
+
 import sha256
 import ./autopilot
 import ./board { Choice }
 import ./command { Name }
-import ./game { Game }
+import ./game { Game, Report }
 import ./mail { ClientId }
 import ./narration
 import ./raft { PlayerCount }
@@ -61,17 +63,45 @@ pub fn Room.seat_of(self, client: ClientId) -> Size {
 }
 
 fn Room.tell(edit self, seat: Size, lines: Str) {
+  claim every client: ClientId {
+    sent_to(@notices, client)
+      == if is_held_by(@seats[seat], client) {
+        sent_to(old @notices, client) + [Notice { client, lines }]
+      } else {
+        sent_to(old @notices, client)
+      }
+  }
+
   if @seats[seat].client() is some(client) { @notices.push(Notice { client, lines }) }
 }
 
-fn Room.tell_all(edit self, lines: Str) {
-  for seat in 0..@seats.size { @tell(seat, lines) }
+// `lines` has what to tell each seat, if anything.
+fn Room.tell_each(edit self, lines: [Text?]) {
+  claim every client: ClientId {
+    sent_to(@notices, client)
+      == sent_to(old @notices, client) + meant_for(held(@seats, client), lines, client)
+  }
+
+  for seat, own in lines {
+    invariant every client: ClientId {
+      sent_to(@notices, client)
+        == sent_to(old @notices, client) + meant_for(held(@seats, client), lines[..seat], client)
+    }
+
+    if own is some(text) { @tell(seat, text) }
+  }
 }
 
+fn Room.tell_all(edit self, lines: Str) { @tell_each(copies(lines, @seats.size)) }
+
 fn Room.tell_others(edit self, actor: Size, lines: Str) {
-  for seat in 0..@seats.size {
-    if seat != actor { @tell(seat, lines) }
-  }
+  @tell_each(copies(lines, @seats.size, except: actor))
+}
+
+fn copies(lines: Str, count: Size, except: Size? = none) -> List<Text?> {
+  claim result.size == count
+
+  List.filled_by(count, seat => if seat == except { none } else { Text(lines) })
 }
 
 fn Room.roster(self) -> Text { "In {@name}: {@names().join(", ")}." }
@@ -128,10 +158,14 @@ pub fn Room.set_bots(edit self, count: Size) {
     refuse("The room has seats for only {free.with_noun("bot", "bots")}.")
   }
 
-  // No player's name can have a hyphen, so these are never taken.
   @seats.retain(seat => seat.presence is not :bot)
-  for number in 1..=count { @seats.push(Seat { name: "bot-{number}", presence: :bot }) }
+  @seats.append(bot_seats(count))
   @tell_all(@roster())
+}
+
+// No player's name can have a hyphen, so these are never taken.
+fn bot_seats(count: Size) -> List<Seat> {
+  List.filled_by(count, at => Seat { name: "bot-{at + 1}", presence: :bot })
 }
 
 // `below(n)` has to return a random number from 0 to n - 1.
@@ -139,22 +173,28 @@ pub fn Room.start(edit self, below: fn(Int) -> Int) {
   @refuse_if_under_way()
   players =
     PlayerCount.of(@seats.size) else refuse("It takes two. Wait for a friend, or type bots 1.")
-  game = Game(voyage.draw(players, below))
-  for seat in 0..@seats.size {
-    key = @seats[seat].key else continue
-    @tell(seat, "Off we drift! If you're cut off, reconnect and type:\n  resume {@name} {key}")
-  }
+  @set_sail(Game(voyage.draw(players, below)))
+}
 
+fn Room.set_sail(edit self, take game: Game) {
+  @tell_each(@seats.map(seat => how_to_resume(@name, seat.key)))
   @tell_all(screen.route(game.board, @names()))
   @begin_turn(game)
 }
 
-fn Room.begin_turn(edit self, take game: Game) {
-  for seat in 0..@seats.size {
-    if @seats[seat].client() is not none { @tell(seat, screen.turn(game.view(seat), @names())) }
-  }
+fn how_to_resume(room: Name, key: Text?) -> Text? {
+  "Off we drift! If you're cut off, reconnect and type:\n  resume {room} {try key}"
+}
 
+fn Room.begin_turn(edit self, take game: Game) {
+  @tell_each(screens(@seats, game, @names()))
   @game = game
+}
+
+fn screens(seats: [Seat], game: Game, names: [Text]) -> List<Text?> {
+  List.filled_by(seats.size, seat => {
+    if seats[seat].client() is none { none } else { screen.turn(game.view(seat), names) }
+  })
 }
 
 pub fn Room.look(edit self, seat: Size) {
@@ -171,14 +211,20 @@ pub fn Room.choose(edit self, seat: Size, choice: Choice) {
   game.choose(seat, choice) catch objection { refuse(screen.objection(objection)) }
   @tell(seat, screen.choice(game.view(seat), choice))
 
-  awaited = @awaited().map(each => @seats[each].name)
+  awaited = @awaited()
   if awaited.is_empty() { return }
-  @tell(seat, "Waiting for {awaited.join(", ")}. You can change your mind until then.")
+  @tell(seat, waiting_for(awaited, @names()))
   if not had_chosen { @tell_others(seat, "{@seats[seat].name} has chosen.") }
+}
+
+fn waiting_for(awaited: [Size], names: [Text]) -> Text {
+  "Waiting for {awaited.map(seat => names[seat]).join(", ")}. You can change your mind until then."
 }
 
 // The players who are here and have yet to choose.
 fn Room.awaited(self) -> List<Size> {
+  claim result == undecided(@seats, @game)
+
   game = @game else return []
   seats: List<Size> = List.filled_by(@seats.size, seat => seat)
   seats.filter(seat => @seats[seat].presence is :here(_) and not game.has_chosen(seat))
@@ -198,48 +244,114 @@ pub fn Room.is_overdue(self, now: MonotonicTime) -> Bool {
 
 // Stops waiting for the players who were holding things up.
 pub fn Room.stop_waiting(edit self) {
-  for seat in @awaited() {
-    @seats[seat].presence = :dozing(@seats[seat].client() else panic("an awaited player is here"))
-    @tell(seat, "Time's up. The autopilot plays for you until you're back. Type look to return.")
-    @tell_others(seat, "{@seats[seat].name} is out of time, and the autopilot takes over.")
+  late = @awaited()
+  if late.is_empty() { return }
+  for seat, edit each in @seats {
+    if late.has(seat) and each.presence is :here(client) { each.presence = :dozing(client) }
   }
+
+  names = @names()
+  @tell_each(List.filled_by(@seats.size, reader => out_of_time(late, reader, names)))
 }
 
-// Ends the turn if everyone who is here has chosen, and starts the clock if only some have. While
-// nobody is waiting there's no clock, and the autopilot doesn't play on by itself.
+fn out_of_time(late: [Size], reader: Size, names: [Text]) -> Text {
+  late
+    .map(seat => if seat == reader {
+      "Time's up. The autopilot plays for you until you're back. Type look to return."
+    } else {
+      "{names[seat]} is out of time, and the autopilot takes over."
+    })
+    .join("\n")
+}
+
+// Ends the turn if everyone who is here has chosen, and starts the clock if only some have.
 pub fn Room.advance(edit self, now: MonotonicTime) {
+  claim before Room.end_turn(room) { is_ready(room) }
+
+  if @set_clock(now) is :ready { @end_turn() }
+}
+
+type Turn = idle | waiting | ready
+
+// While nobody is waiting there's no clock, and the autopilot doesn't play on by itself.
+fn Room.set_clock(edit self, now: MonotonicTime) -> Turn {
+  claim (result is :ready) == is_ready(self)
+
+  proof ready_when_none_is_awaited(self)
   is_abandoned = @seats.all(seat => seat.client() is none)
   @abandoned_at = if is_abandoned { @abandoned_at else now } else { none }
 
   awaited = @awaited()
   is_anyone_waiting =
     @game is not none and @seats.count(seat => seat.presence is :here(_)) > awaited.size
-  if not is_anyone_waiting {
-    @deadline = none
+  turn: Turn = if not is_anyone_waiting {
+    :idle
   } else if awaited.is_empty() {
+    :ready
+  } else {
+    :waiting
+  }
+
+  if turn is not :waiting {
     @deadline = none
-    @end_turn()
   } else if @deadline is none {
     @deadline = now + @turn_limit
-    for seat in awaited { @tell(seat, "You have {@turn_limit} to choose.") }
+    @tell_each(warnings(awaited, @seats.size, @turn_limit))
   }
+
+  turn
 }
 
-// The autopilot chooses as late as it can, to give a missing player every chance to come back.
-fn Room.end_turn(edit self) {
-  var game = @game.take() else panic("only a game has turns")
-  for seat in 0..@seats.size {
-    if game.has_chosen(seat) { continue }
-    game.choose(seat, autopilot.choose(game.view(seat))) catch _ {
-      panic("the autopilot keeps to the rules")
-    }
-  }
+fn warnings(awaited: [Size], seats: Size, limit: Duration) -> List<Text?> {
+  List.filled_by(seats, seat => if awaited.has(seat) {
+    "You have {limit} to choose."
+  } else {
+    none
+  })
+}
 
-  report = game.reveal() else panic("everyone has chosen")
+fn Room.end_turn(edit self) {
+  (report, game) = play_turn(@game.take() else panic("only a game has turns"))
   @tell_all(narration.report(report, @names()))
   if game.board.phase() is not :over { return @begin_turn(game) }
 
   @tell_all(narration.final_scores(game.board, @names()))
   @seats.retain(seat => seat.client() is not none or seat.presence is :bot)
   @tell_all("{@roster()} Type start to sail again.")
+}
+
+// The autopilot chooses as late as it can, to give a missing player every chance to come back.
+fn play_turn(take playing: Game) -> (Report, Game) {
+  // A choice that a player has made stands, even if they've since gone.
+  claim if result.0 is :picks(boardings) {
+    every each in boardings {
+      if game.noted(old playing, each.creature.owner) is some(choice) {
+        choice is :pick(card, wanted) and card == each.creature.species and wanted == each.wanted
+      }
+    }
+  }
+
+  claim if result.0 is :landfall(landfall) {
+    every creature in (old playing).board.raft.creatures() {
+      if game.noted(old playing, creature.owner) is some(:land(numbers)) {
+        landfall.landed.has(creature) == numbers.has(creature.number)
+      }
+    }
+  }
+
+  for seat in 0..playing.board.players {
+    invariant playing.board == (old playing).board
+    invariant every each: Size {
+      game.noted(old playing, each) is none
+        or game.noted(playing, each) == game.noted(old playing, each)
+    }
+
+    if playing.has_chosen(seat) { continue }
+    playing.choose(seat, autopilot.choose(playing.view(seat))) catch _ {
+      panic("the autopilot keeps to the rules")
+    }
+  }
+
+  report = playing.reveal() else panic("everyone has chosen")
+  (report, playing)
 }

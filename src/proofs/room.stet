@@ -1,0 +1,98 @@
+// The terms and lemmas that the proofs in room.stet and secrecy.stet use along the way.
+part of room
+
+spec fn held(seats: [Seat], client: ClientId) -> [Bool] {
+  seats.map(seat => is_held_by(seat, client))
+}
+
+proof fn same_table(one: Room, other: Room, client: ClientId) {
+  require seats_look_alike(one.seats, other.seats, client)
+  claim one.names() == other.names() and held(one.seats, client) == held(other.seats, client)
+}
+
+// What `tell_each` sends to a client, given which of the seats it holds.
+spec fn meant_for(is_held: [Bool], lines: [Text?], client: ClientId) -> [Notice] {
+  opaque
+  if lines.size == 0 { return [] }
+  last = lines.size - 1
+  earlier = meant_for(is_held, lines[..last], client)
+  if lines[last] is some(text) and last < is_held.size and is_held[last] {
+    earlier + [Notice { client, lines: text }]
+  } else {
+    earlier
+  }
+}
+
+proof fn only_own_lines_matter(
+  is_held: [Bool],
+  lines: [Text?],
+  other_lines: [Text?],
+  client: ClientId,
+) {
+  about meant_for(is_held, lines, client), meant_for(is_held, other_lines, client)
+
+  require lines.size == other_lines.size
+  require every at, own in lines {
+    if at < is_held.size and is_held[at] { own == other_lines[at] }
+  }
+
+  claim meant_for(is_held, lines, client) == meant_for(is_held, other_lines, client)
+
+  if lines.size > 0 {
+    only_own_lines_matter(is_held, lines[..lines.size - 1], other_lines[..lines.size - 1], client)
+  }
+}
+
+spec fn undecided(seats: [Seat], playing: Game?) -> [Int] {
+  current = playing else return []
+  range_list(0, seats.size).filter(at => is_awaited(seats, current, at))
+}
+
+spec fn is_awaited(seats: [Seat], playing: Game, at: Int) -> Bool {
+  0 <= at < seats.size and seats[at].presence is :here(_) and game.noted(playing, at) is none
+}
+
+proof fn same_are_awaited(
+  one: [Seat],
+  first: Game?,
+  other: [Seat],
+  second: Game?,
+  client: ClientId,
+) {
+  require seats_look_alike(one, other, client) and games_look_alike(first, second, one, client)
+  claim undecided(one, first) == undecided(other, second)
+
+  if first is some(a) and second is some(b) {
+    filter_same(
+      range_list(0, one.size),
+      at => is_awaited(one, a, at),
+      at => is_awaited(other, b, at),
+    )
+  }
+}
+
+proof fn ready_when_none_is_awaited(room: Room) {
+  claim is_ready(room)
+    == (room.game is not none
+      and room.seats.count(seat => seat.presence is :here(_)) > 0
+      and undecided(room.seats, room.game).size == 0)
+
+  if room.game is some(playing) {
+    filter_is(range_list(0, room.seats.size), at => is_awaited(room.seats, playing, at))
+    prove every at in 0..room.seats.size {
+      range_list(0, room.seats.size)[at] == at
+        and (is_awaited(room.seats, playing, at) == undecided(room.seats, room.game).has(at))
+    }
+  }
+}
+
+proof fn same_are_kept(one: [Seat], other: [Seat], client: ClientId, keep: fn(Seat) -> Bool) {
+  require seats_look_alike(one, other, client)
+  require every at, seat in one { keep(seat) == keep(other[at]) }
+  claim seats_look_alike(one.filter(keep), other.filter(keep), client)
+  claim one.count(keep) == other.count(keep)
+
+  if one.size > 0 {
+    same_are_kept(one[..one.size - 1], other[..one.size - 1], client, keep)
+  }
+}

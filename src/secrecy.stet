@@ -1,0 +1,254 @@
+// Proves that the lines which a room sends to a client don't depend on anyone else's secrets.
+// Nothing calls this code. Each method of Twins does one thing to two rooms that differ only in
+// those secrets, and so has to prove the type's claim that the client still can't tell them apart.
+// A method that returns a Bool also proves that both rooms give the same answer or refusal.
+part of room
+
+pub type Twins { one: Room, other: Room, client: ClientId }
+  claim look_alike(@one, @other, @client)
+
+// The client has been sent the same lines, and the rooms differ at most in the deals to come and in
+// the hands, choices and keys of the seats that it doesn't hold.
+spec fn look_alike(one: Room, other: Room, client: ClientId) -> Bool {
+  one.name == other.name
+    and one.turn_limit == other.turn_limit
+    and one.deadline == other.deadline
+    and one.abandoned_at == other.abandoned_at
+    and seats_look_alike(one.seats, other.seats, client)
+    and games_look_alike(one.game, other.game, one.seats, client)
+    and sent_to(one.notices, client) == sent_to(other.notices, client)
+}
+
+spec fn seats_look_alike(one: [Seat], other: [Seat], client: ClientId) -> Bool {
+  one.size == other.size and every at, seat in one {
+    seat.name == other[at].name
+      and seat.presence == other[at].presence
+      and (not is_held_by(seat, client) or seat.key == other[at].key)
+  }
+}
+
+spec fn games_look_alike(one: Game?, other: Game?, seats: [Seat], client: ClientId) -> Bool {
+  first = one else return other is none
+  second = other else return false
+  game.look_alike(first, second) and every at, seat in seats {
+    if is_held_by(seat, client) { game.agree_at(first, second, at) }
+  }
+}
+
+spec fn is_held_by(seat: Seat, client: ClientId) -> Bool {
+  seat.presence == :here(client) or seat.presence == :dozing(client)
+}
+
+spec fn sent_to(notices: [Notice], client: ClientId) -> [Notice] {
+  opaque
+  notices.filter(notice => notice.client == client)
+}
+
+// Someone is here, and everyone who is here has chosen. Only then may a turn be revealed.
+spec fn is_ready(room: Room) -> Bool {
+  playing = room.game else return false
+  room.seats.any(seat => seat.presence is :here(_)) and every at, seat in room.seats {
+    if seat.presence is :here(_) { game.noted(playing, at) is not none }
+  }
+}
+
+// Runs a change as the lobby does: if it's refused, the room stays as it was.
+fn refusal_of(edit room: Room, change: fn(edit Room) fails refusal.Refusal) -> Text? {
+  var draft = copy room
+  change(edit draft) catch refused { return refused.reason }
+  room = draft
+  none
+}
+
+pub fn Twins.join(edit self, newcomer: ClientId, name: Name, key: Str, other_key: Str) -> Bool
+    fails nothing {
+  proved require newcomer != @client or key == other_key
+  claim result
+
+  proof same_table(@one, @other, @client)
+  first = refusal_of(edit @one, (edit room) => room.join(newcomer, name, key))
+  second = refusal_of(edit @other, (edit room) => room.join(newcomer, name, other_key))
+  proof same_table(@one, @other, @client)
+  first == second
+}
+
+pub fn Twins.set_bots(edit self, count: Size) -> Bool fails nothing {
+  claim result
+
+  proof same_are_kept(@one.seats, @other.seats, @client, seat => seat.presence is not :bot)
+  first = refusal_of(edit @one, (edit room) => room.set_bots(count))
+  second = refusal_of(edit @other, (edit room) => room.set_bots(count))
+  proof same_table(@one, @other, @client)
+  first == second
+}
+
+pub fn Twins.say(edit self, seat: Size, words: Str) fails nothing {
+  @one.say(seat, words)
+  @other.say(seat, words)
+  proof same_table(@one, @other, @client)
+}
+
+pub fn Twins.look(edit self, seat: Size) fails nothing {
+  proof same_table(@one, @other, @client)
+  @one.look(seat)
+  @other.look(seat)
+}
+
+pub fn Twins.wake(edit self, seat: Size) fails nothing {
+  @one.wake(seat)
+  @other.wake(seat)
+  proof same_table(@one, @other, @client)
+}
+
+pub fn Twins.leave(edit self, seat: Size) fails nothing {
+  @one.leave(seat)
+  @other.leave(seat)
+  proof same_table(@one, @other, @client)
+}
+
+pub fn Twins.cut_off(edit self, seat: Size) fails nothing {
+  @one.cut_off(seat)
+  @other.cut_off(seat)
+  proof same_table(@one, @other, @client)
+}
+
+// A client that resumes a seat learns that seat's secrets, and no other's.
+pub fn Twins.resume(edit self, seat: Size, newcomer: ClientId) fails nothing {
+  proved require newcomer != @client or have_same_secrets(@one, @other, seat)
+
+  @one.resume(seat, newcomer)
+  @other.resume(seat, newcomer)
+  proof same_table(@one, @other, @client)
+}
+
+spec fn have_same_secrets(one: Room, other: Room, seat: Size) -> Bool {
+  seat < one.seats.size
+    and seat < other.seats.size
+    and one.seats[seat].key == other.seats[seat].key
+    and if one.game is some(first) and other.game is some(second) {
+      game.agree_at(first, second, seat)
+    } else {
+      true
+    }
+}
+
+// The rest of the table may be dealt anything.
+pub fn Twins.set_sail(edit self, first: Game, second: Game) fails nothing {
+  proved require games_look_alike(first, second, @one.seats, @client)
+
+  proof same_table(@one, @other, @client)
+  @one.set_sail(first)
+  @other.set_sail(second)
+  proof only_own_lines_matter(
+    held(@one.seats, @client),
+    @one.seats.map(seat => how_to_resume(@one.name, seat.key)),
+    @other.seats.map(seat => how_to_resume(@other.name, seat.key)),
+    @client,
+  )
+  proof only_own_lines_matter(
+    held(@one.seats, @client),
+    screens(@one.seats, first, @one.names()),
+    screens(@other.seats, second, @other.names()),
+    @client,
+  )
+}
+
+pub fn Twins.start_again(edit self) -> Bool fails nothing {
+  proved require @one.game is not none
+  claim result
+
+  refusal_of(edit @one, (edit room) => room.start(_ => 0))
+    == refusal_of(edit @other, (edit room) => room.start(_ => 0))
+}
+
+// The client's own choice is taken or refused in the same words.
+pub fn Twins.choose(edit self, seat: Size, choice: Choice) -> Bool fails nothing {
+  proved require seat < @one.seats.size and is_held_by(@one.seats[seat], @client)
+  claim result
+
+  first = refusal_of(edit @one, (edit room) => room.choose(seat, choice))
+  second = refusal_of(edit @other, (edit room) => room.choose(seat, choice))
+  proof same_table(@one, @other, @client)
+  prove first == second
+  prove games_look_alike(@one.game, @other.game, @one.seats, @client)
+  prove if @one.game is some(a) and @other.game is some(b) and first is none {
+    a.view(seat) == b.view(seat)
+  }
+
+  proof same_are_awaited(@one.seats, @one.game, @other.seats, @other.game, @client)
+  prove if first is not none {
+    sent_to(@one.notices, @client) == sent_to(@other.notices, @client)
+  }
+
+  prove if undecided(@one.seats, @one.game).size == 0 {
+    sent_to(@one.notices, @client) == sent_to(@other.notices, @client)
+  }
+
+  first == second
+}
+
+// A rival tries a different choice in each room. The client may learn whether they've now chosen,
+// so the rooms are compared whenever they agree on that, even if just one of the tries was refused.
+pub fn Twins.rival_chooses(edit self, seat: Size, choice: Choice, other_choice: Choice)
+    fails nothing {
+  proved require seat < @one.seats.size and not is_held_by(@one.seats[seat], @client)
+
+  var one = copy @one, other = copy @other
+  _ = refusal_of(edit one, (edit room) => room.choose(seat, choice))
+  _ = refusal_of(edit other, (edit room) => room.choose(seat, other_choice))
+  if one.game?.has_chosen(seat) != other.game?.has_chosen(seat) { return }
+
+  prove games_look_alike(one.game, other.game, one.seats, @client)
+  proof same_are_awaited(one.seats, one.game, other.seats, other.game, @client)
+  proof same_table(one, other, @client)
+  self = Twins { one, other, client: @client }
+}
+
+pub fn Twins.stop_waiting(edit self) fails nothing {
+  proof same_are_awaited(@one.seats, @one.game, @other.seats, @other.game, @client)
+  @one.stop_waiting()
+  @other.stop_waiting()
+  proof same_table(@one, @other, @client)
+}
+
+pub fn Twins.set_clock(edit self, now: MonotonicTime) -> Bool fails nothing {
+  claim result
+
+  proof same_table(@one, @other, @client)
+  proof same_are_awaited(@one.seats, @one.game, @other.seats, @other.game, @client)
+  proof same_are_kept(@one.seats, @other.seats, @client, seat => seat.presence is :here(_))
+  @one.set_clock(now) == @other.set_clock(now)
+}
+
+// A reveal tells the client its report, the new board and the client's own next hand. Two games
+// that agree on those are told in the same words, whatever else was in the hands.
+pub fn Twins.end_turn(edit self, report: Report, first: Game, second: Game) fails nothing {
+  proved require @one.game is some(playing)
+    and play_turn(playing) returns _
+    and identical(play_turn(playing), (report, first))
+  proved require @other.game is some(playing)
+    and play_turn(playing) returns _
+    and identical(play_turn(playing), (report, second))
+  proved require games_look_alike(first, second, @one.seats, @client)
+
+  proof same_table(@one, @other, @client)
+  proof same_are_kept(
+    @one.seats,
+    @other.seats,
+    @client,
+    seat => seat.client() is not none or seat.presence is :bot,
+  )
+  @one.end_turn()
+  @other.end_turn()
+  proof same_table(@one, @other, @client)
+  prove if first.board.phase() is not :over {
+    sent_to(@one.notices, @client) == sent_to(@other.notices, @client)
+  } by {
+    only_own_lines_matter(
+      held(@one.seats, @client),
+      screens(@one.seats, first, @one.names()),
+      screens(@other.seats, second, @other.names()),
+      @client,
+    )
+  }
+}
