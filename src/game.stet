@@ -101,6 +101,12 @@ pub fn Game.reveal(edit self) -> Report? {
       and has_boarded(old @board, boardings, @board)
   }
 
+  claim if result is some(:picks(_)) {
+    every seat, noted in old @choices {
+      noted is some(choice) and has_passed(old @hands, seat, choice, @hands, @board)
+    }
+  }
+
   // Whoever goes ashore was named by its own owner, and is no longer on the raft.
   claim if result is some(:landfall(landfall)) {
     every creature in landfall.landed {
@@ -108,6 +114,11 @@ pub fn Game.reveal(edit self) -> Report? {
         and numbers.has(creature.number)
         and not @board.raft.creatures().has(creature)
     }
+  }
+
+  // Each seat begins the next leg with the hand that was dealt to it.
+  claim if result is some(:landfall(_)) and @board.phase() is :drafting {
+    @hands == (old @deals)[@board.settlements.size]
   }
 
   // The landfall is the one for the parties that were chosen.
@@ -155,6 +166,26 @@ spec fn has_boarded(before: Board, boardings: [Boarding], after: Board) -> Bool 
     and after.settlements == before.settlements
 }
 
+// The rest of a seat's hand has gone to the next seat on legs 1 and 3, and to the previous one on
+// legs 2 and 4. After a leg's fifth pick it's dropped.
+spec fn has_passed(before: [Hand], seat: Int, choice: Choice, after: [Hand], board: Board) -> Bool {
+  hand = before.get(seat) else return false
+  rest = after.get(neighbor(seat, before.size, board.settlements.size)) else return false
+  if board.picks >= 5 { rest.size == 0 } else { is_rest(hand, choice, rest) }
+}
+
+spec fn is_rest(hand: Hand, choice: Choice, rest: Hand) -> Bool {
+  choice is :pick(card, _) and hand.find(card) is some(at) and rest == hand.without(at)
+}
+
+spec fn neighbor(seat: Int, players: Int, leg: Int) -> Int {
+  if leg % 2 == 0 {
+    if seat == players - 1 { 0 } else { seat + 1 }
+  } else {
+    if seat == 0 { players - 1 } else { seat - 1 }
+  }
+}
+
 spec fn as_passenger(boarding: Boarding) -> List<Passenger> {
   if boarding.piece is some(piece) {
     [Passenger { creature: boarding.creature, piece }]
@@ -174,10 +205,12 @@ fn party_of(choice: Choice) -> List<Int> {
 
 // Boards each player's pick, and passes the hands on.
 fn draft(edit board: Board, edit hands: List<Hand>, choices: [Choice]) -> List<Boarding> {
-  proved require choices.size == board.players
+  proved require choices.size == board.players and hands.size == board.players
+  proved require board.phase() is :drafting
   claim hands.size == board.players and board.players == (old board).players
   claim are_chosen(result, choices)
   claim has_boarded(old board, result, board)
+  claim every seat, choice in choices { has_passed(old hands, seat, choice, hands, board) }
 
   var boardings = List<Boarding>(), passed = List.filled(board.players, Hand())
   order = board.boarding_order()
@@ -189,12 +222,25 @@ fn draft(edit board: Board, edit hands: List<Hand>, choices: [Choice]) -> List<B
     }
 
     invariant every each in boardings { is_chosen(each, choices) }
+    invariant every giver, choice in choices {
+      if order[..at].has(giver) {
+        is_rest(
+          hands[giver],
+          choice,
+          passed[neighbor(giver, board.players, board.settlements.size)],
+        )
+      }
+    }
 
     :pick(card, wanted) = choices[seat] else panic("nobody can land during a draft")
     boardings.push(board.take_aboard(seat, card, wanted))
 
     var hand = hands[seat]
     hand.remove(hand.find(card) else panic("a pick was checked when it was chosen"))
+    prove board.passes_to(seat) == neighbor(seat, board.players, board.settlements.size) by {
+      cases board.players
+    }
+
     passed[board.passes_to(seat)] = hand
   }
 

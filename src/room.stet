@@ -59,6 +59,8 @@ pub fn Room.is_open(self) -> Bool { @game is none and @seats.size < max_players 
 pub fn Room.is_deserted(self) -> Bool { @seats.all(seat => seat.presence is :gone | :bot) }
 
 pub fn Room.seat_of(self, client: ClientId) -> Size {
+  claim result < @seats.size and is_held_by(@seats[result], client)
+
   @seats.find_where(seat => seat.client() == client) else panic("the lobby knows who is where")
 }
 
@@ -137,6 +139,12 @@ pub fn Room.cut_off(edit self, seat: Size) {
 }
 
 pub fn Room.seat_with_key(self, key: Str) -> Size? {
+  claim if result is some(seat) {
+    @seats[seat].key == key
+  } else {
+    every seat in @seats { seat.key != key }
+  }
+
   @seats.find_where(seat => seat.key is some(own) and sha256.constant_time_eq(own, key))
 }
 
