@@ -81,6 +81,22 @@ spec fn has_no_complaint(diners: [Diner], diner: Diner) -> Bool {
   diner.is_fed or left_over(diners, diner.creature.species.eats) < diner.creature.species.appetite
 }
 
+// A diner that has starved couldn't have eaten even with all that its juniors took of its food.
+spec fn has_kept_its_place(diners: [Diner], at: Int) -> Bool {
+  diner = diners.get(at) else return false
+  card = diner.creature.species
+  diner.is_fed
+    or left_over(diners, card.eats) + eaten_by(diners[at + 1..], card.eats) < card.appetite
+}
+
+spec fn eaten_by(diners: [Diner], food: Food) -> Int {
+  diners.sum(diner => if diner.is_fed and diner.creature.species.eats == food {
+    diner.creature.species.appetite
+  } else {
+    0
+  })
+}
+
 // What these creatures give of a food, less what they need of it.
 pub spec fn stock(creatures: [Creature], food: Food) -> Int {
   creatures.sum(creature => creature.species.surplus(food))
@@ -111,6 +127,7 @@ pub fn feed(creatures: [Creature]) -> Meal {
   // Nobody starves while enough of its food is left over.
   claim every diner in result.diners { has_no_complaint(result.diners, diner) }
   claim has_fed(creatures, result.survivors(), result.starved())
+  claim every at in 0..creatures.size { has_kept_its_place(result.diners, at) }
 
   var meal = Meal { diners: creatures.map(creature => Diner { creature }) }
   for level in 0..Food.all.size {
@@ -144,7 +161,11 @@ spec fn has_served(diners: [Diner], creatures: [Creature], level: Int, next: Int
     own_level = Int(diner.creature.species.eats)
     has_had_turn = own_level < level or (own_level == level and at < next)
     diner.creature == creatures[at]
-      and if has_had_turn { has_no_complaint(diners, diner) } else { not diner.is_fed }
+      and if has_had_turn {
+        has_no_complaint(diners, diner) and has_kept_its_place(diners, at)
+      } else {
+        not diner.is_fed
+      }
   }
 }
 
@@ -168,6 +189,18 @@ fn Meal.serve(edit self, at: Size) {
     }
   }
 
+  claim every other in 0..@diners.size {
+    if other == at
+        or (eats_before(old @diners, other, at) and has_kept_its_place(old @diners, other)) {
+      has_kept_its_place(@diners, other)
+    }
+  }
+
+  prove every diner in @diners[at + 1..] {
+    not diner.is_fed or diner.creature.species.eats != @diners[at].creature.species.eats
+  }
+
+  prove eaten_by(@diners[at + 1..], @diners[at].creature.species.eats) == 0
   Creature { owner, species, .. } = @diners[at].creature
   if @diners.sum(diner => diner.spare_of(species.eats)) < species.appetite { return }
 
@@ -207,6 +240,35 @@ fn Meal.serve(edit self, at: Size) {
   }
 
   @diners[at] = Diner { ..@diners[at], is_fed: true, spare: species.portions }
+  prove every from in 0..=@diners.size {
+    every food: Food {
+      eaten_by(@diners[from..], food)
+        == eaten_by((old @diners)[from..], food)
+          + if from <= at and food == species.eats { species.appetite } else { 0 }
+    }
+  } by {
+    one_more_is_fed(old @diners, @diners, at, from)
+  }
+}
+
+proof fn one_more_is_fed(before: [Diner], after: [Diner], at: Size, from: Int) {
+  require before.size == after.size and at < before.size and 0 <= from <= before.size
+  require not before[at].is_fed
+  require every other, diner in after {
+    diner.creature == before[other].creature
+      and diner.is_fed == (other == at or before[other].is_fed)
+  }
+
+  decreases before.size - from
+
+  spec card = before[at].creature.species
+  claim every food: Food {
+    eaten_by(after[from..], food)
+      == eaten_by(before[from..], food)
+        + if from <= at and food == card.eats { card.appetite } else { 0 }
+  }
+
+  if from < before.size { one_more_is_fed(before, after, at, from + 1) }
 }
 
 // A creature eats its owner's food first, and then the eldest that's left.
