@@ -78,6 +78,22 @@ pub fn Game.choose(edit self, seat: Size, take choice: Choice) fails Objection {
     if at == seat and succeeds { noted == choice } else { noted == (old @choices)[at] }
   }
 
+  // Any card in the hand may be picked, and any party of one's own that fits may be landed.
+  claim if @board.phase() is :drafting and choice is :pick(card, none) {
+    succeeds == @hands[seat].has(card)
+  }
+
+  claim if @board.phase() is :landing and choice is :land(numbers) {
+    own = @board.raft.creatures().filter(creature => creature.owner == seat)
+    succeeds
+      == (numbers.all(number => own.map(creature => creature.number).has(number))
+        and own.sum(creature => if numbers.has(creature.number) {
+          creature.species.space
+        } else {
+          0
+        }) <= @board.stop().shore_space)
+  }
+
   if @board.objection(seat, @hands[seat], choice) is some(objection) { fail objection }
   @choices[seat] = choice
 }

@@ -31,11 +31,18 @@ pub type Raft {
   }
 
 fn load_on(passengers: [Passenger], piece: Piece) -> Int {
+  claim result == space_taken(passengers, piece)
+
   passengers.sum(passenger => if passenger.piece == piece {
     passenger.creature.species.space
   } else {
     0
   })
+}
+
+// Says the same as `load_on`, so that a slip in that can't change the claims too.
+spec fn space_taken(passengers: [Passenger], piece: Piece) -> Int {
+  passengers.sum(each => if each.piece == piece { each.creature.species.space } else { 0 })
 }
 
 pub fn Raft.new(players: PlayerCount) -> Raft { Raft { players } }
@@ -50,15 +57,28 @@ pub fn Raft.float(self, piece: Piece) -> Int { piece.float * @players - @water[I
 // How much water this piece would take on if everyone who is on it stayed.
 pub fn Raft.soaking(self, piece: Piece) -> Int { @players + @load(piece) }
 
-pub fn Raft.is_afloat(self, piece: Piece) -> Bool { @float(piece) > 0 }
+pub fn Raft.is_afloat(self, piece: Piece) -> Bool {
+  claim result == (@water[Int(piece)] < piece.float * @players)
+
+  @float(piece) > 0
+}
 
 pub fn Raft.pieces_afloat(self) -> List<Piece> { Piece.all.filter(piece => @is_afloat(piece)) }
 
 pub fn Raft.has_room(self, piece: Piece, space: Size) -> Bool {
+  claim result
+    == (@is_afloat(piece) and space <= piece.space * @players - load_on(@passengers, piece))
+
   @is_afloat(piece) and @load(piece) + space <= @space(piece)
 }
 
-pub fn Raft.creatures(self) -> List<Creature> { @passengers.map(passenger => passenger.creature) }
+pub fn Raft.creatures(self) -> List<Creature> {
+  // The claims on a landfall see the raft through this, so it mustn't leave anyone out.
+  claim result.size == @passengers.size
+  claim every at, creature in result { creature == @passengers[at].creature }
+
+  @passengers.map(passenger => passenger.creature)
+}
 
 // Puts a creature on the piece that it wants or, failing that, on the most buoyant one with room.
 // Returns none if there's no room anywhere.
@@ -67,6 +87,10 @@ pub fn Raft.board(edit self, creature: Creature, wanted: Piece?) -> Piece? {
   claim (result is none) == every piece: Piece {
     (old @water)[Int(piece)] >= piece.float * @players
       or load_on(old @passengers, piece) + creature.species.space > piece.space * @players
+  }
+
+  claim if wanted is some(piece) and (old self).has_room(piece, creature.species.space) {
+    result == piece
   }
 
   // Nobody else comes, goes or moves.
@@ -163,7 +187,7 @@ pub spec fn has_soaked(
   after: Raft,
 ) -> Bool {
   every piece: Piece {
-    load = aboard.sum(each => if each.piece == piece { each.creature.species.space } else { 0 })
+    load = space_taken(aboard, piece)
     has_sunk = before.float(piece) > 0 and after.float(piece) <= 0
     after.float(piece)
         == before.float(piece) - (if before.float(piece) > 0 { before.players + load } else { 0 })
