@@ -1,4 +1,6 @@
 // Works out who eats and who starves in one place, which is the raft or an island.
+part proofs/food_chain
+
 import ./species { Food, Species }
 
 // Creatures are numbered in the order that they boarded, and `owner` is a player's seat.
@@ -145,16 +147,6 @@ pub fn feed(creatures: [Creature]) -> Meal {
   meal
 }
 
-// Relates the lists of survivors and of the starved to the diners that they're made from.
-proof fn sorts_out(diners: [Diner]) {
-  spec fed = diners.filter(diner => diner.is_fed).map(diner => diner.creature)
-  spec starved = diners.filter(diner => not diner.is_fed).map(diner => diner.creature)
-  claim is_split(diners.map(diner => diner.creature), fed, starved)
-  claim every food: Food { stock(fed, food) == left_over(diners, food) }
-
-  if diners.size > 0 { sorts_out(diners[..diners.size - 1]) }
-}
-
 // Those below `level` have had their turn, and so have those on it that come before `next`.
 spec fn has_served(diners: [Diner], creatures: [Creature], level: Int, next: Int) -> Bool {
   diners.size == creatures.size and every at, diner in diners {
@@ -249,26 +241,6 @@ fn Meal.serve(edit self, at: Size) {
   } by {
     one_more_is_fed(old @diners, @diners, at, from)
   }
-}
-
-proof fn one_more_is_fed(before: [Diner], after: [Diner], at: Size, from: Int) {
-  require before.size == after.size and at < before.size and 0 <= from <= before.size
-  require not before[at].is_fed
-  require every other, diner in after {
-    diner.creature == before[other].creature
-      and diner.is_fed == (other == at or before[other].is_fed)
-  }
-
-  decreases before.size - from
-
-  spec card = before[at].creature.species
-  claim every food: Food {
-    eaten_by(after[from..], food)
-      == eaten_by(before[from..], food)
-        + if from <= at and food == card.eats { card.appetite } else { 0 }
-  }
-
-  if from < before.size { one_more_is_fed(before, after, at, from + 1) }
 }
 
 // A creature eats its owner's food first, and then the eldest that's left.
