@@ -231,8 +231,6 @@ fn draft(edit board: Board, edit hands: List<Hand>, choices: [Choice]) -> List<B
   var boardings = List<Boarding>(), passed = List.filled(board.players, Hand())
   order = board.boarding_order()
   for at, seat in order {
-    invariant passed.size == board.players
-    invariant has_boarded(old board, boardings, board)
     invariant every owner in 0..choices.size {
       boardings.count(each => each.creature.owner == owner) == order[..at].count_of(owner)
     }
@@ -253,9 +251,7 @@ fn draft(edit board: Board, edit hands: List<Hand>, choices: [Choice]) -> List<B
 
     var hand = hands[seat]
     hand.remove(hand.find(card) else panic("a pick was checked when it was chosen"))
-    prove board.passes_to(seat) == neighbor(seat, board.players, board.settlements.size) by {
-      cases board.players
-    }
+    prove board.passes_to(seat) == neighbor(seat, board.players, board.settlements.size)
 
     passed[board.passes_to(seat)] = hand
   }

@@ -65,7 +65,6 @@ pub fn Twins.join(edit self, newcomer: ClientId, name: Name, key: Str, other_key
   proved require newcomer != @client or key == other_key
   claim result
 
-  proof same_table(@one, @other, @client)
   first = refusal_of(edit @one, (edit room) => room.join(newcomer, name, key))
   second = refusal_of(edit @other, (edit room) => room.join(newcomer, name, other_key))
   proof same_table(@one, @other, @client)
@@ -85,7 +84,6 @@ pub fn Twins.set_bots(edit self, count: Size) -> Bool fails nothing {
 pub fn Twins.say(edit self, seat: Size, words: Str) fails nothing {
   @one.say(seat, words)
   @other.say(seat, words)
-  proof same_table(@one, @other, @client)
 }
 
 pub fn Twins.look(edit self, seat: Size) fails nothing {
@@ -97,7 +95,6 @@ pub fn Twins.look(edit self, seat: Size) fails nothing {
 pub fn Twins.wake(edit self, seat: Size) fails nothing {
   @one.wake(seat)
   @other.wake(seat)
-  proof same_table(@one, @other, @client)
 }
 
 pub fn Twins.leave(edit self, seat: Size) fails nothing {
@@ -198,7 +195,6 @@ pub fn Twins.rival_chooses(edit self, seat: Size, choice: Choice, other_choice: 
   _ = refusal_of(edit other, (edit room) => room.choose(seat, other_choice))
   if one.game?.has_chosen(seat) != other.game?.has_chosen(seat) { return }
 
-  prove games_look_alike(one.game, other.game, one.seats, @client)
   proof same_are_awaited(one.seats, one.game, other.seats, other.game, @client)
   proof same_table(one, other, @client)
   self = Twins { one, other, client: @client }

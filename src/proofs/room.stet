@@ -78,7 +78,6 @@ proof fn ready_when_none_is_awaited(room: Room) {
       and undecided(room.seats, room.game).size == 0)
 
   if room.game is some(playing) {
-    filter_is(range_list(0, room.seats.size), at => is_awaited(room.seats, playing, at))
     prove every at in 0..room.seats.size {
       range_list(0, room.seats.size)[at] == at
         and (is_awaited(room.seats, playing, at) == undecided(room.seats, room.game).has(at))
