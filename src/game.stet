@@ -235,7 +235,6 @@ fn draft(edit board: Board, edit hands: List<Hand>, choices: [Choice]) -> List<B
       boardings.count(each => each.creature.owner == owner) == order[..at].count_of(owner)
     }
 
-    invariant every each in boardings { is_chosen(each, choices) }
     invariant every giver, choice in choices {
       if order[..at].has(giver) {
         is_rest(

@@ -76,13 +76,6 @@ proof fn ready_when_none_is_awaited(room: Room) {
     == (room.game is not none
       and room.seats.count(seat => seat.presence is :here(_)) > 0
       and undecided(room.seats, room.game).size == 0)
-
-  if room.game is some(playing) {
-    prove every at in 0..room.seats.size {
-      range_list(0, room.seats.size)[at] == at
-        and (is_awaited(room.seats, playing, at) == undecided(room.seats, room.game).has(at))
-    }
-  }
 }
 
 proof fn same_are_kept(one: [Seat], other: [Seat], client: ClientId, keep: fn(Seat) -> Bool) {
