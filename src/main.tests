@@ -340,6 +340,29 @@ test "a silent player holds up one turn for two minutes, and can come back" with
   })
 }
 
+test "when two players run out of time, each hears of the other, and of nobody's cards"
+    with scenarios {
+  with_server(() => {
+    screens = set_sail(["ann", "bo", "cy"])
+    _ = send("ann", simple_move(screens[0]))
+    wait(121s)
+    expect receive("ann").starts_with("""
+      bo is out of time, and the autopilot takes over.
+      cy is out of time, and the autopilot takes over.
+
+      The picks are revealed:
+      """)
+    expect receive("cy").starts_with("""
+      ann has chosen.
+      You have 120s to choose.
+      bo is out of time, and the autopilot takes over.
+      Time's up. The autopilot plays for you until you're back. Type look to return.
+
+      The picks are revealed:
+      """)
+  })
+}
+
 test "the clock stops if the player who was waiting is cut off, and their choice stands"
     with scenarios {
   with_server(() => {

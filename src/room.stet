@@ -64,7 +64,7 @@ pub fn Room.seat_of(self, client: ClientId) -> Size {
   @seats.find_where(seat => seat.client() == client) else panic("the lobby knows who is where")
 }
 
-fn Room.tell(edit self, seat: Size, lines: Str) {
+fn Room.tell(edit self, seat: Size, take lines: Text) {
   claim every client: ClientId {
     sent_to(@notices, client)
       == if is_held_by(@seats[seat], client) {
@@ -78,19 +78,20 @@ fn Room.tell(edit self, seat: Size, lines: Str) {
 }
 
 // `lines` has what to tell each seat, if anything.
-fn Room.tell_each(edit self, lines: [Text?]) {
+fn Room.tell_each(edit self, take lines: List<Text?>) {
   claim every client: ClientId {
     sent_to(@notices, client)
       == sent_to(old @notices, client) + meant_for(held(@seats, client), lines, client)
   }
 
-  for seat, own in lines {
+  for seat, own in take lines {
     invariant every client: ClientId {
       sent_to(@notices, client)
-        == sent_to(old @notices, client) + meant_for(held(@seats, client), lines[..seat], client)
+        == sent_to(old @notices, client)
+          + meant_for(held(@seats, client), (old lines)[..seat], client)
     }
 
-    if own is some(text) { @tell(seat, text) }
+    if take own is some(text) { @tell(seat, text) }
   }
 }
 
