@@ -78,9 +78,10 @@ pub fn Game.choose(edit self, seat: Size, take choice: Choice) fails Objection {
     if at == seat and succeeds { noted == choice } else { noted == (old @choices)[at] }
   }
 
-  // Any card in the hand may be picked, and any party of one's own that fits may be landed.
-  claim if @board.phase() is :drafting and choice is :pick(card, none) {
-    succeeds == @hands[seat].has(card)
+  // Any card in the hand may be picked, and any party of one's own may be landed, if they fit.
+  claim if @board.phase() is :drafting and choice is :pick(card, wanted) {
+    has_room = if wanted is some(piece) { @board.raft.has_room(piece, card.space) } else { true }
+    succeeds == (@hands[seat].has(card) and has_room)
   }
 
   claim if @board.phase() is :landing and choice is :land(numbers) {
