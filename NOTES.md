@@ -18,6 +18,7 @@ SPEC.md is a brief, so the species, the numbers and the commands are ours. These
 5. No piece of the raft and no shore takes more than it has space for.
 6. Only I can send my creatures ashore, and I score only for colonies that last.
 7. Nobody can hold up my game for good by leaving or falling silent.
+8. Nobody else is shown my key, and nobody can take my seat without it.
 
 ## Other rules
 
@@ -27,8 +28,9 @@ The game's own rules are the text that the `rules` command prints, in src/guide.
 - Hands pass to the next seat on legs 1 and 3, and to the previous one on legs 2 and 4.
 - Players who are tied on score take turns to board first. Those who are tied at the end share the win.
 - Creatures starve only at an island, so an animal may be drafted before its food.
+- At the last island the raft neither sinks nor feeds, since nobody on it can score.
 - A colony is scored once. Nothing happens to an island after the raft has passed it.
-- A choice can be changed until the reveal, and it stands if its player is then cut off.
+- A choice can be changed until the reveal, and it stands if its player is then cut off. The others are told that a player has chosen, but not of a change of mind or a refusal.
 - Anyone in a room may set its bots or start its game. Nobody can join a game that's under way, or watch one.
 - After a game the room stays together for another, without those who left or were cut off.
 - The turn clock runs only while a player who is connected has chosen and is waiting. A player who runs out of time isn't waited for again until they act in the room, as with `look`.

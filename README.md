@@ -28,17 +28,40 @@ Once one player has chosen, the others have two minutes, which `--turn-limit 5m`
 
 ## What's proved
 
+The proofs are about calls that return. A panic drops the change that it's in.
+
+**Feeding one place**
+
 - A creature survives only if it eats its whole meal, of the right food, from survivors in the same place. So losses carry up the chain.
 - No portion is eaten twice, and the survivors in a place never need more of a food than they give.
-- No creature starves while enough of its food is left over.
+- No creature starves while enough of its food is left over, or because a younger one ate first.
+- The eldest eat first. Each portion comes from the eater's owner while they have one, and otherwise from a rival, and in both cases from the eldest host that has any left.
+
+**The draft**
+
+- Any card in a player's hand may be picked, and no other.
+- The picks that are revealed are the ones that were chosen, one for each seat, and just those board the raft.
 - No piece carries more than its space, and nobody rides on one that has sunk. A pick is washed away only if no piece has room.
-- A creature goes ashore only if its owner named it, and no player lands more than the island allows.
-- Nothing on the board changes and no hand moves until every seat has chosen.
-- A player's view of the game is the same whatever the others hold or have chosen, and whatever is still to be dealt. That each connection is sent only its own seat's view, and acts only for that seat, is only tested.
+- The rest of each hand goes to the neighbor in that leg's direction, or is dropped after the fifth pick.
+
+**A landfall**
+
+- A party is accepted just when it's the player's own and fits on the shore. Exactly those who were named by their owners go ashore, and they leave the raft.
+- The island feeds just those who landed. Each becomes a colony or starves, by the rules of feeding.
+- Each piece soaks by the load that stayed, and one that sinks takes just those who are on it. The raft then feeds just those who are left. At the last island it neither sinks nor feeds.
+- A score is exactly the points of the player's own colonies that lasted, the islands' bonuses, and one for each of their portions that a rival ate there. A draft scores nothing, and earlier islands never change.
+
+**Secrets**
+
+- Nothing on the board changes and no hand moves until every seat has chosen. A room ends a turn only when everyone who is present and not out of time has chosen, and the autopilot never replaces a player's choice.
+- The lines that a room addresses to a connection, and its refusals, are the same whatever the others hold or have chosen, whatever their keys are, and whatever is still to be dealt. That holds through joining, talk, choices, time-outs, lost connections and resumed seats. A player learns who has chosen, and at a reveal, its outcome and their own next hand.
+- A room finds a seat for a key only if it's exactly that seat's key.
+
+The proof of secrecy stops at the room, and says nothing of how long a reply takes. That the lobby acts only for a connection's own seat, asks for the key, and delivers each line to the right connection is only tested. src/talk.tests plays random games in two worlds that differ only in secrets, and compares what a player is sent.
 
 ## What's only tested
 
-Who eats first, when pieces sink, dealing and passing, scoring, the screens, the autopilot, and that each pick meets just one fate. So are rooms, keys and the turn clock, on a simulated network with players acting at once. test/run.stet plays forty full tables on the built server.
+The deal, the order in which picks board and which piece each gets, who wins, reading commands, the autopilot's play, and that each pick meets just one fate over a whole game. So is whether the screens and reports say what happened. Rooms, making keys and the turn clock, including that nobody can hold up a game for good, are tested on a simulated network with players acting at once. test/run.stet plays forty full tables on the built server.
 
 ## Where things are
 
@@ -51,3 +74,4 @@ All of it is in src/.
 | screen, narration, guide, command, refusal | what players read and type |
 | autopilot | the computer player |
 | room, lobby, mail, talk, main | seats, clocks and connections |
+| secrecy, proofs/ | the proof that a room keeps secrets, and lemmas |
