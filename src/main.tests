@@ -340,6 +340,21 @@ test "a silent player holds up one turn for two minutes, and can come back" with
   })
 }
 
+test "a player who ran out of time is waited for again, even if their move is refused"
+    with scenarios {
+  with_server(() => {
+    screens = set_sail(["ann", "bo"])
+    _ = send("ann", simple_move(screens[0]))
+    wait(122s)
+    second = receive("ann")
+    _ = receive("bo")
+
+    reply = send("bo", "stay")
+    expect send("ann", simple_move(second)).contains("Waiting for bo.")
+    expect reply == "bo is back.\n! No island is in reach yet. It's time to pick.\n"
+  })
+}
+
 test "when two players run out of time, each hears of the other, and of nobody's cards"
     with scenarios {
   with_server(() => {
