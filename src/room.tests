@@ -8,6 +8,10 @@ pub fn view_of(room: Room, player: Str) -> View? {
 
 pub fn key_of(room: Room, player: Str) -> Text? { room.seats[try room.names().find(player)].key }
 
+pub fn is_connected(room: Room, player: Str) -> Bool {
+  room.seats.any(seat => seat.name == player and seat.client() is not none)
+}
+
 // Replaces everything that this player mustn't learn.
 pub fn change_secrets(edit room: Room, player: Str, edit rng: random.Rng) {
   spared = room.names().find(player)

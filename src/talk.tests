@@ -25,6 +25,7 @@ table Step    | weight: F64 {
   look        | 6.0
   say         | 1.0
   rooms       | 1.0
+  typo        | 1.0
   leave       | 0.1
   quit        | 1.0
   drop        | 1.0
@@ -68,6 +69,7 @@ fn World.line_for(self, step: Step, player: Str, edit rng: random.Rng) -> Text? 
     :join => "join tonga {player}"
     :bots => "bots {rng.below(3)}"
     :say => "say hello"
+    :typo => "pick crba"
     :resume => "resume tonga {try @key(player)}"
     :wrong_key => "resume tonga {rng.below(10)}"
     :start | :look | :rooms | :leave | :quit => Text(step.name)
@@ -234,6 +236,29 @@ test "a connection is shown only its own player's cards and key, and chooses onl
       if tables == 0 { continue }
       own_screens = Set.of([before.screen(player), world.screen(player)].filter_map(each => each))
       expect own_screens.keys().sum(each => sent[player].count(each)) == tables
+    }
+  }
+}
+
+test "the autopilot moves for a connected player only if they've been silent since a time-out" (
+  seed: Int,
+) {
+  set_time_limit(120s)
+  var rng = random.new(seed), world = World {}, silent = Set<Text>()
+  count = rng.between(2, 6)
+  for _ in 0..step_count {
+    (step, actor) = world.next_step(count, edit rng)
+    undecided = players.filter(player => world.view(player) is some(view) and view.choice is none)
+    if world.line_for(step, actor, edit rng) is not none { silent.swap_remove(actor) }
+
+    turn = world.turn()
+    sent = world.take_step(step, actor, random.new(rng.next()))
+    silent.extend(players.filter(player => sent[player].contains("Time's up")))
+    if world.turn() == turn { continue }
+
+    table = world.room() else continue
+    for player in undecided.filter(each => room.is_connected(table, each)) {
+      expect silent.has(player) or (player == actor and step is :move)
     }
   }
 }
