@@ -33,7 +33,7 @@ The game's own rules are the text that the `rules` command prints, in src/guide.
 - A choice can be changed until the reveal, and it stands if its player is then cut off. The others are told that a player has chosen, but not of a change of mind or a refusal.
 - Anyone in a room may set its bots or start its game. Nobody can join a game that's under way, or watch one.
 - After a game the room stays together for another, without those who left or were cut off.
-- The turn clock runs only while a player who is connected has chosen and is waiting. A player who runs out of time isn't waited for again until they act in the room, as with `look`.
+- The turn clock runs only while a player who is connected has chosen and is waiting. A player who runs out of time isn't waited for again until they type something, even if it's refused. That carries over into the room's next game.
 - The autopilot sees only what its seat would, and never moves unless a player is waiting.
 - `leave` gives up a seat for good. After `quit` or a lost connection, the key that's shown at the start of the game resumes it, and closes any older connection to that seat. A wrong key closes the connection.
 - A game whose players have all been cut off is kept for 30 minutes. The server holds 5,000 rooms, and when it's full the game that has been abandoned for longest makes way.

@@ -48,6 +48,13 @@ pub fn Lobby.disconnect(edit self, edit tx: Tx, client: ClientId) {
   @mail.close(client)
 }
 
+// Takes note that a client has sent a line, whatever it says. This has to be a change of its own,
+// so that a refusal of the line doesn't undo it.
+pub fn Lobby.hear(edit self, edit tx: Tx, client: ClientId) {
+  name = @places.get(client) else return
+  @change_room(edit tx, name, (edit room) => room.wake(room.seat_of(client)))
+}
+
 pub fn Lobby.obey(edit self, edit tx: Tx, client: ClientId, command: Command) {
   match command {
     :rooms => @mail.tell(edit tx, client, @list_rooms())
@@ -120,11 +127,7 @@ fn Lobby.resume(edit self, edit tx: Tx, client: ClientId, name: Name, key: Str) 
 // Lets a client act from its own seat, and no other.
 fn Lobby.at_seat<E>(edit self, edit tx: Tx, client: ClientId, act: fn(edit Room, Size) fails E) {
   name = @places.get(client) else refuse("Join a room first: join ROOM NAME")
-  @change_room(edit tx, name, (edit room) => {
-    seat = room.seat_of(client)
-    room.wake(seat)
-    act(edit room, seat)
-  })
+  @change_room(edit tx, name, (edit room) => act(edit room, room.seat_of(client)))
 }
 
 // Every change to a room goes through here, so that no turn is left ready to end, and no notice

@@ -239,7 +239,7 @@ fn Room.awaited(self) -> List<Size> {
   seats.filter(seat => @seats[seat].presence is :here(_) and not game.has_chosen(seat))
 }
 
-// Any command from a seat shows that its player is paying attention again.
+// Any line from a seat shows that its player is paying attention again.
 pub fn Room.wake(edit self, seat: Size) {
   :dozing(client) = @seats[seat].presence else return
   @seats[seat].presence = :here(client)

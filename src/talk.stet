@@ -56,6 +56,7 @@ fn keep_pace(edit connection: listener.Connection, edit bucket: rate_limit.Bucke
 }
 
 fn handle_line(client: ClientId, line: [u8]) {
+  shared_state.change(Shared, (state, tx) => state.hear(edit tx, client))
   shared_state.change(
     Shared,
     (state, tx) => state.obey(edit tx, client, command.parse(line)),
