@@ -415,6 +415,17 @@ test "a flood of talk is slowed, and none of it is lost" with scenarios {
   })
 }
 
+test "a rival can't cut off a slow reader by flooding from one new connection after another"
+    with scenarios {
+  with_server(() => {
+    screens = set_sail(["ann", "bo"])
+    flood = "{resume_line(screens[0])}\n" + "say {"x".repeat(500)}\n".repeat(39)
+    for at in 0..10 { _ = write_bytes("new{at}", flood, 1s) }
+    expect not write_bytes("bo", "", 1s).is_closed()
+    expect send("bo", simple_move(screens[1])).contains("Waiting for ann.")
+  })
+}
+
 test "a line that's too long ends the connection" with scenarios {
   with_server(() => {
     _ = receive("ann")
