@@ -262,3 +262,24 @@ test "the autopilot moves for a connected player only if they've been silent sin
     }
   }
 }
+
+// No time passes here. A seat may send 50 lines at once, and each connection that got to it with
+// one of those may then be heard to drop.
+test "whatever a rival repeats, on however many connections, a player hears only one burst" (
+  seed: Int,
+  is_under_way: Bool,
+) {
+  set_time_limit(120s)
+  var rng = random.new(seed), world = World {}, seats_used = Set<Int>(), times_heard = 0
+  for player in ["ann", "bo"] { _ = world.take_step(:join, player, rng) }
+  if is_under_way { _ = world.take_step(:start, "ann", rng) }
+
+  habits = rng.sample(Step.all.filter(step => step is not :time_passes), rng.between(2, 5))
+  for _ in 0..step_count {
+    if world.room()?.names().find("bo") is some(seat) { seats_used.add(seat) }
+    step = habits[rng.below(habits.size)]
+    if world.take_step(step, "bo", random.new(rng.next()))["ann"] != "" { times_heard += 1 }
+  }
+
+  expect times_heard <= 2 * 50 * seats_used.size
+}
