@@ -39,3 +39,4 @@ The game's own rules are the text that the `rules` command prints, in src/guide.
 - A game whose players have all been cut off is kept for 30 minutes. The server holds 5,000 rooms, and when it's full the game that has been abandoned for longest makes way.
 - Names of rooms and players are up to 12 letters and digits, and are put in lower case. `rooms` lists the first 50.
 - After a burst of 40 lines, a connection is slowed to 10 a second. It's closed after a line of over 512 bytes, an hour of silence, or falling 64 KB behind.
+- A seat keeps that pace too, with a burst of 50, however many connections join or resume it. Lines beyond that are refused.

@@ -52,7 +52,15 @@ pub fn Lobby.disconnect(edit self, edit tx: Tx, client: ClientId) {
 // so that a refusal of the line doesn't undo it.
 pub fn Lobby.hear(edit self, edit tx: Tx, client: ClientId) {
   name = @places.get(client) else return
-  @change_room(edit tx, name, (edit room) => room.wake(room.seat_of(client)))
+  @change_room(edit tx, name, (edit room) => {
+    count_line(edit room, client)
+    room.wake(room.seat_of(client))
+  })
+}
+
+// Every line that comes from a seat or takes one counts toward that seat's pace.
+fn count_line(edit room: Room, client: ClientId) {
+  room.paces.count_line(room.seat_of(client), Clock.monotonic())
 }
 
 pub fn Lobby.obey(edit self, edit tx: Tx, client: ClientId, command: Command) {
@@ -62,7 +70,10 @@ pub fn Lobby.obey(edit self, edit tx: Tx, client: ClientId, command: Command) {
       @enter(client, name)
       if not @rooms.has(name) { @open_room(name) }
       key = codec.hex(Random.bytes(16))
-      @change_room(edit tx, name, (edit room) => room.join(client, player, key))
+      @change_room(edit tx, name, (edit room) => {
+        room.join(client, player, key)
+        count_line(edit room, client)
+      })
     }
     :bots(count) => @at_seat(edit tx, client, (edit room, _) => room.set_bots(count))
     :start => @at_seat(edit tx, client, (edit room, _) => room.start(n => Random.below(n)))
@@ -121,7 +132,10 @@ fn Lobby.resume(edit self, edit tx: Tx, client: ClientId, name: Name, key: Str) 
     @mail.hang_up(edit tx, replaced, "Your seat was resumed on another connection.")
   }
 
-  @change_room(edit tx, name, (edit room) => room.resume(seat, client))
+  @change_room(edit tx, name, (edit room) => {
+    room.resume(seat, client)
+    count_line(edit room, client)
+  })
 }
 
 // Lets a client act from its own seat, and no other.

@@ -9,6 +9,7 @@ import ./command { Name }
 import ./game { Game, Report }
 import ./mail { ClientId }
 import ./narration
+import ./pace { SeatPaces }
 import ./raft { PlayerCount }
 import ./refusal { refuse }
 import ./screen
@@ -45,6 +46,7 @@ pub type Room {
   deadline: MonotonicTime? = none,
   pub readonly abandoned_at: MonotonicTime? = none,
   notices: List<Notice> = [],
+  pub paces: SeatPaces = SeatPaces(),
 }
 
 pub fn Room.new(take name: Name, turn_limit: Duration) -> Room { Room { name, turn_limit } }

@@ -7,11 +7,9 @@ import server/listener
 import ./command
 import ./lobby { Shared }
 import ./mail { ClientId }
+import ./pace
 
 const max_line_size = 512
-
-// Faster lines are slowed down, so that nobody can flood another player's outbox and cut them off.
-const pace = rate_limit.BucketLimit { n: 10, per: 1s, burst: 40 }
 
 pub const options: listener.Options = listener.Options {
   idle_timeout: 1h,
@@ -30,7 +28,7 @@ fn disconnect(client: ClientId) {
 
 pub fn handle_connection(edit connection: listener.Connection) {
   session = Session { client: shared_state.change(Shared, (state, tx) => state.connect(edit tx)) }
-  var bucket = rate_limit.Bucket.full(pace, Clock.monotonic())
+  var bucket = rate_limit.Bucket.full(pace.per_connection, Clock.monotonic())
   loop {
     outbox = shared_state.change(Shared, (state, _) => state.mail.take_outbox(session.client))
     connection.send(outbox.text)
@@ -49,20 +47,21 @@ pub fn handle_connection(edit connection: listener.Connection) {
 }
 
 fn keep_pace(edit connection: listener.Connection, edit bucket: rate_limit.Bucket) {
-  while bucket.try_take(pace, Clock.monotonic()) is :wait(delay) {
+  while bucket.try_take(pace.per_connection, Clock.monotonic()) is :wait(delay) {
     connection.flush()
     if tasks.sleep(delay) is not :woke { fail listener.EndReason.aborted }
   }
 }
 
 fn handle_line(client: ClientId, line: [u8]) {
-  shared_state.change(Shared, (state, tx) => state.hear(edit tx, client))
-  shared_state.change(
-    Shared,
-    (state, tx) => state.obey(edit tx, client, command.parse(line)),
-  ) catch e {
+  carry_out(client, line) catch e {
     shared_state.change(Shared, (state, tx) => state.mail.tell(edit tx, client, "! {e.reason}"))
   }
+}
+
+fn carry_out(client: ClientId, line: [u8]) {
+  shared_state.change(Shared, (state, tx) => state.hear(edit tx, client))
+  shared_state.change(Shared, (state, tx) => state.obey(edit tx, client, command.parse(line)))
 }
 
 // The listener calls this whenever a connection ends, unless handle_connection returned normally.
