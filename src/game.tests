@@ -168,3 +168,10 @@ test "the player who is behind boards first" {
   expect game.pick_firsts().map(each => each.creature.owner) == [1, 2, 0]
   expect game.pick_firsts().map(each => each.creature.owner) == [1, 0, 2]
 }
+
+test "two neighbors who are tied for last at a full table take turns to board first" {
+  var game = game_with(List.filled(6, six(:algae)))
+  for _ in 0..5 { _ = game.pick_firsts() }
+  _ = game.land([[:algae], [:algae], [:algae], [], [], [:algae]])
+  expect List.filled_by(5, _ => game.pick_firsts()[0].creature.owner) == [4, 3, 4, 3, 4]
+}
