@@ -38,9 +38,11 @@ pub fn Board.score(self, seat: Size) -> Int {
   @settlements.sum(each => each.score(seat))
 }
 
+fn Board.seats(self) -> List<Size> { List.filled_by(@players, seat => seat) }
+
 // The seats with the highest score, who share the win if there are several.
 pub fn Board.leaders(self) -> List<Size> {
-  seats: List<Size> = List.filled_by(@players, seat => seat)
+  seats = @seats()
   seats.filter(seat => seats.all(rival => @score(rival) <= @score(seat)))
 }
 
@@ -61,10 +63,16 @@ pub fn Board.boarding_order(self) -> List<Size> {
   claim result.size == @players and every seat in result { seat < @players }
   claim every seat in 0..@players { result.count_of(seat) == 1 }
 
-  first = @leg() * picks_per_leg + @picks
-  in_turn: List<Size> = List.filled_by(@players, place => (first + place) % @players)
-  prove every seat in 0..@players { in_turn.count_of(seat) == 1 } by { cases @players }
-  in_turn.sorted_by(seat => @score(seat))
+  seats = @seats()
+  prove every seat in 0..@players { seats.count_of(seat) == 1 } by { cases @players }
+  seats.sorted_by(seat => (@score(seat), @place_among_tied(seat)))
+}
+
+// With each pick, whoever was first of those with the same score goes to the back.
+fn Board.place_among_tied(self, seat: Size) -> Int {
+  tied = @seats().filter(rival => @score(rival) == @score(seat))
+  picks_so_far = @leg() * picks_per_leg + @picks
+  (tied.count(rival => rival < seat) - picks_so_far).floor_mod(tied.size)
 }
 
 // Who gets this seat's hand. The direction changes with each leg.
