@@ -21,6 +21,15 @@ test "it lands the best chain that fits" {
   expect choose(view_with([:moray, :wrasse, :diatoms, :shrimp, :algae], [])) == :land([5, 4, 2])
 }
 
+test "it doesn't rescue an elder that would take its own party's food" {
+  var view = view_with([], [])
+  view.board.route[0].island = :rock
+  for card in [Species.oyster, :moray] { _ = view.board.take_aboard(0, card, :a) }
+  for card in [Species.diatoms, :coral] { _ = view.board.take_aboard(0, card, :e) }
+  view.board.picks = 5
+  expect choose(view) == :land([3, 4])
+}
+
 // Picks any card for any piece, or lands any party. The game may refuse it.
 fn any_choice(view: View, edit rng: random.Rng) -> Choice {
   if rng.choice(view.hand) is some(card) {
