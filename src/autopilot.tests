@@ -1,6 +1,7 @@
 import random
 import ./game { Game }
-import ./raft { PlayerCount }
+import ./island
+import ./raft { Piece, PlayerCount }
 import ./samples
 
 // A view for seat 0, which has these creatures aboard and can land 4 space of them.
@@ -28,6 +29,37 @@ test "it doesn't rescue an elder that would take its own party's food" {
   for card in [Species.diatoms, :coral] { _ = view.board.take_aboard(0, card, :e) }
   view.board.picks = 5
   expect choose(view) == :land([3, 4])
+}
+
+// Seat 0's view at any of the islands, with up to eight creatures on any pieces.
+fn any_landing(edit rng: random.Rng) -> View {
+  var view = Game(samples.seeded_voyage(2, rng.below(1000))).view(0)
+  for _ in 0..rng.below(4) { _ = view.board.make_landfall([[], []]) }
+  deck = Species.all.flat_map(species => List.filled(species.copies, species))
+  for card in rng.sample(deck, rng.below(9)) {
+    _ = view.board.take_aboard(0, card, rng.choice(Piece.all))
+  }
+
+  view.board.picks = 5
+  view
+}
+
+test "no party that fits would score more by itself than the one that it lands" (seed: Int) {
+  var rng = random.new(seed)
+  for _ in 0..20 {
+    view = any_landing(edit rng)
+    Stop { island: shore, shore_space } = view.board.stop()
+    own = view.board.creatures_of(0)
+    var parties: List<List<Creature>> = [[]]
+    for creature in own { parties += parties.map(party => party + [creature]) }
+    parties.retain(party => party.sum(each => each.species.space) <= shore_space)
+
+    :land(numbers) = choose(view) else panic("it didn't land")
+    landed = own.filter(each => numbers.has(each.number))
+    expect parties.has(landed)
+    expect island.settle(shore, landed).score(0)
+      == parties.map(party => island.settle(shore, party).score(0)).max()
+  }
 }
 
 // Picks any card for any piece, or lands any party. The game may refuse it.
