@@ -32,15 +32,18 @@ fn appeal(view: View, card: Species) -> (Bool, Int, Bool, Int) {
 }
 
 // Sends the best party that can feed itself. Any space that's left goes to creatures that would be
-// lost if they stayed, in the hope that a rival lands their food.
+// lost if they stayed, in the hope that a rival lands their food, unless they'd starve the others.
 fn landing_party(board: Board, seat: Size) -> List<Int> {
   own = board.creatures_of(seat)
-  var party = best_party(own, board.stop())
+  best = best_party(own, board.stop())
+  var party = copy best
   for creature in own.sorted_by(each => -each.species.points) {
     fits = party.space + creature.species.space <= board.stop().shore_space
-    if fits and not party.members.has(creature) and is_doomed(board, creature) {
-      party = party.with_member(creature, board.stop())
-    }
+    if not fits or party.members.has(creature) or not is_doomed(board, creature) { continue }
+
+    larger = party.with_member(creature, board.stop())
+    hungry = food_chain.feed(larger.members.sorted_by(each => each.number)).starved()
+    if not hungry.any(each => best.members.has(each)) { party = larger }
   }
 
   party.members.map(creature => creature.number)

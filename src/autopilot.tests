@@ -31,6 +31,13 @@ test "it doesn't rescue an elder that would take its own party's food" {
   expect choose(view) == :land([3, 4])
 }
 
+test "it gives spare shore to a creature that would drown, though only a rival could feed it" {
+  var view = view_with([:diatoms], [])
+  _ = view.board.take_aboard(0, :moray, :a)
+  view.board.picks = 5
+  expect choose(view) == :land([1, 2])
+}
+
 // Seat 0's view at any of the islands, with up to eight creatures on any pieces.
 fn any_landing(edit rng: random.Rng) -> View {
   var view = Game(samples.seeded_voyage(2, rng.below(1000))).view(0)
