@@ -23,11 +23,20 @@ pub data Board {
 pub fn Board.leg(self) -> Size { @settlements.size }
 
 pub fn Board.phase(self) -> Phase {
+  // The game goes on until every island has been passed, with five picks on the way to each.
+  claim (result is :over) == (@settlements.size >= @route.size)
+  claim result is :over or (result is :landing) == (@picks >= 5)
+
   if @leg() >= @route.size { :over } else if @picks < picks_per_leg { :drafting } else { :landing }
 }
 
 // The island that the raft is coming to.
-pub fn Board.stop(self) -> Stop { @route[@leg()] }
+pub fn Board.stop(self) -> Stop {
+  // The claims on a party's size take the shore's space from this.
+  claim result == @route[@settlements.size]
+
+  @route[@leg()]
+}
 
 pub fn Board.is_last_leg(self) -> Bool { @leg() == @route.size - 1 }
 
@@ -140,6 +149,8 @@ pub spec fn is_landfall(
   after: Board,
 ) -> Bool {
   landfall.landed == before.raft.creatures().filter(creature => raft.is_named(creature, parties))
+    and after.route == before.route
+    and after.picks == 0
     and has_settled(before, landfall, after)
     and has_drifted_on(before, raft.staying(before.raft.passengers, parties), landfall, after)
 }

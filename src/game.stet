@@ -3,7 +3,7 @@
 import ./board { Board, Boarding, Choice, Landfall, Objection, View }
 import ./food_chain
 import ./island
-import ./raft { Passenger, Raft }
+import ./raft { Passenger, Piece, Raft }
 import ./voyage { Hand, Voyage }
 
 pub type Game {
@@ -175,12 +175,15 @@ spec fn is_chosen(boarding: Boarding, choices: [Choice]) -> Bool {
 }
 
 // The newcomers have the next numbers, and those that found a piece are on it. Nobody else has come
-// or gone, and nothing has been scored.
+// or gone, nothing has been scored or has soaked, and it counts as one pick.
 spec fn has_boarded(before: Board, boardings: [Boarding], after: Board) -> Bool {
   after.raft.passengers == before.raft.passengers + boardings.flat_map(each => as_passenger(each))
     and every at, each in boardings { each.creature.number == before.boarded + at + 1 }
     and after.boarded == before.boarded + boardings.size
     and after.settlements == before.settlements
+    and every piece: Piece { after.raft.float(piece) == before.raft.float(piece) }
+    and after.route == before.route
+    and after.picks == before.picks + 1
 }
 
 // The rest of a seat's hand has gone to the next seat on legs 1 and 3, and to the previous one on
