@@ -51,6 +51,11 @@ fn Board.seats(self) -> List<Size> { List.filled_by(@players, seat => seat) }
 
 // The seats with the highest score, who share the win if there are several.
 pub fn Board.leaders(self) -> List<Size> {
+  claim every seat: Size {
+    result.has(seat)
+      == (seat < @players and every rival in 0..@players { @score(rival) <= @score(seat) })
+  }
+
   seats = @seats()
   seats.filter(seat => seats.all(rival => @score(rival) <= @score(seat)))
 }
@@ -71,6 +76,9 @@ pub fn Board.party_space(self, seat: Size, numbers: [Int]) -> Int {
 pub fn Board.boarding_order(self) -> List<Size> {
   claim result.size == @players and every seat in result { seat < @players }
   claim every seat in 0..@players { result.count_of(seat) == 1 }
+  claim every later, seat in result {
+    every earlier in 0..later { @score(result[earlier]) <= @score(seat) }
+  }
 
   seats = @seats()
   prove every seat in 0..@players { seats.count_of(seat) == 1 } by { cases @players }

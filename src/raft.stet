@@ -95,6 +95,12 @@ pub fn Raft.board(edit self, creature: Creature, wanted: Piece?) -> Piece? {
     result == piece
   }
 
+  claim if result is some(piece) and wanted != piece {
+    every other: Piece {
+      if (old self).has_room(other, creature.species.space) { @float(other) <= @float(piece) }
+    }
+  }
+
   // Nobody else comes, goes or moves.
   claim if result is some(piece) {
     @passengers == old @passengers + [Passenger { creature, piece }]
