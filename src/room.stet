@@ -255,6 +255,14 @@ pub fn Room.is_overdue(self, now: MonotonicTime) -> Bool {
 
 // Stops waiting for the players who were holding things up.
 pub fn Room.stop_waiting(edit self) {
+  claim every at, seat in @seats {
+    if undecided(old @seats, @game).has(at) {
+      seat.presence is :dozing(_)
+    } else {
+      seat == (old @seats)[at]
+    }
+  }
+
   late = @awaited()
   if late.is_empty() { return }
   for seat, edit each in @seats {
@@ -278,6 +286,7 @@ fn out_of_time(late: [Size], reader: Size, names: [Text]) -> Text {
 // Ends the turn if everyone who is here has chosen, and starts the clock if only some have.
 pub fn Room.advance(edit self, now: MonotonicTime) {
   claim before Room.end_turn(room) { is_ready(room) }
+  claim if is_ready(old self) { Room.end_turn called }
 
   if @set_clock(now) is :ready { @end_turn() }
 }
@@ -287,6 +296,14 @@ type Turn = idle | waiting | ready
 // While nobody is waiting there's no clock, and the autopilot doesn't play on by itself.
 fn Room.set_clock(edit self, now: MonotonicTime) -> Turn {
   claim (result is :ready) == is_ready(self)
+
+  // The clock runs just while someone is kept waiting. It starts with the whole limit, and nothing
+  // buys more time.
+  claim if is_anyone_kept_waiting(self) {
+    @deadline == ((old @deadline) else (now + @turn_limit))
+  } else {
+    @deadline is none
+  }
 
   proof ready_when_none_is_awaited(self)
   is_abandoned = @seats.all(seat => seat.client() is none)
@@ -311,6 +328,13 @@ fn Room.set_clock(edit self, now: MonotonicTime) -> Turn {
   }
 
   turn
+}
+
+spec fn is_anyone_kept_waiting(room: Room) -> Bool {
+  playing = room.game else return false
+  not is_ready(room) and any at, seat in room.seats {
+    seat.presence is :here(_) and game.noted(playing, at) is not none
+  }
 }
 
 fn warnings(awaited: [Size], seats: Size, limit: Duration) -> List<Text?> {
