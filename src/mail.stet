@@ -9,6 +9,11 @@ const output_added = tasks.Notify.new()
 
 pub type ClientId = distinct Int
 
+// What a room has to tell a client. Only `new` can make one, so a claim can limit who does.
+pub type Notice { pub readonly client: ClientId, pub readonly lines: Text }
+
+pub fn Notice.new(client: ClientId, take lines: Text) -> Notice { Notice { client, lines } }
+
 // If `is_last` is set, the connection ends once the text has been sent.
 pub data Outbox { text: Text = "", is_last: Bool = false }
 

@@ -4,6 +4,7 @@ import net
 import tasks
 import server/listener
 import ./lobby { Shared }
+import ./mail { Notice }
 import ./room { Room }
 import ./talk
 
@@ -24,6 +25,8 @@ claim never uses Room.tell except [
   Room.set_clock,
   Room.end_turn,
 ]
+
+claim never uses Notice.new except [Room.tell]
 
 type TurnLimit = Duration where 1s <= it <= 30m, "has to be from 1s to 30m"
 

@@ -7,7 +7,7 @@ import ./autopilot
 import ./board { Choice }
 import ./command { Name }
 import ./game { Game, Report }
-import ./mail { ClientId }
+import ./mail { ClientId, Notice }
 import ./narration
 import ./pace { SeatPaces }
 import ./raft { PlayerCount }
@@ -34,8 +34,6 @@ fn Seat.client(self) -> ClientId? {
     :cut_off | :gone | :bot => none
   }
 }
-
-pub data Notice { client: ClientId, lines: Text }
 
 // A `deadline` is set while one player is waiting for another.
 pub type Room {
@@ -70,13 +68,13 @@ fn Room.tell(edit self, seat: Size, take lines: Text) {
   claim every client: ClientId {
     sent_to(@notices, client)
       == if is_held_by(@seats[seat], client) {
-        sent_to(old @notices, client) + [Notice { client, lines }]
+        sent_to(old @notices, client) + [Notice(client, lines)]
       } else {
         sent_to(old @notices, client)
       }
   }
 
-  if @seats[seat].client() is some(client) { @notices.push(Notice { client, lines }) }
+  if @seats[seat].client() is some(client) { @notices.push(Notice(client, lines)) }
 }
 
 // `lines` has what to tell each seat, if anything.

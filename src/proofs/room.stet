@@ -17,7 +17,7 @@ spec fn meant_for(is_held: [Bool], lines: [Text?], client: ClientId) -> [Notice]
   last = lines.size - 1
   earlier = meant_for(is_held, lines[..last], client)
   if lines[last] is some(text) and last < is_held.size and is_held[last] {
-    earlier + [Notice { client, lines: text }]
+    earlier + [Notice(client, text)]
   } else {
     earlier
   }
