@@ -40,3 +40,23 @@ test "abandoned games can't keep new rooms from opening" {
   _ = state.start_alone("second")
   expect state.start_alone("third") fails Refusal { .. }
 }
+
+// Each of these rooms has a player waiting in it.
+fn with_waiting_rooms(count: Int) -> Lobby {
+  var state = empty(), tx = Tx.for_test()
+  for number in 0..count {
+    client = state.connect(edit tx)
+    state.obey(edit tx, client, :join(Name("r{number}"), "ann"))
+  }
+
+  state
+}
+
+// A test counts steps in place of time, so this doesn't depend on the machine.
+const cheap = tasks.Limits { cpu: :total(100us) }
+
+test "listing the rooms is cheap on a full server" {
+  state = with_waiting_rooms(max_rooms)
+  list = tasks.isolated(limits: cheap, () => state.list_rooms())
+  expect list.lines().size == 52 and list.ends_with("  and 4950 more")
+}
