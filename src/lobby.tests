@@ -60,3 +60,21 @@ test "listing the rooms is cheap on a full server" {
   list = tasks.isolated(limits: cheap, () => state.list_rooms())
   expect list.lines().size == 52 and list.ends_with("  and 4950 more")
 }
+
+test "no command's work grows with the number of rooms" (commands: [Command; 20]) {
+  set_time_limit(120s)
+  with Shared = share(with_waiting_rooms(max_rooms)) {
+    seated = shared_state.read(Shared, state => state.places.keys())
+    for at, command in commands {
+      newcomer = shared_state.change(Shared, (state, tx) => state.connect(edit tx))
+      for client in [newcomer, seated[at]] {
+        tasks.isolated(limits: cheap, () => {
+          shared_state.change(
+            Shared,
+            (state, tx) => state.obey(edit tx, client, command),
+          ) catch _ {}
+        })
+      }
+    }
+  }
+}
