@@ -37,6 +37,6 @@ The game's own rules are the text that the `rules` command prints, in src/guide.
 - The autopilot sees only what its seat would, and never moves unless a player is waiting.
 - `leave` gives up a seat for good. After `quit` or a lost connection, the key that's shown at the start of the game resumes it, and closes any older connection to that seat. A wrong key closes the connection.
 - A game whose players have all been cut off is kept for 30 minutes. The server holds 5,000 rooms, and when it's full the game that has been abandoned for longest makes way.
-- Names of rooms and players are up to 12 letters and digits, and are put in lower case. `rooms` lists the first 50.
+- Names of rooms and players are up to 12 letters and digits, and are put in lower case. `rooms` lists the 50 that have been open for longest.
 - After a burst of 40 lines, a connection is slowed to 10 a second. It's closed after a line of over 512 bytes, an hour of silence, or falling 64 KB behind.
 - A seat keeps that pace too, with a burst of 50, however many connections join or resume it. Lines beyond that are refused.

@@ -73,5 +73,5 @@ All of it is in src/.
 | board, game | what's in plain sight, and the secrets |
 | screen, narration, guide, command, refusal | what players read and type |
 | autopilot | the computer player |
-| room, lobby, mail, pace, talk, main | seats, clocks and connections |
+| room, lobby, directory, mail, pace, talk, main | seats, clocks and connections |
 | secrecy, proofs/ | the proof that a room keeps secrets, and lemmas |

@@ -4,6 +4,7 @@ import codec
 import shared_state { SharedState, Table, Tx, Visitor }
 import tasks
 import ./command { Command, Name }
+import ./directory { Directory }
 import ./guide
 import ./mail { ClientId, Mail }
 import ./refusal { refuse }
@@ -11,7 +12,6 @@ import ./room { Room }
 import ./species { Species }
 
 pub const max_rooms = 5_000
-const max_rooms_listed = 50
 
 pub shared port Shared = SharedState<Lobby>
 
@@ -20,12 +20,14 @@ pub type Lobby {
   turn_limit: Duration,
   pub mail: Mail = Mail(),
   rooms: Table<Name, Room> = Table(),
+  directory: Directory = Directory(),
   places: Table<ClientId, Name> = Table(),
 }
 
 fn Lobby.visit_tables(edit self, edit visitor: Visitor) {
   @mail.visit_tables(edit visitor)
   @rooms.visit(edit visitor)
+  @directory.visit_tables(edit visitor)
   @places.visit(edit visitor)
 }
 
@@ -94,27 +96,31 @@ pub fn Lobby.obey(edit self, edit tx: Tx, client: ClientId, command: Command) {
 }
 
 fn Lobby.list_rooms(self) -> Text {
-  names = @rooms.keys_where((_, room) => room.is_open()).sorted()
+  names = @directory.listed.keys().sorted()
   if names.is_empty() {
     return "No room is waiting for players. Join any name to open one."
   }
 
-  var lines = names.first_items(max_rooms_listed)
-    .map(name => "  {name}: {@rooms.at(name).names().join(", ")}")
-  if names.size > lines.size { lines.push("  and {names.size - lines.size} more") }
+  var lines = names.map(name => "  {name}: {@rooms.at(name).names().join(", ")}")
+  others = @directory.unlisted.size()
+  if others > 0 { lines.push("  and {others} more") }
   "Waiting for players:\n{lines.join("\n")}"
 }
 
 // When there are too many rooms, the game that has been abandoned for longest makes way.
 fn Lobby.open_room(edit self, name: Name) {
   if @rooms.size() >= max_rooms {
-    abandoned = @rooms.keys_where((_, room) => room.abandoned_at is not none)
-    oldest = abandoned.min_by(each => @rooms.at(each).abandoned_at else panic("it was abandoned"))
-      else refuse("The server has too many rooms. Try again later.")
-    @rooms.remove(oldest)
+    oldest =
+      @directory.abandoned.first() else refuse("The server has too many rooms. Try again later.")
+    @close_room(oldest)
   }
 
   @rooms.put(name, Room(name, @turn_limit))
+}
+
+fn Lobby.close_room(edit self, name: Name) {
+  @rooms.remove(name)
+  @directory.remove(name)
 }
 
 fn Lobby.enter(edit self, client: ClientId, name: Name) {
@@ -144,14 +150,14 @@ fn Lobby.at_seat<E>(edit self, edit tx: Tx, client: ClientId, act: fn(edit Room,
   @change_room(edit tx, name, (edit room) => act(edit room, room.seat_of(client)))
 }
 
-// Every change to a room goes through here, so that no turn is left ready to end, and no notice
-// is left undelivered.
+// Every change to a room goes through here, so that no turn is left ready to end, no notice is
+// left undelivered, and the directory is never out of date.
 fn Lobby.change_room<E>(edit self, edit tx: Tx, name: Name, change: fn(edit Room) fails E) {
   edit room = @rooms.at_to_edit(name)
   change(edit room)
   room.advance(Clock.monotonic())
   for notice in room.take_notices() { @mail.tell(edit tx, notice.client, notice.lines) }
-  if room.is_deserted() { @rooms.remove(name) }
+  if room.is_deserted() { @close_room(name) } else { @directory.update(name, room) }
 }
 
 // Runs until the server stops. A panic in one room doesn't affect the others.
@@ -174,6 +180,6 @@ pub fn keep_time() {
 fn Lobby.time_out(edit self, edit tx: Tx, name: Name, now: MonotonicTime) {
   found = @rooms.get(name) else return
   if not found.is_overdue(now) { return }
-  if found.abandoned_at is not none { return @rooms.remove(name) }
+  if found.abandoned_at is not none { return @close_room(name) }
   @change_room(edit tx, name, (edit room) => room.stop_waiting())
 }

@@ -1,3 +1,4 @@
+import random
 import ./refusal { Refusal }
 
 pub fn empty() -> Lobby { Lobby { turn_limit: 2m } }
@@ -77,4 +78,43 @@ test "no command's work grows with the number of rooms" (commands: [Command; 20]
       }
     }
   }
+}
+
+// Has a room's only player, or a newcomer if they're away, try a command or drop out.
+fn Lobby.stir(edit self, name: Name, edit rng: random.Rng) {
+  var draft = copy self, tx = Tx.for_test()
+  found = get_room(self, name)
+  client = found?.client_at(0) else draft.connect(edit tx)
+  key = if found is some(table) { room.key_of(table, "ann") else "" } else { "" }
+  commands = [Command.join(name, "ann"), :bots(1), :bots(5), :start, :leave, :resume(name, key)]
+  if commands.get(rng.below(commands.size + 1)) is some(command) {
+    draft.obey(edit tx, client, command) catch _ { return }
+  } else {
+    draft.disconnect(edit tx, client)
+  }
+
+  check_clock(edit draft, edit tx, name)
+  self = draft
+}
+
+test "the directory agrees with a search of the rooms, as they open, sail and close" (seed: Int) {
+  set_time_limit(120s)
+  var rng = random.new(seed), state = with_waiting_rooms(rng.between(45, 55))
+  var open = state.rooms.keys(), abandoned = List<Name>()
+  for _ in 0..300 {
+    _ = tasks.sleep(1m)
+    state.stir(Name("r{rng.between(46, 53)}"), edit rng)
+
+    open = state.search(open, each => each.is_open())
+    abandoned = state.search(abandoned, each => each.abandoned_at is not none)
+    expect state.directory.listed.keys() == open.first_items(50)
+    expect state.directory.listed.keys() + state.directory.unlisted.keys() == open
+    expect state.directory.abandoned.keys() == abandoned
+  }
+}
+
+// The rooms that match, beginning with those that matched `earlier`.
+fn Lobby.search(self, earlier: [Name], matches: fn(Room) -> Bool) -> List<Name> {
+  found = @rooms.keys_where((_, each) => matches(each))
+  earlier.filter(name => found.has(name)) + found.filter(name => not earlier.has(name))
 }
