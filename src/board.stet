@@ -137,6 +137,12 @@ pub fn Board.objection(self, seat: Size, hand: [Species], choice: Choice) -> Obj
 pub data Boarding { creature: Creature, wanted: Piece?, piece: Piece? }
 
 pub fn Board.take_aboard(edit self, seat: Size, card: Species, wanted: Piece?) -> Boarding {
+  claim if wanted is some(piece) and (old @raft).has_room(piece, card.space) {
+    result.piece == piece
+  }
+
+  claim (result.piece is none) == every piece: Piece { not (old @raft).has_room(piece, card.space) }
+
   @boarded += 1
   creature = Creature { number: @boarded, owner: seat, species: card }
   Boarding { creature, wanted, piece: @raft.board(creature, wanted) }

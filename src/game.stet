@@ -229,6 +229,7 @@ fn draft(edit board: Board, edit hands: List<Hand>, choices: [Choice]) -> List<B
   proved require board.phase() is :drafting
   claim hands.size == board.players and board.players == (old board).players
   claim are_chosen(result, choices)
+  claim every at, each in result { each.creature.owner == (old board).boarding_order()[at] }
   claim has_boarded(old board, result, board)
   claim every seat, choice in choices { has_passed(old hands, seat, choice, hands, board) }
 
