@@ -8,6 +8,9 @@ SPEC.md is a brief, so the species, the numbers and the commands are ours. These
 - **Does being eaten kill a creature?** No. A card is a small population that gives a few portions and lives on.
 - **What if a player never chooses?** "Once everyone has chosen" would let one player hold up a game for good, so an autopilot chooses for a player who has gone or run out of time.
 - **Should a game outlive the server?** It doesn't. Games are short, and are kept in memory.
+- **Should the raft sink and feed at the last island?** It doesn't, since nobody on it can score. So the last report leaves out those who would have drowned or starved aboard.
+- **Will strangers be able to reach the server?** It assumes friends: there's no encryption, no private room, and no limit on the rooms of one address. So one client can fill all 5,000 rooms in a second, which pushes out every game whose players are all cut off, and keeps others from opening a room for as long as its connections stay. A limit for each address would stop that, and would also bind a club that shares one.
+- **Should a player who returns partway through a turn get more time?** They get what's left on the clock, and aren't told how much that is.
 
 ## Rules that must always hold
 
@@ -28,7 +31,6 @@ The game's own rules are the text that the `rules` command prints, in src/guide.
 - Hands pass to the next seat on legs 1 and 3, and to the previous one on legs 2 and 4.
 - Players who are tied on score take turns to board first. Those who are tied at the end share the win.
 - Creatures starve only at an island, so an animal may be drafted before its food.
-- At the last island the raft neither sinks nor feeds, since nobody on it can score.
 - A colony is scored once. Nothing happens to an island after the raft has passed it.
 - A choice can be changed until the reveal, and it stands if its player is then cut off. The others are told that a player has chosen, but not of a change of mind or a refusal.
 - Anyone in a room may set its bots or start its game. Nobody can join a game that's under way, or watch one.

@@ -41,8 +41,10 @@ The proofs are about calls that return. A panic drops the change that it's in.
 
 - Any card in a player's hand may be picked, and no other.
 - The picks that are revealed are the ones that were chosen, one for each seat, and just those board the raft.
+- The lowest score boards first. A pick gets the piece that it named if that has room, and otherwise the most buoyant one that does.
 - No piece carries more than its space, and nobody rides on one that has sunk. A pick is washed away only if no piece has room.
 - The rest of each hand goes to the neighbor in that leg's direction, or is dropped after the fifth pick.
+- Each leg has five picks and then a landing, and the game goes on until the route's last island.
 
 **A landfall**
 
@@ -50,10 +52,16 @@ The proofs are about calls that return. A panic drops the change that it's in.
 - The island feeds just those who landed. Each becomes a colony or starves, by the rules of feeding.
 - Each piece soaks by the load that stayed, and one that sinks takes just those who are on it. The raft then feeds just those who are left. At the last island it neither sinks nor feeds.
 - A score is exactly the points of the player's own colonies that lasted, the islands' bonuses, and one for each of their portions that a rival ate there. A draft scores nothing, and earlier islands never change.
+- The winners are just those with the highest score.
+
+**Turns**
+
+- When the lobby advances a room, its turn ends just if someone is present and not out of time, and all such players have chosen.
+- The clock runs just while one of them has chosen and another hasn't. It starts with the whole limit, and isn't extended while it runs. A time-out affects just those who hadn't chosen.
 
 **Secrets**
 
-- Nothing on the board changes and no hand moves until every seat has chosen. A room ends a turn only when everyone who is present and not out of time has chosen, and the autopilot never replaces a player's choice.
+- Nothing on the board changes and no hand moves until every seat has chosen. The autopilot never replaces a player's choice.
 - The lines that a room addresses to a connection, and its refusals, are the same whatever the others hold or have chosen, whatever their keys are, and whatever is still to be dealt. That holds through joining, talk, choices, time-outs, lost connections and resumed seats. A player learns who has chosen, and at a reveal, its outcome and their own next hand.
 - A room finds a seat for a key only if it's exactly that seat's key.
 
@@ -61,7 +69,7 @@ The proof of secrecy stops at the room, and says nothing of how long a reply tak
 
 ## What's only tested
 
-The deal, the order in which picks board and which piece each gets, who wins, reading commands, the autopilot's play, and that each pick meets just one fate over a whole game. So is whether the screens and reports say what happened. Rooms, making keys and the turn clock, including that nobody can hold up a game for good, are tested on a simulated network with players acting at once. test/run.stet plays forty full tables on the built server.
+The deal, how tied players take turns to board, reading commands, the autopilot's play, and that each pick meets just one fate over a whole game. So is whether the screens and reports say what happened. Rooms, making keys, the pace of lines, timing a player out at the deadline and waiting for them again, and so that nobody can hold up a game for good, are tested on a simulated network with players acting at once. src/lobby.tests limits a command's work on a full server. test/run.stet plays forty full tables on the built server.
 
 ## Where things are
 
