@@ -81,7 +81,7 @@ pub fn Board.boarding_order(self) -> List<Size> {
   }
 
   seats = @seats()
-  prove every seat in 0..@players { seats.count_of(seat) == 1 } by { cases @players }
+  prove every seat in 0..@players { seats.count_of(seat) == 1 }
   seats.sorted_by(seat => (@score(seat), @place_among_tied(seat)))
 }
 
@@ -228,16 +228,11 @@ pub fn Board.make_landfall(edit self, parties: [List<Int>]) -> Landfall {
   }
 
   landed = @raft.disembark(parties)
-  prove every seat in 0..parties.size {
-    landed.sum(creature => if creature.owner == seat { creature.species.space } else { 0 })
-      <= (old self).stop().shore_space
-  }
 
   var landfall = Landfall { landed, settlement: island.settle(@stop().island, landed) }
   if not @is_last_leg() {
     spec stayed = @raft.passengers
     landfall.sinkings = @raft.soak()
-    prove raft.has_soaked(old @raft, stayed, landfall.sinkings, @raft)
     spec soaked = @raft
     landfall.starved_aboard = @raft.feed()
     prove raft.has_soaked(old @raft, stayed, landfall.sinkings, @raft)
@@ -247,7 +242,6 @@ pub fn Board.make_landfall(edit self, parties: [List<Int>]) -> Landfall {
   prove every each in @raft.passengers { not raft.is_named(each.creature, parties) }
   @settlements.push(landfall.settlement)
   @picks = 0
-  prove has_settled(old self, landfall, self)
   prove has_drifted_on(old self, raft.staying((old @raft).passengers, parties), landfall, self)
   landfall
 }

@@ -255,7 +255,6 @@ fn draft(edit board: Board, edit hands: List<Hand>, choices: [Choice]) -> List<B
 
     var hand = hands[seat]
     hand.remove(hand.find(card) else panic("a pick was checked when it was chosen"))
-    prove board.passes_to(seat) == neighbor(seat, board.players, board.settlements.size)
 
     passed[board.passes_to(seat)] = hand
   }

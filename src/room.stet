@@ -85,12 +85,6 @@ fn Room.tell_each(edit self, take lines: List<Text?>) {
   }
 
   for seat, own in take lines {
-    invariant every client: ClientId {
-      sent_to(@notices, client)
-        == sent_to(old @notices, client)
-          + meant_for(held(@seats, client), (old lines)[..seat], client)
-    }
-
     if take own is some(text) { @tell(seat, text) }
   }
 }

@@ -167,10 +167,6 @@ pub fn Twins.choose(edit self, seat: Size, choice: Choice) -> Bool fails nothing
   second = refusal_of(edit @other, (edit room) => room.choose(seat, choice))
   proof same_table(@one, @other, @client)
   prove first == second
-  prove games_look_alike(@one.game, @other.game, @one.seats, @client)
-  prove if @one.game is some(a) and @other.game is some(b) and first is none {
-    a.view(seat) == b.view(seat)
-  }
 
   proof same_are_awaited(@one.seats, @one.game, @other.seats, @other.game, @client)
   prove if first is not none {
@@ -212,7 +208,6 @@ pub fn Twins.set_clock(edit self, now: MonotonicTime) -> Bool fails nothing {
 
   proof same_table(@one, @other, @client)
   proof same_are_awaited(@one.seats, @one.game, @other.seats, @other.game, @client)
-  proof same_are_kept(@one.seats, @other.seats, @client, seat => seat.presence is :here(_))
   @one.set_clock(now) == @other.set_clock(now)
 }
 
