@@ -24,7 +24,9 @@ Friends join the same room under their own names before someone types `start`. O
 
 `rules` explains it in full, `species` lists the cards, and `help` lists the commands.
 
-Once one player has chosen, the others have two minutes, which `--turn-limit 5m` would make five. An autopilot plays for anyone who is out of time or cut off, until they're back. Connections aren't encrypted, and anyone who can reach the server can join a room that's waiting.
+Once one player has chosen, the others have two minutes, which `--turn-limit 5m` would make five. An autopilot plays for anyone who is out of time or cut off, until they're back.
+
+The server is meant for friends. Connections aren't encrypted, and anyone who can reach it can join a room that's waiting. One client could fill all 5,000 of its rooms, which would push out every game whose players are all cut off, and keep others from opening a room.
 
 ## What's proved
 
