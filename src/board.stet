@@ -106,6 +106,8 @@ pub type Objection =
   | no_room(Piece)
   | not_yours(Int)
   | shore_too_small(needed: Int, space: Int)
+  | not_aboard(Int)
+  | share_too_large(owner: Size, needed: Int, space: Int)
 
 // Why a player may not make this choice. It never depends on a secret of someone else's.
 pub fn Board.objection(self, seat: Size, hand: [Species], choice: Choice) -> Objection? {
@@ -244,4 +246,22 @@ pub fn Board.make_landfall(edit self, parties: [List<Int>]) -> Landfall {
   @picks = 0
   prove has_drifted_on(old self, raft.staying((old @raft).passengers, parties), landfall, self)
   landfall
+}
+
+// What would happen if just these creatures landed, whoever owns them.
+pub fn Board.forecast(self, numbers: List<Int>) -> Landfall fails Objection {
+  if @phase() is not :landing { fail Objection.not_now(@phase()) }
+  aboard = @raft.creatures().map(creature => creature.number)
+  if numbers.first_where(number => not aboard.has(number)) is some(number) {
+    fail Objection.not_aboard(number)
+  }
+
+  space = @stop().shore_space
+  for owner in 0..@players {
+    needed = @party_space(owner, numbers)
+    if needed > space { fail Objection.share_too_large(owner, needed, space) }
+  }
+
+  var trial = copy self
+  trial.make_landfall(List.filled(@players, numbers))
 }

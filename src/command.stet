@@ -16,6 +16,7 @@ pub type Command =
   | bots(Size)
   | start
   | choose(Choice)
+  | forecast(List<Int>)
   | look
   | say(Text)
   | leave
@@ -40,8 +41,9 @@ pub fn parse(line: [u8]) -> Command {
     ["pick", card, piece] => :choose(:pick(parse_species(card), parse_piece(piece)))
     ["pick", ..] => refuse("Type pick SPECIES or pick SPECIES PIECE, as in: pick crab e")
     ["land"] => refuse("Type the numbers of those who go ashore, as in: land 3 7")
-    ["land", ..] => :choose(:land(words[1..].map(word => parse_number(word.trim_prefix("#")))))
+    ["land", ..] => :choose(:land(parse_creatures(words[1..])))
     ["stay"] => :choose(:land([]))
+    ["try", ..] => :forecast(parse_creatures(words[1..]))
     ["look"] => :look
     ["say", _, ..] => :say(parse_speech(text["say".size..].trim()))
     ["leave"] => :leave
@@ -62,6 +64,10 @@ fn parse_name(word: Str) -> Name {
 fn parse_number(word: Str) -> Size {
   Size.of(word.parse_digits(10) else refuse("That takes a number."))
     else refuse("That number is too large.")
+}
+
+fn parse_creatures(words: [Str]) -> List<Int> {
+  words.map(word => parse_number(word.trim_prefix("#")))
 }
 
 // A card is picked by its name and not its place, so that a line that arrives just after the hands

@@ -5,6 +5,8 @@ expect parse("pick Crab") == :choose(:pick(:crab, none))
 expect parse("pick crab e") == :choose(:pick(:crab, :e))
 expect parse("land 3 #12") == :choose(:land([3, 12]))
 expect parse("stay") == :choose(:land([]))
+expect parse("try") == :forecast([])
+expect parse("try 3 #12") == :forecast([3, 12])
 expect parse([0xff]) fails Refusal { .. }
 
 test "a bad line is refused" {
@@ -21,6 +23,7 @@ test "a bad line is refused" {
     "land crab",
     "land 9223372036854775807",
     "land 99999999999999999999",
+    "try crab",
     "say",
     "say a\rb",
     "say \u{1b}[2J",
@@ -28,8 +31,8 @@ test "a bad line is refused" {
   expect parse(line) fails Refusal { .. }
 }
 
-test "no line makes the parser panic" (verb: Verb, rest: List<u8>) {
-  _ = parse(concat([verb.name, " ", rest])) catch _ {}
+test "no line makes the parser panic" (rest: List<u8>) {
+  for verb in "join bots pick land try say resume".words() {
+    _ = parse(concat([verb, " ", rest])) catch _ {}
+  }
 }
-
-type Verb = join | bots | pick | land | say | resume

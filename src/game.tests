@@ -23,6 +23,35 @@ pub fn change_secrets(edit game: Game, spared: Size?, edit rng: random.Rng) {
   }
 }
 
+// A game of three at its first landing, at Starfish Bank. These are the seat and species of each
+// creature from #1 on, and each seat's creatures share a piece.
+pub fn at_starfish_bank() -> Game {
+  aboard: List<(Size, Species)> = [
+    (0, :sargassum),
+    (1, :moray),
+    (2, :octopus),
+    (1, :wrasse),
+    (2, :diatoms),
+    (0, :shrimp),
+    (2, :coral),
+    (0, :shrimp),
+    (1, :algae),
+    (0, :diatoms),
+    (1, :limpet),
+    (2, :seaslug),
+    (1, :oyster),
+    (2, :algae),
+    (0, :barnacle),
+  ]
+  pieces = [Piece.e, :a, :d]
+  var game = Game(samples.seeded_voyage(3, 1))
+  game.board.route[0].island = :bank
+  for (seat, card) in aboard { _ = game.board.take_aboard(seat, card, pieces[seat]) }
+  game.board.picks = 5
+  game.hands = List.filled(3, Hand())
+  game
+}
+
 fn six(card: Species) -> Hand { List.filled(6, card) }
 
 // Everyone picks the first card in their hand.
@@ -174,4 +203,22 @@ test "two neighbors who are tied for last at a full table take turns to board fi
   for _ in 0..5 { _ = game.pick_firsts() }
   _ = game.land([[:algae], [:algae], [:algae], [], [], [:algae]])
   expect List.filled_by(5, _ => game.pick_firsts()[0].creature.owner) == [4, 3, 4, 3, 4]
+}
+
+test "at every island, the forecast for those who do land is the landfall" (
+  players: PlayerCount,
+  seed: Int,
+) {
+  var rng = random.new(seed), game = Game(samples.seeded_voyage(players, seed))
+  while game.board.phase() is not :over {
+    var numbers = List<Int>()
+    for seat in 0..players {
+      choice = samples.allowed_choice(game.view(seat), edit rng)
+      if choice is :land(party) { numbers.extend(party) }
+      game.choose(seat, choice)
+    }
+
+    before = copy game.board
+    if game.reveal() is some(:landfall(landfall)) { expect before.forecast(numbers) == landfall }
+  }
 }

@@ -80,6 +80,9 @@ pub fn Lobby.obey(edit self, edit tx: Tx, client: ClientId, command: Command) {
     :bots(count) => @at_seat(edit tx, client, (edit room, _) => room.set_bots(count))
     :start => @at_seat(edit tx, client, (edit room, _) => room.start(n => Random.below(n)))
     :choose(choice) => @at_seat(edit tx, client, (edit room, seat) => room.choose(seat, choice))
+    :forecast(numbers) => {
+      @at_seat(edit tx, client, (edit room, seat) => room.forecast(seat, numbers))
+    }
     :look => @at_seat(edit tx, client, (edit room, seat) => room.look(seat))
     :say(words) => @at_seat(edit tx, client, (edit room, seat) => room.say(seat, words))
     :leave => {

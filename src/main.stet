@@ -20,6 +20,7 @@ claim never uses Room.tell except [
   Room.set_sail,
   Room.look,
   Room.choose,
+  Room.forecast,
   Room.wake,
   Room.stop_waiting,
   Room.set_clock,

@@ -1,4 +1,4 @@
-// Tells the whole table what a reveal did. `names` has the players' names, by seat.
+// Tells what a reveal did, or what a landing would do. `names` has the players' names, by seat.
 import unicode
 import ./board { Board, Boarding, Landfall }
 import ./food_chain { Creature }
@@ -11,8 +11,14 @@ pub fn report(revealed: Report, names: [Text]) -> Text {
     :picks(boardings) => {
       "\nThe picks are revealed:\n" + boardings.map(each => "  {boarding(each, names)}").join("\n")
     }
-    :landfall(outcome) => landfall(outcome, names)
+    :landfall(outcome) => {
+      "\nLandfall at {outcome.settlement.island.title}!\n{landfall(outcome, names)}"
+    }
   }
+}
+
+pub fn forecast(outcome: Landfall, names: [Text]) -> Text {
+  "If just these land:\n{landfall(outcome, names)}"
 }
 
 fn owned(creature: Creature, names: [Text]) -> Text {
@@ -34,7 +40,7 @@ fn boarding(outcome: Boarding, names: [Text]) -> Text {
 }
 
 fn landfall(outcome: Landfall, names: [Text]) -> Text {
-  var lines: List<Text> = ["\nLandfall at {outcome.settlement.island.title}!"]
+  var lines = List<Text>()
   for seat, name in names { lines.extend(fortunes(outcome.settlement, seat, name)) }
   for sinking in outcome.sinkings {
     losses = if sinking.drowned.is_empty() {

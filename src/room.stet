@@ -20,6 +20,8 @@ const max_players = 6
 // How long a game is kept once all of its players have been cut off.
 const abandonment_limit = 30m
 
+const not_begun = "The game hasn't begun. Type start when everyone is here."
+
 // The autopilot plays for everyone who isn't here. A player who ran out of time is `dozing`. One
 // who was cut off may come back, and one who is `gone` may not. Those seats last until the game
 // ends.
@@ -209,9 +211,9 @@ pub fn Room.look(edit self, seat: Size) {
 }
 
 pub fn Room.choose(edit self, seat: Size, choice: Choice) {
-  edit game = @game else refuse("The game hasn't begun. Type start when everyone is here.")
+  edit game = @game else refuse(not_begun)
   had_chosen = game.has_chosen(seat)
-  game.choose(seat, choice) catch objection { refuse(screen.objection(objection)) }
+  game.choose(seat, choice) catch objection { refuse(screen.objection(objection, @names())) }
   @tell(seat, screen.choice(game.view(seat), choice))
 
   awaited = @awaited()
@@ -222,6 +224,15 @@ pub fn Room.choose(edit self, seat: Size, choice: Choice) {
 
 fn waiting_for(awaited: [Size], names: [Text]) -> Text {
   "Waiting for {awaited.map(seat => names[seat]).join(", ")}. You can change your mind until then."
+}
+
+pub fn Room.forecast(edit self, seat: Size, numbers: List<Int>) {
+  game = @game else refuse(not_begun)
+  outcome = game.board.forecast(numbers) catch objection {
+    refuse(screen.objection(objection, @names()))
+  }
+
+  @tell(seat, narration.forecast(outcome, @names()))
 }
 
 // The players who are here and have yet to choose.

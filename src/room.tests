@@ -12,6 +12,8 @@ pub fn is_connected(room: Room, player: Str) -> Bool {
   room.seats.any(seat => seat.name == player and seat.client() is not none)
 }
 
+pub fn put_game(edit room: Room, take playing: Game) { room.game = playing }
+
 // Replaces everything that this player mustn't learn.
 pub fn change_secrets(edit room: Room, player: Str, edit rng: random.Rng) {
   spared = room.names().find(player)

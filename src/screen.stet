@@ -136,7 +136,7 @@ pub fn choice(view: View, chosen: Choice) -> Text {
   }
 }
 
-pub fn objection(reason: Objection) -> Text {
+pub fn objection(reason: Objection, names: [Text]) -> Text {
   match reason {
     :not_now(:drafting) => "No island is in reach yet. It's time to pick."
     :not_now(:landing) => "The draft is over for this leg. It's time to land or stay."
@@ -145,5 +145,9 @@ pub fn objection(reason: Objection) -> Text {
     :no_room(piece) => "Piece {piece.name} has sunk, or has no room for that."
     :not_yours(number) => "You have no creature #{number} aboard."
     :shore_too_small(needed, space) => "They need {needed} space, and you may land only {space}."
+    :not_aboard(number) => "There's no creature #{number} aboard."
+    :share_too_large(owner, needed, space) => {
+      "{names[owner]}'s share needs {needed} space, and each player may land only {space}."
+    }
   }
 }

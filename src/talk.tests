@@ -4,6 +4,7 @@ import clock { FakeRandom }
 import random
 import shared_state { Tx }
 import ./board { View }
+import ./game { Game }
 import ./lobby { Lobby }
 import ./room { Room }
 import ./samples
@@ -12,7 +13,7 @@ import ./screen
 with Random = FakeRandom()
 
 const step_count = 600
-const players: List<Text> = ["ann", "bo", "cy", "di", "ed", "flo"]
+const players: List<Text> = ["ann", "bob", "cy", "di", "ed", "flo"]
 
 // `weight` is how often a step is taken.
 table Step    | weight: F64 {
@@ -37,11 +38,11 @@ table Step    | weight: F64 {
 data Link { player: Text, client: ClientId }
 
 // A server with one room. `links` has the connections that are open, with the newest last.
-data World { state: Lobby = lobby.empty(), links: List<Link> = [] }
+pub type World { state: Lobby = lobby.empty(), links: List<Link> = [] }
 
 fn World.room(self) -> Room? { lobby.get_room(@state, "tonga") }
 
-fn World.view(self, player: Str) -> View? { room.view_of(try @room(), player) }
+pub fn World.view(self, player: Str) -> View? { room.view_of(try @room(), player) }
 
 fn World.screen(self, player: Str) -> Text? {
   screen.turn(try @view(player), (try @room()).names())
@@ -91,6 +92,10 @@ fn World.connect(edit self, edit tx: Tx, player: Str) -> ClientId {
   client
 }
 
+fn World.client_of(self, player: Str) -> ClientId? {
+  @links.last_where(link => link.player == player)?.client
+}
+
 fn World.close(edit self, edit tx: Tx, client: ClientId) {
   @state.disconnect(edit tx, client)
   @links.retain(link => link.client != client)
@@ -99,7 +104,7 @@ fn World.close(edit self, edit tx: Tx, client: ClientId) {
 // Returns what each player is sent.
 fn World.take_step(edit self, step: Step, player: Str, take rng: random.Rng) -> Map<Text, Text> {
   var tx = Tx.for_test()
-  open = @links.last_where(link => link.player == player)?.client
+  open = @client_of(player)
   is_reconnecting = step is :resume and rng.chance(0.5)
   client = if open is some(found) and not is_reconnecting {
     found
@@ -109,14 +114,36 @@ fn World.take_step(edit self, step: Step, player: Str, take rng: random.Rng) -> 
 
   if step is :drop { @close(edit tx, client) }
   if step is :time_passes { lobby.check_clock(edit @state, edit tx, "tonga") }
-  if @line_for(step, player, edit rng) is some(line) {
-    with Shared = lobby.share(@state) {
-      handle_line(client, line)
-      @state = shared_state.read(Shared, state => copy state)
-    }
-  }
-
+  if @line_for(step, player, edit rng) is some(line) { @handle(client, line) }
   @deliver(edit tx)
+}
+
+// Returns what each player is sent when this one types a line.
+pub fn World.send(edit self, player: Str, line: Str) -> Map<Text, Text> {
+  var tx = Tx.for_test()
+  client = @client_of(player) else @connect(edit tx, player)
+  @handle(client, line)
+  @deliver(edit tx)
+}
+
+fn World.handle(edit self, client: ClientId, line: Str) {
+  with Shared = lobby.share(@state) {
+    handle_line(client, line)
+    @state = shared_state.read(Shared, state => copy state)
+  }
+}
+
+// A world where these people are partway through this game, with bots in its other seats.
+pub fn world_playing(take playing: Game, people: [Str]) -> World {
+  var world = World {}
+  for player in people { _ = world.send(player, "join tonga {player}") }
+  _ = world.send(people[0], "bots {playing.board.players - people.size}")
+  _ = world.send(people[0], "start")
+
+  var staged = world.room() else panic("they've just joined")
+  room.put_game(edit staged, playing)
+  lobby.put_room(edit world.state, "tonga", staged)
+  world
 }
 
 fn World.deliver(edit self, edit tx: Tx) -> Map<Text, Text> {
@@ -271,14 +298,14 @@ test "whatever a rival repeats, on however many connections, a player hears only
 ) {
   set_time_limit(120s)
   var rng = random.new(seed), world = World {}, seats_used = Set<Int>(), times_heard = 0
-  for player in ["ann", "bo"] { _ = world.take_step(:join, player, rng) }
+  for player in ["ann", "bob"] { _ = world.take_step(:join, player, rng) }
   if is_under_way { _ = world.take_step(:start, "ann", rng) }
 
   habits = rng.sample(Step.all.filter(step => step is not :time_passes), rng.between(2, 5))
   for _ in 0..step_count {
-    if world.room()?.names().find("bo") is some(seat) { seats_used.add(seat) }
+    if world.room()?.names().find("bob") is some(seat) { seats_used.add(seat) }
     step = habits[rng.below(habits.size)]
-    if world.take_step(step, "bo", random.new(rng.next()))["ann"] != "" { times_heard += 1 }
+    if world.take_step(step, "bob", random.new(rng.next()))["ann"] != "" { times_heard += 1 }
   }
 
   expect times_heard <= 2 * 50 * seats_used.size
