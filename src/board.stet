@@ -1,6 +1,7 @@
 // The part of a game that's in plain sight, and what one player can see beyond that.
 import ./food_chain { Creature }
 import ./island { Settlement }
+import ./pact { KnownOffer }
 import ./raft { Passenger, Piece, PlayerCount, Raft, Sinking }
 import ./species { Species }
 import ./voyage { Hand, Stop, picks_per_leg }
@@ -98,7 +99,14 @@ pub fn Board.passes_to(self, seat: Size) -> Size {
 }
 
 // All that one player may know. Screens and the autopilot are given only this.
-pub data View { board: Board, seat: Size, hand: Hand, choice: Choice?, has_chosen: List<Bool> }
+pub data View {
+  board: Board,
+  seat: Size,
+  hand: Hand,
+  choice: Choice?,
+  has_chosen: List<Bool>,
+  offers: List<KnownOffer>,
+}
 
 pub type Objection =
   | not_now(Phase)
@@ -108,6 +116,11 @@ pub type Objection =
   | shore_too_small(needed: Int, space: Int)
   | not_aboard(Int)
   | share_too_large(owner: Size, needed: Int, space: Int)
+  | none_of_yours
+  | no_rival
+  | several_rivals
+  | nothing_to_withdraw
+  | no_such_offer(Size)
 
 // Why a player may not make this choice. It never depends on a secret of someone else's.
 pub fn Board.objection(self, seat: Size, hand: [Species], choice: Choice) -> Objection? {
@@ -248,9 +261,13 @@ pub fn Board.make_landfall(edit self, parties: [List<Int>]) -> Landfall {
   landfall
 }
 
+pub fn Board.check_landing(self) fails Objection {
+  if @phase() is not :landing { fail Objection.not_now(@phase()) }
+}
+
 // What would happen if just these creatures landed, whoever owns them.
 pub fn Board.forecast(self, numbers: List<Int>) -> Landfall fails Objection {
-  if @phase() is not :landing { fail Objection.not_now(@phase()) }
+  @check_landing()
   aboard = @raft.creatures().map(creature => creature.number)
   if numbers.first_where(number => not aboard.has(number)) is some(number) {
     fail Objection.not_aboard(number)

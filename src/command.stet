@@ -17,6 +17,9 @@ pub type Command =
   | start
   | choose(Choice)
   | forecast(List<Int>)
+  | offer(List<Int>)
+  | withdraw
+  | decline(Size)
   | look
   | say(Text)
   | leave
@@ -44,6 +47,12 @@ pub fn parse(line: [u8]) -> Command {
     ["land", ..] => :choose(:land(parse_creatures(words[1..])))
     ["stay"] => :choose(:land([]))
     ["try", ..] => :forecast(parse_creatures(words[1..]))
+    ["offer"] => refuse("Type the numbers of your creatures and one rival's, as in: offer 3 7")
+    ["offer", ..] => :offer(parse_creatures(words[1..]))
+    ["withdraw"] => :withdraw
+    ["withdraw", ..] => refuse("Type just withdraw, since you have one offer at most.")
+    ["decline", number] => :decline(parse_number(number))
+    ["decline", ..] => refuse("Type decline and the offer's number, as in: decline 1")
     ["look"] => :look
     ["say", _, ..] => :say(parse_speech(text["say".size..].trim()))
     ["leave"] => :leave

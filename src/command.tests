@@ -7,6 +7,8 @@ expect parse("land 3 #12") == :choose(:land([3, 12]))
 expect parse("stay") == :choose(:land([]))
 expect parse("try") == :forecast([])
 expect parse("try 3 #12") == :forecast([3, 12])
+expect parse("Offer 3 #12") == :offer([3, 12])
+expect parse("decline 2") == :decline(2)
 expect parse([0xff]) fails Refusal { .. }
 
 test "a bad line is refused" {
@@ -24,6 +26,10 @@ test "a bad line is refused" {
     "land 9223372036854775807",
     "land 99999999999999999999",
     "try crab",
+    "offer",
+    "withdraw 1",
+    "decline",
+    "decline 1 2",
     "say",
     "say a\rb",
     "say \u{1b}[2J",
@@ -32,7 +38,7 @@ test "a bad line is refused" {
 }
 
 test "no line makes the parser panic" (rest: List<u8>) {
-  for verb in "join bots pick land try say resume".words() {
+  for verb in "join bots pick land try offer decline say resume".words() {
     _ = parse(concat([verb, " ", rest])) catch _ {}
   }
 }

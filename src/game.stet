@@ -1,16 +1,22 @@
-// One game, with its secrets: the hands, the deals to come, and the choices that aren't revealed
-// yet. Other modules can learn of them only through a player's own View.
+// One game, with its secrets: the hands, the deals to come, the offers, and the choices that aren't
+// revealed yet. Other modules can learn of hands and choices only through a player's own View.
+part bargaining
+
 import ./board { Board, Boarding, Choice, Landfall, Objection, View }
 import ./food_chain
 import ./island
+import ./pact { Offer, Terms }
 import ./raft { Passenger, Piece, Raft }
 import ./voyage { Hand, Voyage }
 
+// `offers` has the open offer that each seat has made, if any.
 pub type Game {
   pub readonly board: Board,
   deals: List<List<Hand>>,
   hands: List<Hand>,
   choices: List<Choice?>,
+  offers: List<Offer?>,
+  offers_received: List<Size>,
 }
   claim @hands.size == @board.players and @choices.size == @board.players
   claim every hands in @deals { hands.size == @board.players }
@@ -33,6 +39,8 @@ pub fn Game.new(take voyage: Voyage) -> Game {
     hands: deals[0],
     deals,
     choices: List.filled(players, none),
+    offers: List.filled(players, none),
+    offers_received: List.filled(players, 0),
   }
 }
 
@@ -40,7 +48,14 @@ pub fn Game.has_chosen(self, seat: Size) -> Bool { @choices[seat] is not none }
 
 pub fn Game.view(self, seat: Size) -> View {
   has_chosen = @choices.map(choice => choice is not none)
-  View { board: @board, seat, hand: @hands[seat], choice: @choices[seat], has_chosen }
+  View {
+    board: @board,
+    seat,
+    hand: @hands[seat],
+    choice: @choices[seat],
+    has_chosen,
+    offers: pact.known_to(@offers, seat),
+  }
 }
 
 // A player sees the same, whatever the others hold or have chosen, and whatever will be dealt.
@@ -152,6 +167,7 @@ pub fn Game.reveal(edit self) -> Report? {
   }
 
   if @choices.any(choice => choice is none) { return none }
+  @offers = List.filled(@board.players, none)
   choices = replace(edit @choices, List.filled(@board.players, none)).filter_map(choice => choice)
   if @board.phase() is :drafting { return :picks(draft(edit @board, edit @hands, choices)) }
 

@@ -25,6 +25,13 @@ const long_chain = """
   Starved on the raft: cy's #3 octopus.
   """
 
+const long_chain_terms = """
+  #1 sargassum, #2 moray, #4 wrasse, #6 shrimp, #8 shrimp.
+  If nobody else lands: ann 8, bob 19.
+  """
+
+const long_chain_offer = "Offer 1 from ann: {long_chain_terms} Type accept 1 or decline 1.\n"
+
 fn at_the_bank() -> World { talk.world_playing(game.at_starfish_bank(), everyone) }
 
 // Types a line that mustn't be refused.
@@ -39,6 +46,22 @@ fn ask(edit world: World, player: Str, line: Str) -> Text {
   expect sent.all((reader, text) => reader == player or text == "")
   expect everyone.map(each => world.view(each)) == before
   sent[player].trim_end()
+}
+
+// Returns what a player is sent on coming back.
+fn resume(edit world: World, player: Str) -> Text {
+  key = world.key(player) else panic("they have no seat")
+  world.send(player, "resume tonga {key}")[player]
+}
+
+// Plays on to the next landing.
+fn draft(edit world: World) {
+  for _ in 0..5 {
+    for player in everyone {
+      view = world.view(player) else panic("they have no seat")
+      play(edit world, player, "pick {view.hand[0].name}")
+    }
+  }
 }
 
 test "a forecast is for one player, whatever the others have chosen" {
@@ -57,9 +80,95 @@ test "a forecast needs creatures that are aboard, and shares that fit" {
 }
 
 test "there's no bargaining before a game, or during a draft" {
-  line = each("try", "try 1")
+  line = each("try", "try 1", "offer 1 2", "withdraw", "decline 1")
   var world = talk.world_playing(Game(samples.seeded_voyage(3, 1)), everyone)
   expect ask(edit world, "ann", line) == "! No island is in reach yet. It's time to pick."
   play(edit world, "di", "join fiji di")
   expect ask(edit world, "di", line).starts_with("! The game hasn't begun.")
+}
+
+test "an offer is told to its two players, and starts no clock" {
+  var world = at_the_bank()
+  sent = world.send("ann", "offer 8 6 4 2 1 1")
+  expect sent["ann"] == "You offer bob: {long_chain_terms}\n"
+  expect sent["bob"] == long_chain_offer and sent["cy"] == ""
+  expect world.run_out_the_clock().all((_, text) => text == "")
+}
+
+test "a new offer ends the old, and each player's are numbered apart" {
+  var world = at_the_bank()
+  play(edit world, "ann", "offer 1 2 4 6 8")
+  second = world.send("ann", "offer 2 4 10")
+  expect second["ann"].starts_with("Your offer to bob has ended.\nYou offer bob: #2 moray!, ")
+  expect second["bob"].lines() == [
+    "Offer 1 from ann has ended.",
+    "Offer 2 from ann: #2 moray!, #4 wrasse!, #10 diatoms.",
+    "If nobody else lands: ann 1, bob 0. Type accept 2 or decline 2.",
+  ]
+  expect ask(edit world, "bob", "decline 1") == "! No offer 1 is open to you."
+  expect ask(edit world, each("ann", "cy"), "decline 2") == "! No offer 2 is open to you."
+
+  declined = world.send("bob", "decline 2")
+  expect declined["ann"] == "bob declines.\nYour offer to bob has ended.\n"
+  expect declined["bob"] == "Offer 2 from ann has ended.\n" and declined["cy"] == ""
+  expect ask(edit world, "ann", "withdraw") == "! You have no open offer to withdraw."
+  expect world.send("ann", "offer 6 7 10 12 14")["cy"].starts_with("Offer 1 from ann: #6 shrimp")
+}
+
+test "a rival can't tell an offer that's withdrawn from one that's taken elsewhere" {
+  var world = at_the_bank()
+  play(edit world, "ann", "offer 1 2 4 6 8")
+  sent = world.send("ann", each("withdraw", "offer 6 7 10 12 14"))
+  expect sent["ann"].starts_with("Your offer to bob has ended.\n")
+  expect sent["bob"] == "Offer 1 from ann has ended.\n" and not sent["cy"].contains("bob")
+}
+
+test "an offer that's refused leaves the old one open, and uses up no number" {
+  var world = at_the_bank()
+  play(edit world, "ann", "offer 1 2 4 6 8")
+  (line, reason) = each(
+    ("offer 1 6", "An offer needs at least one creature of a rival's."),
+    ("offer 2 4", "An offer needs at least one creature of yours."),
+    ("offer 1 2 3", "An offer can name the creatures of only one rival."),
+    ("offer 1 2 4 9", "bob's share needs 5 space, and each player may land only 4."),
+    ("offer 1 2 6 8 10", "ann's share needs 5 space, and each player may land only 4."),
+    ("offer 1 2 16", "There's no creature #16 aboard."),
+  )
+  expect ask(edit world, "ann", line) == "! {reason}"
+  expect world.send("ann", "offer 1 2")["bob"].starts_with("Offer 1 from ann has ended.\nOffer 2 ")
+}
+
+test "an offer outlasts a choice and a lost connection, and is shown again" {
+  var world = at_the_bank()
+  play(edit world, "ann", "offer 1 2 4 6 8")
+  play(edit world, "ann", "land 1 6 8")
+  play(edit world, "bob", "land 9")
+  play(edit world, "ann", "quit")
+  expect world.send("bob", "look")["bob"].ends_with(long_chain_offer)
+  expect resume(edit world, "ann").ends_with("You offer bob: {long_chain_terms}\n")
+  expect not ask(edit world, "cy", "look").contains("If nobody else lands")
+}
+
+test "an offer ends when either player leaves, and can't be made again" {
+  var world = at_the_bank()
+  (leaver, other) = each(("ann", "bob"), ("bob", "ann"))
+  play(edit world, "ann", "offer 1 2 4 6 8")
+  sent = world.send(leaver, "leave")
+  expect sent["ann"].starts_with("Your offer to bob has ended.\n")
+  expect sent["bob"].starts_with("Offer 1 from ann has ended.\n")
+  expect sent["cy"] == "{leaver} leaves, and the autopilot takes over.\n"
+  expect ask(edit world, other, "offer 1 2") == "! {leaver} has left for good."
+}
+
+test "an offer ends silently at the reveal, and the numbers go on at the next island" {
+  var world = at_the_bank()
+  play(edit world, "ann", "offer 5 10")
+  for player in ["ann", "cy"] { play(edit world, player, "stay") }
+  sent = world.send("bob", "stay")
+  expect sent["cy"].contains("Landfall at") and not sent.any((_, text) => text.contains("ended"))
+  expect everyone.all(player => world.view(player)?.offers == [])
+
+  draft(edit world)
+  expect ask(edit world, "cy", "decline 1") == "! No offer 1 is open to you."
+  expect world.send("ann", "offer 5 10")["cy"].starts_with("Offer 2 from ann: ")
 }

@@ -21,6 +21,9 @@ claim never uses Room.tell except [
   Room.look,
   Room.choose,
   Room.forecast,
+  Room.offer,
+  Room.withdraw,
+  Room.decline,
   Room.wake,
   Room.stop_waiting,
   Room.set_clock,

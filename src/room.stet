@@ -4,12 +4,13 @@ part secrecy, proofs/room
 
 import sha256
 import ./autopilot
-import ./board { Choice }
+import ./board { Choice, Objection }
 import ./command { Name }
 import ./game { Game, Report }
 import ./mail { ClientId, Notice }
 import ./narration
 import ./pace { SeatPaces }
+import ./pact { Offer }
 import ./raft { PlayerCount }
 import ./refusal { refuse }
 import ./screen
@@ -125,6 +126,7 @@ pub fn Room.leave(edit self, seat: Size) {
     return @tell_all("{name} leaves. {@roster()}")
   }
 
+  if edit @game is some(game) { @tell_ended(game.end_offers([seat])) }
   @seats[seat] = Seat { name, presence: :gone, key: none }
   @tell_all("{name} leaves, and the autopilot takes over.")
 }
@@ -207,13 +209,18 @@ pub fn Room.look(edit self, seat: Size) {
   view = game.view(seat)
   var lines = [screen.route(view.board, @names()), screen.turn(view, @names())].list()
   if view.choice is some(choice) { lines.push(screen.choice(view, choice)) }
+  lines.extend(view.offers.map(known => screen.offer(view.board, known, @names())))
   @tell(seat, lines.join("\n"))
+}
+
+fn Room.object(self, objection: Objection) -> never {
+  refuse(screen.objection(objection, @names()))
 }
 
 pub fn Room.choose(edit self, seat: Size, choice: Choice) {
   edit game = @game else refuse(not_begun)
   had_chosen = game.has_chosen(seat)
-  game.choose(seat, choice) catch objection { refuse(screen.objection(objection, @names())) }
+  game.choose(seat, choice) catch objection { @object(objection) }
   @tell(seat, screen.choice(game.view(seat), choice))
 
   awaited = @awaited()
@@ -228,11 +235,40 @@ fn waiting_for(awaited: [Size], names: [Text]) -> Text {
 
 pub fn Room.forecast(edit self, seat: Size, numbers: List<Int>) {
   game = @game else refuse(not_begun)
-  outcome = game.board.forecast(numbers) catch objection {
-    refuse(screen.objection(objection, @names()))
-  }
-
+  outcome = game.board.forecast(numbers) catch objection { @object(objection) }
   @tell(seat, narration.forecast(outcome, @names()))
+}
+
+pub fn Room.offer(edit self, seat: Size, numbers: List<Int>) {
+  edit game = @game else refuse(not_begun)
+  terms = game.draw_up(seat, numbers) catch objection { @object(objection) }
+  rival = terms.rival
+  if @seats[rival].presence is :gone { refuse("{@seats[rival].name} has left for good.") }
+
+  (offer, replaced) = game.offer(terms)
+  board = copy game.board
+  @tell_ended([replaced])
+  @tell(seat, screen.offer(board, :made(terms), @names()))
+  @tell(rival, screen.offer(board, :received(offer), @names()))
+}
+
+pub fn Room.withdraw(edit self, seat: Size) {
+  edit game = @game else refuse(not_begun)
+  offer = game.withdraw(seat) catch objection { @object(objection) }
+  @tell_ended([offer])
+}
+
+pub fn Room.decline(edit self, seat: Size, number: Size) {
+  edit game = @game else refuse(not_begun)
+  offer = game.decline(seat, number) catch objection { @object(objection) }
+  @tell(offer.terms.maker, "{@seats[seat].name} declines.")
+  @tell_ended([offer])
+}
+
+fn Room.tell_ended(edit self, ended: [Offer?]) { @tell_each(endings(ended, @names())) }
+
+fn endings(ended: [Offer?], names: [Text]) -> List<Text?> {
+  List.filled_by(names.size, reader => screen.offers_ended(pact.known_to(ended, reader), names))
 }
 
 // The players who are here and have yet to choose.

@@ -4,6 +4,7 @@ import ./board { Board, Choice, Objection, View }
 import ./food_chain { Creature }
 import ./guide
 import ./island { favor_bonus }
+import ./pact { KnownOffer, Offer, Terms }
 import ./raft { Piece }
 import ./species { Food }
 import ./voyage { picks_per_leg }
@@ -136,6 +137,39 @@ pub fn choice(view: View, chosen: Choice) -> Text {
   }
 }
 
+pub fn offer(board: Board, known: KnownOffer, names: [Text]) -> Text {
+  match known {
+    :made(terms) => "You offer {names[terms.rival]}: {prospects(board, terms, names)}"
+    :received(Offer { terms, number }) => {
+      answers = "Type accept {number} or decline {number}."
+      "Offer {number} from {names[terms.maker]}: {prospects(board, terms, names)} {answers}"
+    }
+  }
+}
+
+// The creatures in some terms, with a mark on those that would starve, and what each side scores.
+fn prospects(board: Board, terms: Terms, names: [Text]) -> Text {
+  outcome = board.forecast(terms.numbers) catch _ { panic("terms are checked when offered") }
+  creatures = outcome.landed.map(each => {
+    mark = if outcome.settlement.starved.has(each) { "!" } else { "" }
+    "{label(each)}{mark}"
+  })
+
+  points = [terms.maker, terms.rival].map(seat => "{names[seat]} {outcome.settlement.score(seat)}")
+  "{creatures.join(", ")}.\nIf nobody else lands: {points.join(", ")}."
+}
+
+// This gives no reason, since that may be a new offer to someone else.
+pub fn offers_ended(ended: [KnownOffer], names: [Text]) -> Text? {
+  if ended.is_empty() { return none }
+  lines = ended.map(known => match known {
+    :made(terms) => "Your offer to {names[terms.rival]} has ended."
+    :received(Offer { terms, number }) => "Offer {number} from {names[terms.maker]} has ended."
+  })
+
+  lines.join("\n")
+}
+
 pub fn objection(reason: Objection, names: [Text]) -> Text {
   match reason {
     :not_now(:drafting) => "No island is in reach yet. It's time to pick."
@@ -149,5 +183,10 @@ pub fn objection(reason: Objection, names: [Text]) -> Text {
     :share_too_large(owner, needed, space) => {
       "{names[owner]}'s share needs {needed} space, and each player may land only {space}."
     }
+    :none_of_yours => "An offer needs at least one creature of yours."
+    :no_rival => "An offer needs at least one creature of a rival's."
+    :several_rivals => "An offer can name the creatures of only one rival."
+    :nothing_to_withdraw => "You have no open offer to withdraw."
+    :no_such_offer(number) => "No offer {number} is open to you."
   }
 }

@@ -48,7 +48,7 @@ fn World.screen(self, player: Str) -> Text? {
   screen.turn(try @view(player), (try @room()).names())
 }
 
-fn World.key(self, player: Str) -> Text? { room.key_of(try @room(), player) }
+pub fn World.key(self, player: Str) -> Text? { room.key_of(try @room(), player) }
 
 fn World.with_other_secrets(take self, watcher: Str, edit rng: random.Rng) -> World {
   var changed = @room() else return self
@@ -123,6 +123,14 @@ pub fn World.send(edit self, player: Str, line: Str) -> Map<Text, Text> {
   var tx = Tx.for_test()
   client = @client_of(player) else @connect(edit tx, player)
   @handle(client, line)
+  @deliver(edit tx)
+}
+
+// Returns what each player is sent when a turn's time has passed.
+pub fn World.run_out_the_clock(edit self) -> Map<Text, Text> {
+  var tx = Tx.for_test()
+  _ = tasks.sleep(2m)
+  lobby.check_clock(edit @state, edit tx, "tonga")
   @deliver(edit tx)
 }
 
