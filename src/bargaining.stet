@@ -1,13 +1,15 @@
-// The rules for making and ending offers.
+// The rules for making and ending offers, and for turning one into a pact.
 part of game
 
 // The terms that these creatures would make, if this seat may offer them. Like an objection to a
 // choice, that never depends on a secret of someone else's.
 pub fn Game.draw_up(self, maker: Size, numbers: List<Int>) -> Terms fails Objection {
+  if @pacts[maker] is not none { fail Objection.bound }
   owners = @board.forecast(numbers).landed.map(creature => creature.owner)
   if not owners.has(maker) { fail Objection.none_of_yours }
   rival = owners.first_where(owner => owner != maker) else fail Objection.no_rival
   if owners.any(owner => owner != maker and owner != rival) { fail Objection.several_rivals }
+  if @pacts[rival] is not none { fail Objection.rival_bound(rival) }
   Terms { maker, rival, numbers }
 }
 
@@ -27,6 +29,19 @@ pub fn Game.decline(edit self, seat: Size, number: Size) -> Offer fails Objectio
   offer = @find_offer(seat, number)
   @offers[offer.terms.maker] = none
   offer
+}
+
+// Makes an offer a pact. Returns its terms, and the other offers that it has ended.
+pub fn Game.accept(edit self, seat: Size, number: Size) -> (Terms, List<Offer?>) fails Objection {
+  terms = @find_offer(seat, number).terms
+  @offers[terms.maker] = none
+  ended = @end_offers([terms.maker, terms.rival])
+  for partner in [terms.maker, terms.rival] {
+    @choices[partner] = :land(@board.share_of(partner, terms.numbers))
+    @pacts[partner] = terms
+  }
+
+  (terms, ended)
 }
 
 fn Game.find_offer(self, seat: Size, number: Size) -> Offer fails Objection {

@@ -1,7 +1,7 @@
 // The part of a game that's in plain sight, and what one player can see beyond that.
 import ./food_chain { Creature }
 import ./island { Settlement }
-import ./pact { KnownOffer }
+import ./pact { KnownOffer, Partners, Terms }
 import ./raft { Passenger, Piece, PlayerCount, Raft, Sinking }
 import ./species { Species }
 import ./voyage { Hand, Stop, picks_per_leg }
@@ -65,6 +65,12 @@ pub fn Board.creatures_of(self, seat: Size) -> List<Creature> {
   @raft.creatures().filter(creature => creature.owner == seat)
 }
 
+// The numbers, of those given, that are this player's creatures.
+pub fn Board.share_of(self, seat: Size, numbers: [Int]) -> List<Int> {
+  own = @creatures_of(seat).map(creature => creature.number)
+  numbers.filter(number => own.has(number))
+}
+
 // How much of the shore a player's landing party would fill.
 pub fn Board.party_space(self, seat: Size, numbers: [Int]) -> Int {
   @raft.creatures().sum(creature => {
@@ -106,6 +112,8 @@ pub data View {
   choice: Choice?,
   has_chosen: List<Bool>,
   offers: List<KnownOffer>,
+  pact: Terms?,
+  partners: List<Partners?>,
 }
 
 pub type Objection =
@@ -121,6 +129,8 @@ pub type Objection =
   | several_rivals
   | nothing_to_withdraw
   | no_such_offer(Size)
+  | bound
+  | rival_bound(Size)
 
 // Why a player may not make this choice. It never depends on a secret of someone else's.
 pub fn Board.objection(self, seat: Size, hand: [Species], choice: Choice) -> Objection? {

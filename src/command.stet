@@ -19,6 +19,7 @@ pub type Command =
   | forecast(List<Int>)
   | offer(List<Int>)
   | withdraw
+  | accept(Size)
   | decline(Size)
   | look
   | say(Text)
@@ -51,6 +52,8 @@ pub fn parse(line: [u8]) -> Command {
     ["offer", ..] => :offer(parse_creatures(words[1..]))
     ["withdraw"] => :withdraw
     ["withdraw", ..] => refuse("Type just withdraw, since you have one offer at most.")
+    ["accept", number] => :accept(parse_number(number))
+    ["accept", ..] => refuse("Type accept and the offer's number, as in: accept 1")
     ["decline", number] => :decline(parse_number(number))
     ["decline", ..] => refuse("Type decline and the offer's number, as in: decline 1")
     ["look"] => :look

@@ -8,6 +8,7 @@ expect parse("stay") == :choose(:land([]))
 expect parse("try") == :forecast([])
 expect parse("try 3 #12") == :forecast([3, 12])
 expect parse("Offer 3 #12") == :offer([3, 12])
+expect parse("accept 1") == :accept(1)
 expect parse("decline 2") == :decline(2)
 expect parse([0xff]) fails Refusal { .. }
 
@@ -28,6 +29,8 @@ test "a bad line is refused" {
     "try crab",
     "offer",
     "withdraw 1",
+    "accept",
+    "accept ann",
     "decline",
     "decline 1 2",
     "say",
@@ -38,7 +41,7 @@ test "a bad line is refused" {
 }
 
 test "no line makes the parser panic" (rest: List<u8>) {
-  for verb in "join bots pick land try offer decline say resume".words() {
+  for verb in "join bots pick land try offer accept decline say resume".words() {
     _ = parse(concat([verb, " ", rest])) catch _ {}
   }
 }

@@ -9,7 +9,7 @@ import ./pact { Offer, Terms }
 import ./raft { Passenger, Piece, Raft }
 import ./voyage { Hand, Voyage }
 
-// `offers` has the open offer that each seat has made, if any.
+// `offers` has the open offer that each seat has made, and `pacts` has the terms that bind it.
 pub type Game {
   pub readonly board: Board,
   deals: List<List<Hand>>,
@@ -17,6 +17,7 @@ pub type Game {
   choices: List<Choice?>,
   offers: List<Offer?>,
   offers_received: List<Size>,
+  pacts: List<Terms?>,
 }
   claim @hands.size == @board.players and @choices.size == @board.players
   claim every hands in @deals { hands.size == @board.players }
@@ -41,6 +42,7 @@ pub fn Game.new(take voyage: Voyage) -> Game {
     choices: List.filled(players, none),
     offers: List.filled(players, none),
     offers_received: List.filled(players, 0),
+    pacts: List.filled(players, none),
   }
 }
 
@@ -55,6 +57,8 @@ pub fn Game.view(self, seat: Size) -> View {
     choice: @choices[seat],
     has_chosen,
     offers: pact.known_to(@offers, seat),
+    pact: @pacts[seat],
+    partners: @pacts.map(terms => terms?.partners()),
   }
 }
 
@@ -93,7 +97,8 @@ pub fn Game.choose(edit self, seat: Size, take choice: Choice) fails Objection {
     if at == seat and succeeds { noted == choice } else { noted == (old @choices)[at] }
   }
 
-  // Any card in the hand may be picked, and any party of one's own may be landed, if they fit.
+  // Any card in the hand may be picked, and any party of one's own may be landed, if they fit and
+  // the player has no pact.
   claim if @board.phase() is :drafting and choice is :pick(card, wanted) {
     has_room = if wanted is some(piece) { @board.raft.has_room(piece, card.space) } else { true }
     succeeds == (@hands[seat].has(card) and has_room)
@@ -102,7 +107,8 @@ pub fn Game.choose(edit self, seat: Size, take choice: Choice) fails Objection {
   claim if @board.phase() is :landing and choice is :land(numbers) {
     own = @board.raft.creatures().filter(creature => creature.owner == seat)
     succeeds
-      == (numbers.all(number => own.map(creature => creature.number).has(number))
+      == (@pacts[seat] is none
+        and numbers.all(number => own.map(creature => creature.number).has(number))
         and own.sum(creature => if numbers.has(creature.number) {
           creature.species.space
         } else {
@@ -110,6 +116,7 @@ pub fn Game.choose(edit self, seat: Size, take choice: Choice) fails Objection {
         }) <= @board.stop().shore_space)
   }
 
+  if @pacts[seat] is not none { fail Objection.bound }
   if @board.objection(seat, @hands[seat], choice) is some(objection) { fail objection }
   @choices[seat] = choice
 }
@@ -168,6 +175,7 @@ pub fn Game.reveal(edit self) -> Report? {
 
   if @choices.any(choice => choice is none) { return none }
   @offers = List.filled(@board.players, none)
+  @pacts = List.filled(@board.players, none)
   choices = replace(edit @choices, List.filled(@board.players, none)).filter_map(choice => choice)
   if @board.phase() is :drafting { return :picks(draft(edit @board, edit @hands, choices)) }
 

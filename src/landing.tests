@@ -3,6 +3,7 @@
 //   bob, all on a: #2 moray, #4 wrasse, #9 algae, #11 limpet, #13 oyster
 //   cy, all on d: #3 octopus, #5 diatoms, #7 coral, #12 seaslug, #14 algae
 import clock { FakeRandom }
+import tasks
 import ./game { Game }
 import ./samples
 import ./talk { World }
@@ -31,6 +32,9 @@ const long_chain_terms = """
   """
 
 const long_chain_offer = "Offer 1 from ann: {long_chain_terms} Type accept 1 or decline 1.\n"
+
+const pact_made = "ann and bob have made a pact.\n"
+const bound = "! You have a pact, so your landing is settled."
 
 fn at_the_bank() -> World { talk.world_playing(game.at_starfish_bank(), everyone) }
 
@@ -80,7 +84,7 @@ test "a forecast needs creatures that are aboard, and shares that fit" {
 }
 
 test "there's no bargaining before a game, or during a draft" {
-  line = each("try", "try 1", "offer 1 2", "withdraw", "decline 1")
+  line = each("try", "try 1", "offer 1 2", "withdraw", "accept 1", "decline 1")
   var world = talk.world_playing(Game(samples.seeded_voyage(3, 1)), everyone)
   expect ask(edit world, "ann", line) == "! No island is in reach yet. It's time to pick."
   play(edit world, "di", "join fiji di")
@@ -92,7 +96,7 @@ test "an offer is told to its two players, and starts no clock" {
   sent = world.send("ann", "offer 8 6 4 2 1 1")
   expect sent["ann"] == "You offer bob: {long_chain_terms}\n"
   expect sent["bob"] == long_chain_offer and sent["cy"] == ""
-  expect world.run_out_the_clock().all((_, text) => text == "")
+  expect world.wait(2m).all((_, text) => text == "")
 }
 
 test "a new offer ends the old, and each player's are numbered apart" {
@@ -105,8 +109,9 @@ test "a new offer ends the old, and each player's are numbered apart" {
     "Offer 2 from ann: #2 moray!, #4 wrasse!, #10 diatoms.",
     "If nobody else lands: ann 1, bob 0. Type accept 2 or decline 2.",
   ]
-  expect ask(edit world, "bob", "decline 1") == "! No offer 1 is open to you."
-  expect ask(edit world, each("ann", "cy"), "decline 2") == "! No offer 2 is open to you."
+  answer = each("accept", "decline")
+  expect ask(edit world, "bob", "{answer} 1") == "! No offer 1 is open to you."
+  expect ask(edit world, each("ann", "cy"), "{answer} 2") == "! No offer 2 is open to you."
 
   declined = world.send("bob", "decline 2")
   expect declined["ann"] == "bob declines.\nYour offer to bob has ended.\n"
@@ -171,4 +176,110 @@ test "an offer ends silently at the reveal, and the numbers go on at the next is
   draft(edit world)
   expect ask(edit world, "cy", "decline 1") == "! No offer 1 is open to you."
   expect world.send("ann", "offer 5 10")["cy"].starts_with("Offer 2 from ann: ")
+}
+
+// ann and bob have agreed to land the long chain.
+fn with_a_pact() -> World {
+  var world = at_the_bank()
+  play(edit world, "ann", "offer 1 2 4 6 8")
+  play(edit world, "bob", "accept 1")
+  world
+}
+
+test "a pact replaces a choice, and binds both players even if one leaves" {
+  var world = at_the_bank()
+  play(edit world, "bob", "land 9 11")
+  play(edit world, "ann", "offer 8 6 4 2 1")
+  expect world.send("bob", "accept 1").values()[..3] == [pact_made, pact_made, pact_made]
+
+  for line in ["stay", "land 1", "offer 3 6"] { expect ask(edit world, "ann", line) == bound }
+  for line in ["stay", "land 9 11", "offer 1 2"] { expect ask(edit world, "bob", line) == bound }
+  expect ask(edit world, "ann", "withdraw") == "! You have no open offer to withdraw."
+  expect ask(edit world, "bob", "decline 1") == "! No offer 1 is open to you."
+  expect ask(edit world, "cy", "offer 3 6") == "! ann already has a pact."
+
+  play(edit world, each("ann", "bob"), each("leave", "quit"))
+  expect world.send("cy", "stay")["cy"].contains("Landfall at Starfish Bank!\n{long_chain}\n\n")
+}
+
+test "a third player's elder can still take a pact's food" {
+  var world = with_a_pact()
+  report = world.send("cy", "land 3")["cy"]
+  expect report.lines().filter(line => line.contains(" scores "))
+    == ["  ann scores 9:", "  bob scores 0:", "  cy scores 10:"]
+}
+
+test "look shows everyone who has a pact, and only its players its creatures" {
+  var world = with_a_pact()
+  expect ask(edit world, "cy", "look").ends_with("or stay\nann and bob have a pact.")
+  (player, partner) = each(("ann", "bob"), ("bob", "ann"))
+  play(edit world, player, "quit")
+  shown = resume(edit world, player)
+  expect shown.contains("\nYour move is settled by your pact.\n")
+  expect shown.ends_with("ann and bob have a pact.\nYour pact with {partner}: {long_chain_terms}\n")
+}
+
+test "a forecast takes no account of a pact" {
+  var world = with_a_pact(), fresh = at_the_bank()
+  expect ask(edit world, each(everyone), "try 3") == ask(edit fresh, "cy", "try 3")
+}
+
+test "a pact lasts for one landing" {
+  var world = with_a_pact()
+  play(edit world, "cy", "stay")
+  draft(edit world)
+  expect not ask(edit world, "ann", "look").contains("have a pact")
+  play(edit world, "ann", "stay")
+}
+
+test "the autopilot doesn't answer an offer for a player who is away" {
+  absence = each("quit", "say hmm")
+  reports = ["offer 1 2 4 6 8", "look"].map(first => {
+    var world = at_the_bank()
+    play(edit world, "bob", absence)
+    for line in [first, "land 1 6 8"] { play(edit world, "ann", line) }
+    world.send("cy", "stay")["ann"] + world.wait(2m)["ann"]
+  })
+
+  expect reports[0].contains("Landfall at") and reports[0] == reports[1]
+}
+
+test "a player who was cut off can come back and accept" {
+  var world = at_the_bank()
+  play(edit world, "bob", "quit")
+  for line in ["offer 1 2 4 6 8", "land 1 6 8"] { play(edit world, "ann", line) }
+  expect resume(edit world, "bob").ends_with(long_chain_offer)
+  expect world.send("bob", "accept 1")["cy"] == pact_made
+}
+
+test "a pact ends its players' other offers, and starts the clock" {
+  var world = at_the_bank()
+  play(edit world, "ann", "offer 1 2 4 6 8")
+  expect world.send("cy", "offer 5 13")["bob"].starts_with("Offer 2 from cy: ")
+  sent = world.send("bob", "accept 1")
+  expect sent["cy"] == "Your offer to bob has ended.\n{pact_made}You have 120s to choose.\n"
+  expect sent["bob"] == "Offer 2 from cy has ended.\n{pact_made}" and sent["ann"] == pact_made
+  expect ask(edit world, "bob", "accept 2") == "! No offer 2 is open to you."
+}
+
+test "a pact ends the offer that its accepter made, and those to its maker" {
+  var world = at_the_bank()
+  play(edit world, "bob", "offer 1 2 4 6 8")
+  play(edit world, "ann", "offer 3 6")
+  play(edit world, "cy", "offer 5 13")
+  expect world.send("ann", "accept 1")["cy"].lines()[..3] == [
+    "Offer 1 from ann has ended.",
+    "Your offer to bob has ended.",
+    "bob and ann have made a pact.",
+  ]
+  expect everyone.all(player => world.view(player)?.offers == [])
+}
+
+test "neither an offer nor a pact buys more time" {
+  var world = at_the_bank()
+  play(edit world, "ann", "stay")
+  _ = tasks.sleep(119s)
+  play(edit world, "ann", "offer 1 2 4 6 8")
+  if each(false, true) { play(edit world, "bob", "accept 1") }
+  expect world.wait(1s)["cy"].contains("Time's up.")
 }

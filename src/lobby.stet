@@ -85,6 +85,7 @@ pub fn Lobby.obey(edit self, edit tx: Tx, client: ClientId, command: Command) {
     }
     :offer(numbers) => @at_seat(edit tx, client, (edit room, seat) => room.offer(seat, numbers))
     :withdraw => @at_seat(edit tx, client, (edit room, seat) => room.withdraw(seat))
+    :accept(number) => @at_seat(edit tx, client, (edit room, seat) => room.accept(seat, number))
     :decline(number) => @at_seat(edit tx, client, (edit room, seat) => room.decline(seat, number))
     :look => @at_seat(edit tx, client, (edit room, seat) => room.look(seat))
     :say(words) => @at_seat(edit tx, client, (edit room, seat) => room.say(seat, words))

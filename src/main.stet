@@ -24,6 +24,7 @@ claim never uses Room.tell except [
   Room.offer,
   Room.withdraw,
   Room.decline,
+  Room.accept,
   Room.wake,
   Room.stop_waiting,
   Room.set_clock,

@@ -3,6 +3,15 @@
 // `numbers` has the creatures that make up the whole landing of both seats.
 pub data Terms { maker: Size, rival: Size, numbers: List<Int> }
 
+pub fn Terms.partner_of(self, seat: Size) -> Size {
+  if seat == @maker { @rival } else { @maker }
+}
+
+// All that the others may know of a pact.
+pub data Partners { maker: Size, rival: Size }
+
+pub fn Terms.partners(self) -> Partners { Partners { maker: @maker, rival: @rival } }
+
 // `number` counts the offers that the rival has received in this game.
 pub data Offer { terms: Terms, number: Size }
 

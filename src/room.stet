@@ -209,7 +209,7 @@ pub fn Room.look(edit self, seat: Size) {
   view = game.view(seat)
   var lines = [screen.route(view.board, @names()), screen.turn(view, @names())].list()
   if view.choice is some(choice) { lines.push(screen.choice(view, choice)) }
-  lines.extend(view.offers.map(known => screen.offer(view.board, known, @names())))
+  lines.extend(screen.dealings(view, @names()))
   @tell(seat, lines.join("\n"))
 }
 
@@ -263,6 +263,13 @@ pub fn Room.decline(edit self, seat: Size, number: Size) {
   offer = game.decline(seat, number) catch objection { @object(objection) }
   @tell(offer.terms.maker, "{@seats[seat].name} declines.")
   @tell_ended([offer])
+}
+
+pub fn Room.accept(edit self, seat: Size, number: Size) {
+  edit game = @game else refuse(not_begun)
+  (terms, ended) = game.accept(seat, number) catch objection { @object(objection) }
+  @tell_ended(ended)
+  @tell_all("{@seats[terms.maker].name} and {@seats[seat].name} have made a pact.")
 }
 
 fn Room.tell_ended(edit self, ended: [Offer?]) { @tell_each(endings(ended, @names())) }

@@ -4,7 +4,7 @@ import ./board { Board, Choice, Objection, View }
 import ./food_chain { Creature }
 import ./guide
 import ./island { favor_bonus }
-import ./pact { KnownOffer, Offer, Terms }
+import ./pact { KnownOffer, Offer, Partners, Terms }
 import ./raft { Piece }
 import ./species { Food }
 import ./voyage { picks_per_leg }
@@ -116,7 +116,13 @@ fn prompt(view: View, names: [Text]) -> Text {
   stop = board.stop()
   bonus = "Each {stop.island.favors.name} scores +{favor_bonus} here."
   cards = guide.cards(own.map(each => each.species), own.map(each => "#{each.number}"))
-  "You may land {stop.shore_space} space. {bonus}\n{cards}\nYour move: land NUMBER..., or stay"
+  move = if view.pact is none {
+    "Your move: land NUMBER..., or stay"
+  } else {
+    "Your move is settled by your pact."
+  }
+
+  "You may land {stop.shore_space} space. {bonus}\n{cards}\n{move}"
 }
 
 pub fn label(creature: Creature) -> Text { "#{creature.number} {creature.species.name}" }
@@ -135,6 +141,23 @@ pub fn choice(view: View, chosen: Choice) -> Text {
       "{sending}\nWithout a rival's food, these will starve: {hungry.map(label).join(", ")}."
     }
   }
+}
+
+// Who has a pact, the terms of the player's own, and their open offers.
+pub fn dealings(view: View, names: [Text]) -> List<Text> {
+  var lines = List<Text>()
+  for seat, partners in view.partners {
+    if partners is some(Partners { maker, rival }) and seat == maker {
+      lines.push("{names[maker]} and {names[rival]} have a pact.")
+    }
+  }
+
+  if view.pact is some(terms) {
+    partner = names[terms.partner_of(view.seat)]
+    lines.push("Your pact with {partner}: {prospects(view.board, terms, names)}")
+  }
+
+  lines + view.offers.map(known => offer(view.board, known, names))
 }
 
 pub fn offer(board: Board, known: KnownOffer, names: [Text]) -> Text {
@@ -188,5 +211,7 @@ pub fn objection(reason: Objection, names: [Text]) -> Text {
     :several_rivals => "An offer can name the creatures of only one rival."
     :nothing_to_withdraw => "You have no open offer to withdraw."
     :no_such_offer(number) => "No offer {number} is open to you."
+    :bound => "You have a pact, so your landing is settled."
+    :rival_bound(rival) => "{names[rival]} already has a pact."
   }
 }

@@ -126,10 +126,10 @@ pub fn World.send(edit self, player: Str, line: Str) -> Map<Text, Text> {
   @deliver(edit tx)
 }
 
-// Returns what each player is sent when a turn's time has passed.
-pub fn World.run_out_the_clock(edit self) -> Map<Text, Text> {
+// Returns what each player is sent when this much time has passed.
+pub fn World.wait(edit self, time: Duration) -> Map<Text, Text> {
   var tx = Tx.for_test()
-  _ = tasks.sleep(2m)
+  _ = tasks.sleep(time)
   lobby.check_clock(edit @state, edit tx, "tonga")
   @deliver(edit tx)
 }
