@@ -2,6 +2,7 @@
 // only as far as the next island.
 import ./board { Board, Choice, View }
 import ./food_chain { Creature }
+import ./pact { Terms }
 import ./species { Species }
 import ./voyage { Stop }
 
@@ -16,6 +17,12 @@ pub fn choose(view: View) -> Choice {
     :landing => :land(landing_party(view.board, view.seat))
     :over => panic("there's nothing to choose once the game is over")
   }
+}
+
+// A bot's answer to an offer. It goes by the board alone, so it can't give a secret away.
+pub fn accepts(board: Board, terms: Terms) -> Bool {
+  alone = best_party(board.creatures_of(terms.rival), board.stop()).points
+  board.outcome_of(terms).settlement.score(terms.rival) > alone
 }
 
 // What matters most is the party that a card would allow. After that comes whether the raft can

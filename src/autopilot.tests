@@ -51,21 +51,40 @@ fn any_landing(edit rng: random.Rng) -> View {
   view
 }
 
+fn parties_that_fit(board: Board, seat: Size) -> List<List<Creature>> {
+  var parties: List<List<Creature>> = [[]]
+  for creature in board.creatures_of(seat) { parties += parties.map(party => party + [creature]) }
+  parties.filter(party => party.sum(each => each.species.space) <= board.stop().shore_space)
+}
+
 test "no party that fits would score more by itself than the one that it lands" (seed: Int) {
   var rng = random.new(seed)
   for _ in 0..20 {
     view = any_landing(edit rng)
-    Stop { island: shore, shore_space } = view.board.stop()
+    shore = view.board.stop().island
     own = view.board.creatures_of(0)
-    var parties: List<List<Creature>> = [[]]
-    for creature in own { parties += parties.map(party => party + [creature]) }
-    parties.retain(party => party.sum(each => each.species.space) <= shore_space)
+    parties = parties_that_fit(view.board, 0)
 
     :land(numbers) = choose(view) else panic("it didn't land")
     landed = own.filter(each => numbers.has(each.number))
     expect parties.has(landed)
     expect island.settle(shore, landed).score(0)
       == parties.map(party => island.settle(shore, party).score(0)).max()
+  }
+}
+
+test "a bot accepts just the offers that beat every party that it could land alone" (seed: Int) {
+  var rng = random.new(seed), board = any_landing(edit rng).board
+  for card in rng.sample(Species.all, 5) { _ = board.take_aboard(1, card, none) }
+  shore = board.stop().island
+  own = parties_that_fit(board, 0)
+  offered = parties_that_fit(board, 1)
+  alone = own.map(party => island.settle(shore, party).score(0))
+  for share in own {
+    landed = share + offered[rng.below(offered.size)]
+    points = island.settle(shore, landed).score(0)
+    terms = Terms { maker: 1, rival: 0, numbers: landed.map(each => each.number) }
+    expect accepts(board, terms) == alone.all(other => points > other)
   }
 }
 

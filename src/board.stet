@@ -292,3 +292,8 @@ pub fn Board.forecast(self, numbers: List<Int>) -> Landfall fails Objection {
   var trial = copy self
   trial.make_landfall(List.filled(@players, numbers))
 }
+
+// What would happen if an offer was accepted, and nobody else landed.
+pub fn Board.outcome_of(self, terms: Terms) -> Landfall {
+  @forecast(terms.numbers) catch _ { panic("terms are checked when they're offered") }
+}

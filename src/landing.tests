@@ -283,3 +283,46 @@ test "neither an offer nor a pact buys more time" {
   if each(false, true) { play(edit world, "bob", "accept 1") }
   expect world.wait(1s)["cy"].contains("Time's up.")
 }
+
+// The bot in cy's seat could score 12 alone.
+fn with_a_bot() -> World { talk.world_playing(game.at_starfish_bank(), ["ann", "bob"]) }
+
+test "a bot declines what it could score alone, and accepts one point more" {
+  var world = with_a_bot()
+  declined = world.send("ann", "offer 1 3 5 6 8 14")
+  expect declined["ann"].lines()[1..] == [
+    "If nobody else lands: ann 9, bot-1 12.",
+    "bot-1 declines.",
+    "Your offer to bot-1 has ended.",
+  ]
+  expect declined["bob"] == "" and world.view("ann")?.offers == []
+
+  expect world.send("ann", "offer 6 7 10 12 14")["bob"]
+    == "ann and bot-1 have made a pact.\nYou have 120s to choose.\n"
+  expect ask(edit world, "bob", "offer 5 13") == "! bot-1 already has a pact."
+  expect world.send("bob", "stay")["ann"].lines().filter(line => line.contains(" scores "))
+    == ["  ann scores 5:", "  bot-1 scores 13:"]
+}
+
+test "a bot's answer is the same, whatever a third player has chosen" {
+  line = each("offer 1 3 5 6 8 14", "offer 6 7 10 12 14")
+  answers = ["stay", "land 9 11 13", "land 2 4"].map(choice => {
+    var world = with_a_bot()
+    play(edit world, "bob", choice)
+    Text(world.send("ann", line)["ann"].cut_text("Landfall at").0)
+  })
+
+  expect answers.all(answer => answer == answers[0])
+}
+
+test "an offer that a bot declines still ends the one before" {
+  var world = with_a_bot()
+  play(edit world, "ann", "offer 1 2 4 6 8")
+  expect world.send("ann", "offer 1 3")["bob"] == "Offer 1 from ann has ended.\n"
+}
+
+test "a pact with a bot ends the turn, if nobody else is awaited" {
+  var world = talk.world_playing(game.at_starfish_bank(), ["ann"])
+  expect world.send("ann", "offer 1 2 4 6 8")["ann"]
+    .contains("ann and bot-1 have made a pact.\n\nLandfall at")
+}

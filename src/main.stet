@@ -21,7 +21,7 @@ claim never uses Room.tell except [
   Room.look,
   Room.choose,
   Room.forecast,
-  Room.offer,
+  Room.open_offer,
   Room.withdraw,
   Room.decline,
   Room.accept,

@@ -239,7 +239,19 @@ pub fn Room.forecast(edit self, seat: Size, numbers: List<Int>) {
   @tell(seat, narration.forecast(outcome, @names()))
 }
 
+// A bot answers at once. Nobody answers for a person, even one who is away.
 pub fn Room.offer(edit self, seat: Size, numbers: List<Int>) {
+  Offer { terms, number } = @open_offer(seat, numbers)
+  if @seats[terms.rival].presence is not :bot { return }
+  game = @game else panic("only a game has offers")
+  if autopilot.accepts(game.board, terms) {
+    @accept(terms.rival, number)
+  } else {
+    @decline(terms.rival, number)
+  }
+}
+
+fn Room.open_offer(edit self, seat: Size, numbers: List<Int>) -> Offer {
   edit game = @game else refuse(not_begun)
   terms = game.draw_up(seat, numbers) catch objection { @object(objection) }
   rival = terms.rival
@@ -250,6 +262,7 @@ pub fn Room.offer(edit self, seat: Size, numbers: List<Int>) {
   @tell_ended([replaced])
   @tell(seat, screen.offer(board, :made(terms), @names()))
   @tell(rival, screen.offer(board, :received(offer), @names()))
+  offer
 }
 
 pub fn Room.withdraw(edit self, seat: Size) {

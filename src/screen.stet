@@ -172,7 +172,7 @@ pub fn offer(board: Board, known: KnownOffer, names: [Text]) -> Text {
 
 // The creatures in some terms, with a mark on those that would starve, and what each side scores.
 fn prospects(board: Board, terms: Terms, names: [Text]) -> Text {
-  outcome = board.forecast(terms.numbers) catch _ { panic("terms are checked when offered") }
+  outcome = board.outcome_of(terms)
   creatures = outcome.landed.map(each => {
     mark = if outcome.settlement.starved.has(each) { "!" } else { "" }
     "{label(each)}{mark}"
