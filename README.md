@@ -18,7 +18,7 @@ Each player connects with any line-by-line client, such as `nc 127.0.0.1 9000`. 
 Friends join the same room under their own names before someone types `start`. On the way to each of four islands:
 
 1. **Draft.** Five times, `pick` a card, as in `pick crab`, and pass the hand on. `pick crab e` asks for piece e of the raft.
-2. **Land.** Secretly send creatures ashore by number, as in `land 3 7`, or `stay`. Bargain with `say` first. Promises aren't binding.
+2. **Land.** Secretly send creatures ashore by number, as in `land 3 7`, or `stay`. Bargain with `say` first. Promises aren't binding, but a pact is.
 3. **Sink.** Each piece soaks up water, faster if it's loaded, and the waterlogged ones go down with their passengers.
 4. **Feed and score.** Whoever is short of food starves, on the raft and on the island. The colonies that last score their points, and one more for each portion that a rival eats.
 
@@ -27,6 +27,16 @@ Friends join the same room under their own names before someone types `start`. O
 Once one player has chosen, the others have two minutes, which `--turn-limit 5m` would make five. An autopilot plays for anyone who is out of time or cut off, until they're back.
 
 The server is meant for friends. Connections aren't encrypted, and anyone who can reach it can join a room that's waiting. One client could fill all 5,000 of its rooms, which would push out every game whose players are all cut off, and keep others from opening a room.
+
+## Pacts
+
+At a landing, two players can agree to go ashore together.
+
+- `try 1 2 4` shows you alone the report that there would be if just those creatures landed, whoever owns them.
+- `offer 1 2 4` proposes the whole landing of you and one rival. It needs at least one creature each, and each share has to fit the shore. You're both shown the points, and who would starve. You have one offer at a time, and `withdraw` ends it.
+- `accept 1` makes offer 1 a pact, and `decline 1` turns it down. A pact becomes both players' choice, and neither can change it, even by leaving.
+
+The others learn only that you have a pact, and their elders can still take your food. A bot answers at once, and accepts just if it would score more than it could alone. `look` shows your offers, your pact, and who else has one.
 
 ## What's proved
 

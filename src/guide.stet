@@ -19,7 +19,12 @@ pub const help = """
     pick SPECIES [PIECE]   draft a card, and say which piece it should board
     land NUMBER...         send these creatures ashore
     stay                   send nobody ashore
-    look                   show the route, the raft and your move again
+    try NUMBER...          see what would happen if just these landed
+    offer NUMBER...        offer a rival a pact to land these, yours and theirs
+    withdraw               end your offer
+    accept N               make offer N a pact, which binds you both
+    decline N              turn offer N down
+    look                   show the route, the raft, your move, offers and pacts
     say WORDS              talk to the room; promises aren't binding
     leave                  give up your seat
     resume ROOM KEY        take your seat again after being cut off
@@ -41,6 +46,14 @@ pub const rules = """
   LAND. At the island, everyone secretly sends some of their own creatures
   ashore, up to the space that the island allows each player. Later islands
   allow more. Talk it over first if you like, but promises aren't binding.
+
+  PACTS. A pact is binding. At a landing, try shows you what would happen if just
+  the creatures that you name landed, whoever owns them. With offer you name the
+  whole landing of you and one rival, at least one creature each. You have one
+  offer at a time, which you may withdraw, and they may decline. If they accept,
+  you've both chosen, and neither can change. The others learn only that you have
+  a pact, and their elders can still take your food. A bot accepts if it would
+  score more than it could alone.
 
   SINK. Each piece then loses 1 float for each player in the game, and 1 for
   each space still taken on it. At 0 it sinks, with everyone who is on it.

@@ -326,3 +326,9 @@ test "a pact with a bot ends the turn, if nobody else is awaited" {
   expect world.send("ann", "offer 1 2 4 6 8")["ann"]
     .contains("ann and bot-1 have made a pact.\n\nLandfall at")
 }
+
+test "help and rules teach each command" {
+  var world = at_the_bank()
+  words = ask(edit world, "ann", each("help", "rules"))
+  expect ["try", "offer", "withdraw", "accept", "decline"].all(verb => words.contains(" {verb}"))
+}

@@ -11,6 +11,9 @@ import ./voyage { picks_per_leg }
 
 const creatures_per_line = 3
 
+const bargaining_hint =
+  "Type try NUMBER... to preview a landing, or offer NUMBER... to propose a pact."
+
 // What a player is shown at the start of each turn.
 pub fn turn(view: View, names: [Text]) -> Text {
   board = view.board
@@ -112,12 +115,15 @@ fn prompt(view: View, names: [Text]) -> Text {
   }
 
   own = board.creatures_of(seat)
-  if own.is_empty() { return "You have nobody to send ashore.\nYour move: stay" }
+  if own.is_empty() {
+    return "You have nobody to send ashore.\n{bargaining_hint}\nYour move: stay"
+  }
+
   stop = board.stop()
   bonus = "Each {stop.island.favors.name} scores +{favor_bonus} here."
   cards = guide.cards(own.map(each => each.species), own.map(each => "#{each.number}"))
   move = if view.pact is none {
-    "Your move: land NUMBER..., or stay"
+    "{bargaining_hint}\nYour move: land NUMBER..., or stay"
   } else {
     "Your move is settled by your pact."
   }

@@ -45,13 +45,14 @@ test "a turn of the draft" {
 }
 
 test "a landing lists the player's creatures by number" {
-  expect turn(sample_view(5), names).lines().last_items(7).join("\n") == """
+  expect turn(sample_view(5), names).lines().last_items(8).join("\n") == """
     You may land 4 space. Each crab scores +3 here.
       species       space  needs       gives          points
       #1 sargassum      2  -           5 weed              2
       #3 shrimp         1  1 weed      2 crustaceans       2
       #4 coral          2  2 plankton  2 polyps            5
       #5 limpet         1  1 weed      2 shellfish         2
+    Type try NUMBER... to preview a landing, or offer NUMBER... to propose a pact.
     Your move: land NUMBER..., or stay
     """
 }
