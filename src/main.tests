@@ -208,6 +208,41 @@ test "players who land at once see one landfall, with each one's party" with sce
   })
 }
 
+test "an acceptance that races a change of mind binds to the terms it named, or not at all"
+    with scenarios {
+  with_server(() => {
+    players = ["ann", "bo", "cy"]
+    own = draft(players, set_sail(players)).map(screen => options(screen))
+    _ = send("ann", "offer {own[0][0]} {own[1][0]}")
+    lines = [each("withdraw", "offer {own[0][1]} {own[1][1]}", "land {own[0][1]}"), "accept 1"]
+    replies = simulate(only: [], () => tasks.map_index(2, i => send(players[i], lines[i])))
+    has_pact = replies[1].contains("ann and bo have made a pact.")
+    expect has_pact == not replies[1].contains("! No offer 1 is open to you.")
+    expect has_pact or not lines[0].starts_with("land")
+
+    for player in players[..2] {
+      expect send(player, "stay").contains("! You have a pact") == has_pact
+    }
+
+    report = send("cy", "stay")
+    expect report.contains("Landfall at")
+    landed = own.flat_map(numbers => numbers).filter(number => report.contains("\n    {number} "))
+    expect landed == if has_pact { [own[0][0], own[1][0]].list() } else { [] }
+  })
+}
+
+test "of three offers round the table that are accepted at once, one becomes a pact"
+    with scenarios {
+  with_server(() => {
+    players = ["ann", "bo", "cy"]
+    own = draft(players, set_sail(players)).map(screen => options(screen)[0])
+    for i, player in players { _ = send(player, "offer {own[i]} {own[(i + 1) % 3]}") }
+    replies = simulate(only: [], () => tasks.map(players, player => send(player, "accept 1")))
+    expect replies.count(reply => reply.contains("! No offer 1 is open to you.")) == 2
+    expect replies.all(reply => reply.count("have made a pact.") == 1)
+  })
+}
+
 test "a game needs two to six players, and takes no more once it has begun" with scenarios {
   with_server(() => {
     gather(["ann"])

@@ -1,6 +1,7 @@
 // Helpers that several modules' tests share.
 import random
-import ./board { Choice, View }
+import ./board { Board, Choice, View }
+import ./food_chain { Creature }
 import ./raft { Piece, PlayerCount }
 import ./species { Species }
 import ./voyage { Voyage }
@@ -34,4 +35,13 @@ pub fn refused_choice(view: View, edit rng: random.Rng) -> Choice {
     choice: Choice = if rng.chance(0.2) { :land(own) } else { wild_choice(view, edit rng) }
     if view.board.objection(view.seat, view.hand, choice) is not none { return choice }
   }
+}
+
+// Up to two creatures from each of these seats.
+pub fn some_creatures(board: Board, seats: [Size], edit rng: random.Rng) -> List<Creature> {
+  seats.flat_map(seat => rng.sample(board.creatures_of(seat), rng.between(1, 2)))
+}
+
+pub fn typed_numbers(creatures: [Creature]) -> Text {
+  creatures.map(each => "{each.number}").join(" ")
 }

@@ -6,13 +6,14 @@ import shared_state { Tx }
 import ./board { View }
 import ./game { Game }
 import ./lobby { Lobby }
+import ./pact { Terms }
 import ./room { Room }
 import ./samples
 import ./screen
 
 with Random = FakeRandom()
 
-const step_count = 600
+const step_count = 700
 const players: List<Text> = ["ann", "bob", "cy", "di", "ed", "flo"]
 
 // `weight` is how often a step is taken.
@@ -20,6 +21,11 @@ table Step    | weight: F64 {
   move        | 10.0
   bad_move    | 8.0
   second_try  | 4.0
+  forecast    | 1.0
+  offer       | 1.0
+  withdraw    | 1.0
+  accept      | 1.0
+  decline     | 1.0
   join        | 1.0
   bots        | 1.0
   start       | 3.0
@@ -67,13 +73,23 @@ fn World.line_for(self, step: Step, player: Str, edit rng: random.Rng) -> Text? 
       view = try @view(player)
       if view.choice is none { none } else { typed(samples.wild_choice(view, edit rng)) }
     }
+    :forecast | :offer => {
+      view = try @view(player)
+      seats = [view.seat, Size(rng.below(view.board.players))]
+      numbers = samples.typed_numbers(samples.some_creatures(view.board, seats, edit rng))
+      "{if step is :offer { "offer" } else { "try" }} {numbers}"
+    }
+    :accept | :decline => {
+      known = rng.choice((try @view(player)).offers)
+      "{step.name} {if known is some(:received(offer)) { offer.number } else { 1 }}"
+    }
     :join => "join tonga {player}"
     :bots => "bots {rng.below(3)}"
     :say => "say hello"
     :typo => "pick crba"
     :resume => "resume tonga {try @key(player)}"
     :wrong_key => "resume tonga {rng.below(10)}"
-    :start | :look | :rooms | :leave | :quit => Text(step.name)
+    :start | :withdraw | :look | :rooms | :leave | :quit => Text(step.name)
     :drop | :time_passes => none
   }
 }
@@ -178,10 +194,15 @@ fn World.next_step(self, count: Size, edit rng: random.Rng) -> (Step, Text) {
   }
 
   // Most turns are picks, so those are hurried, to leave as many steps for the landings.
-  is_hurried = rng.chance(if @turn() is some((_, 5)) { 0.05 } else { 0.5 })
+  is_landing = @turn() is some((_, 5))
+  is_hurried = rng.chance(if is_landing { 0.05 } else { 0.5 })
   late = seated.filter(player => @view(player) is some(view) and view.choice is none)
   if is_hurried and rng.choice(late) is some(player) {
     return (if rng.chance(0.2) { :resume } else { :move }, player)
+  }
+
+  if is_landing and rng.chance(0.3) {
+    return (if rng.chance(0.7) { :offer } else { :accept }, players[rng.below(count)])
   }
 
   step = Step.all[rng.weighted(Step.all.map(each => each.weight)) else panic("there are steps")]
@@ -211,6 +232,12 @@ test "the steps reach every kind of refusal, a time-out, a resumed seat and the 
     "resumed on another",
     "No seat has that key",
     "You send ashore",
+    "If just these land",
+    "You offer",
+    "Type accept",
+    "has ended",
+    "have made a pact",
+    "You have a pact",
     "The voyage is over",
   ]
   expect phrases.filter(phrase => not heard.contains(phrase)) == []
@@ -246,6 +273,17 @@ test "nothing that a player is sent depends on a rival's hand, choice or key" (s
   }
 }
 
+// Someone else can change a player's choice only by accepting that player's open offer.
+fn choice_after(before: View?, accepted: Terms?) -> board.Choice? {
+  view = try before
+  if accepted is some(terms) and view.offers.has(:made(terms)) {
+    own = view.board.creatures_of(view.seat).map(each => each.number)
+    return :land(terms.numbers.filter(number => own.has(number)))
+  }
+
+  view.choice
+}
+
 test "a connection is shown only its own player's cards and key, and chooses only for them" (
   seed: Int,
 ) {
@@ -263,7 +301,8 @@ test "a connection is shown only its own player's cards and key, and chooses onl
       }
 
       if is_same_turn and player != actor {
-        expect world.view(player)?.choice == before.view(player)?.choice
+        accepted = if step is :accept { world.view(actor)?.pact } else { none }
+        expect world.view(player)?.choice == choice_after(before.view(player), accepted)
       }
 
       // Every table of cards has this heading. A player whose return ends the turn sees two.
@@ -293,7 +332,11 @@ test "the autopilot moves for a connected player only if they've been silent sin
 
     table = world.room() else continue
     for player in undecided.filter(each => room.is_connected(table, each)) {
-      expect silent.has(player) or (player == actor and step is :move)
+      has_made_pact = sent[player].lines().any(line => {
+        line.ends_with(" have made a pact.") and line.words().has(player)
+      })
+
+      expect silent.has(player) or has_made_pact or (player == actor and step is :move)
     }
   }
 }
