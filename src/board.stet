@@ -67,8 +67,30 @@ pub fn Board.creatures_of(self, seat: Size) -> List<Creature> {
 
 // The numbers, of those given, that are this player's creatures.
 pub fn Board.share_of(self, seat: Size, numbers: [Int]) -> List<Int> {
+  claim is_share(self, seat, numbers, result)
+  claim if @phase() is :landing and fits(self, seat, numbers) {
+    @objection(seat, [], :land(result)) is none
+  }
+
   own = @creatures_of(seat).map(creature => creature.number)
   numbers.filter(number => own.has(number))
+}
+
+// Of this seat's creatures, the party has just those that are among the numbers.
+pub spec fn is_share(board: Board, seat: Int, numbers: [Int], party: [Int]) -> Bool {
+  every each in board.raft.passengers {
+    if each.creature.owner == seat {
+      party.has(each.creature.number) == numbers.has(each.creature.number)
+    }
+  }
+}
+
+// This seat's share of the numbers fits on the next shore.
+pub spec fn fits(board: Board, seat: Int, numbers: [Int]) -> Bool {
+  stop = board.route.get(board.settlements.size) else return false
+  stop.shore_space >= board.raft.creatures().sum(each => {
+    if each.owner == seat and numbers.has(each.number) { each.species.space } else { 0 }
+  })
 }
 
 // How much of the shore a player's landing party would fill.
@@ -277,6 +299,12 @@ pub fn Board.check_landing(self) fails Objection {
 
 // What would happen if just these creatures landed, whoever owns them.
 pub fn Board.forecast(self, numbers: List<Int>) -> Landfall fails Objection {
+  claim succeeds
+    == (@phase() is :landing
+      and numbers.all(number => @raft.creatures().map(creature => creature.number).has(number))
+      and every owner in 0..@players { fits(self, owner, numbers) })
+  claim if succeeds { result == @rehearse(numbers) }
+
   @check_landing()
   aboard = @raft.creatures().map(creature => creature.number)
   if numbers.first_where(number => not aboard.has(number)) is some(number) {
@@ -285,12 +313,52 @@ pub fn Board.forecast(self, numbers: List<Int>) -> Landfall fails Objection {
 
   space = @stop().shore_space
   for owner in 0..@players {
+    invariant every earlier in 0..owner { fits(self, earlier, numbers) }
+
     needed = @party_space(owner, numbers)
+    prove fits(self, owner, numbers) == (needed <= space)
     if needed > space { fail Objection.share_too_large(owner, needed, space) }
   }
 
+  @rehearse(numbers)
+}
+
+fn Board.rehearse(self, numbers: List<Int>) -> Landfall {
+  proved require every owner in 0..@players { fits(self, owner, numbers) }
+  proved require @leg() < @route.size
+
   var trial = copy self
   trial.make_landfall(List.filled(@players, numbers))
+}
+
+// When the parties are just the creatures that were tried, the landfall is the one that was
+// forecast. Nothing calls this, which is here for its claim.
+pub fn forecast_comes_true(before: Board, numbers: List<Int>, parties: [List<Int>]) -> Bool {
+  proved require parties.size == before.players and before.leg() < before.route.size
+  proved require every seat, party in parties {
+    is_share(before, seat, numbers, party)
+      and before.party_space(seat, party) <= before.stop().shore_space
+  }
+
+  claim if succeeds { result }
+
+  tried = List.filled(before.players, numbers)
+  prove every each in before.raft.passengers {
+    raft.is_named(each.creature, tried) == raft.is_named(each.creature, parties)
+  }
+
+  proof filter_same(
+    before.raft.creatures(),
+    each => raft.is_named(each, tried),
+    each => raft.is_named(each, parties),
+  )
+  proof filter_same(
+    before.raft.passengers,
+    each => not raft.is_named(each.creature, tried),
+    each => not raft.is_named(each.creature, parties),
+  )
+  var after = copy before
+  before.forecast(numbers) == after.make_landfall(parties)
 }
 
 // What would happen if an offer was accepted, and nobody else landed.

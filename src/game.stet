@@ -27,6 +27,40 @@ pub type Game {
     if noted is some(choice) { @board.objection(seat, @hands[seat], choice) is none }
   }
 
+  claim @offers.size == @board.players and @offers_received.size == @board.players
+  claim @pacts.size == @board.players
+
+  // Every open offer could be accepted, and has a number that its rival won't be given again.
+  claim every maker, open in @offers {
+    if open is some(Offer { terms, number }) {
+      terms.maker == maker
+        and may_offer(@board, @pacts, terms)
+        and number <= @offers_received[terms.rival]
+    }
+  }
+
+  claim every one in @offers {
+    every other in @offers { not clash(one, other) }
+  }
+
+  // A pact binds both of its seats, and each one's choice is exactly its share.
+  claim every seat, agreed in @pacts {
+    if agreed is some(terms) {
+      pact.involves(terms, seat)
+        and is_agreed(@pacts, terms)
+        and @choices[seat] is some(:land(party))
+        and board.is_share(@board, seat, terms.numbers, party)
+    }
+  }
+
+  // Nothing else makes or alters an offer or a pact, and a pact lasts until the reveal.
+  claim every method except [offer] {
+    @offers_received == old @offers_received
+      and every maker, open in @offers { open is none or open == (old @offers)[maker] }
+  }
+
+  claim every method except [accept, reveal] { @pacts == old @pacts }
+
   // Nothing in plain sight changes, and no hand moves, until everyone has chosen.
   claim every method {
     (old @choices).all(choice => choice is not none)
@@ -62,21 +96,27 @@ pub fn Game.view(self, seat: Size) -> View {
   }
 }
 
-// A player sees the same, whatever the others hold or have chosen, and whatever will be dealt.
+// A player sees the same, whatever the others hold, have chosen or have offered each other, and
+// whatever will be dealt.
 pub proof fn secrets_are_kept(one: Game, other: Game, seat: Size) {
   require seat < one.hands.size and seat < other.hands.size
   require seat < one.choices.size and one.choices.size == other.choices.size
   require one.board == other.board
   require one.hands[seat] == other.hands[seat] and one.choices[seat] == other.choices[seat]
   require every at, choice in one.choices { (choice is none) == (other.choices[at] is none) }
+  require have_same_partners(one, other) and have_same_dealings(one, other, seat)
 
   claim one.view(seat) == other.view(seat)
+
+  pact.same_are_known(one.offers, other.offers, seat)
 }
 
-// The games differ only in their secrets: the hands, what was chosen, and the deals to come.
+// The games differ only in their secrets: the hands, what was chosen, the offers, the terms of
+// pacts, and the deals to come.
 pub spec fn look_alike(one: Game, other: Game) -> Bool {
   one.board == other.board
     and one.choices.size == other.choices.size
+    and have_same_partners(one, other)
     and every at, choice in one.choices { (choice is none) == (other.choices[at] is none) }
 }
 
@@ -86,7 +126,9 @@ pub spec fn noted(game: Game, seat: Int) -> Choice? {
 
 // This seat has the same secrets in both games.
 pub spec fn agree_at(one: Game, other: Game, seat: Size) -> Bool {
-  one.hands.get(seat) == other.hands.get(seat) and one.choices.get(seat) == other.choices.get(seat)
+  one.hands.get(seat) == other.hands.get(seat)
+    and one.choices.get(seat) == other.choices.get(seat)
+    and have_same_dealings(one, other, seat)
 }
 
 // Notes a player's secret choice, in place of any that they made earlier this turn.
@@ -130,6 +172,8 @@ pub fn Game.reveal(edit self) -> Report? {
     identical(self, old self)
   } else {
     @choices.all(choice => choice is none)
+      and @offers.all(offer => offer is none)
+      and @pacts.all(terms => terms is none)
   }
 
   claim if result is some(report) { (report is :picks(_)) == ((old @board).phase() is :drafting) }

@@ -92,7 +92,14 @@ fn Room.tell_each(edit self, take lines: List<Text?>) {
   }
 }
 
-fn Room.tell_all(edit self, lines: Str) { @tell_each(copies(lines, @seats.size)) }
+fn Room.tell_all(edit self, lines: Str) {
+  claim every client: ClientId {
+    sent_to(@notices, client)
+      == sent_to(old @notices, client) + announced(held(@seats, client), lines, client)
+  }
+
+  @tell_each(copies(lines, @seats.size))
+}
 
 fn Room.tell_others(edit self, actor: Size, lines: Str) {
   @tell_each(copies(lines, @seats.size, except: actor))
@@ -285,7 +292,14 @@ pub fn Room.accept(edit self, seat: Size, number: Size) {
   @tell_all("{@seats[terms.maker].name} and {@seats[seat].name} have made a pact.")
 }
 
-fn Room.tell_ended(edit self, ended: [Offer?]) { @tell_each(endings(ended, @names())) }
+fn Room.tell_ended(edit self, ended: [Offer?]) {
+  claim every client: ClientId {
+    sent_to(@notices, client)
+      == sent_to(old @notices, client) + told_of(held(@seats, client), ended, @names(), client)
+  }
+
+  @tell_each(endings(ended, @names()))
+}
 
 fn endings(ended: [Offer?], names: [Text]) -> List<Text?> {
   List.filled_by(names.size, reader => screen.offers_ended(pact.known_to(ended, reader), names))
@@ -430,6 +444,14 @@ fn play_turn(take playing: Game) -> (Report, Game) {
       if game.noted(old playing, creature.owner) is some(:land(numbers)) {
         landfall.landed.has(creature) == numbers.has(creature.number)
       }
+    }
+  }
+
+  // Of a player who has a pact, exactly its creatures go ashore.
+  claim every creature in (old playing).board.raft.creatures() {
+    if game.pact_of(old playing, creature.owner) is some(terms) {
+      result.0 is :landfall(landfall)
+        and landfall.landed.has(creature) == terms.numbers.has(creature.number)
     }
   }
 

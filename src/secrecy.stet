@@ -8,7 +8,7 @@ pub type Twins { one: Room, other: Room, client: ClientId }
   claim look_alike(@one, @other, @client)
 
 // The client has been sent the same lines, and the rooms differ at most in the deals to come and in
-// the hands, choices and keys of the seats that it doesn't hold.
+// the hands, choices, keys and dealings with each other of the seats that it doesn't hold.
 spec fn look_alike(one: Room, other: Room, client: ClientId) -> Bool {
   one.name == other.name
     and one.turn_limit == other.turn_limit
@@ -98,9 +98,19 @@ pub fn Twins.wake(edit self, seat: Size) fails nothing {
 }
 
 pub fn Twins.leave(edit self, seat: Size) fails nothing {
+  proof same_table(@one, @other, @client)
+  spec is_held = held(@one.seats, @client)
+  spec names = @one.names()
+  spec ended = pact.involving(game.offers_in(@one.game), [seat])
+  spec other_ended = pact.involving(game.offers_in(@other.game), [seat])
+  prove offers_look_alike(is_held, ended, other_ended)
   @one.leave(seat)
   @other.leave(seat)
   proof same_table(@one, @other, @client)
+  prove games_look_alike(@one.game, @other.game, @one.seats, @client)
+  prove if @one.game is not none {
+    told_of(is_held, ended, names, @client) == told_of(is_held, other_ended, names, @client)
+  }
 }
 
 pub fn Twins.cut_off(edit self, seat: Size) fails nothing {
@@ -242,4 +252,158 @@ pub fn Twins.end_turn(edit self, report: Report, first: Game, second: Game) fail
       @client,
     )
   }
+}
+
+// A forecast is given or refused in the same words, whatever has been chosen or agreed.
+pub fn Twins.forecast(edit self, seat: Size, numbers: List<Int>) -> Bool fails nothing {
+  claim result
+
+  proof same_table(@one, @other, @client)
+  refusal_of(edit @one, (edit room) => room.forecast(seat, numbers))
+    == refusal_of(edit @other, (edit room) => room.forecast(seat, numbers))
+}
+
+// A rival asks for a forecast in just one of the rooms.
+pub fn Twins.rival_forecasts(edit self, seat: Size, numbers: List<Int>) fails nothing {
+  proved require is_rival(self, seat)
+
+  _ = refusal_of(edit @one, (edit room) => room.forecast(seat, numbers))
+}
+
+spec fn is_rival(twins: Twins, seat: Size) -> Bool {
+  seat < twins.one.seats.size and not is_held_by(twins.one.seats[seat], twins.client)
+}
+
+// An offer is made or refused in the same words, however many its rival has had from the others.
+pub fn Twins.open_offer(edit self, seat: Size, numbers: List<Int>) -> Bool fails nothing {
+  claim result
+
+  proof same_table(@one, @other, @client)
+  refusal_of(edit @one, (edit room) => { _ = room.open_offer(seat, numbers) })
+    == refusal_of(edit @other, (edit room) => { _ = room.open_offer(seat, numbers) })
+}
+
+pub fn Twins.withdraw(edit self, seat: Size) -> Bool fails nothing {
+  proved require (offer_by(@one, seat) is none) == (offer_by(@other, seat) is none)
+  claim result
+
+  proof same_table(@one, @other, @client)
+  first = refusal_of(edit @one, (edit room) => room.withdraw(seat))
+  second = refusal_of(edit @other, (edit room) => room.withdraw(seat))
+  prove if first is none and second is none {
+    sent_to(@one.notices, @client) == sent_to(@other.notices, @client)
+  }
+
+  first == second
+}
+
+pub fn Twins.decline(edit self, seat: Size, number: Size, other_number: Size) -> Bool
+    fails nothing {
+  proved require answers_look_alike(self, seat, number, other_number)
+  claim result
+
+  proof same_table(@one, @other, @client)
+  proof same_are_answered(self, seat, number, other_number)
+  first = refusal_of(edit @one, (edit room) => room.decline(seat, number))
+  second = refusal_of(edit @other, (edit room) => room.decline(seat, other_number))
+  prove (first is none) == (second is none)
+  prove first == second
+  prove if first is none and second is none {
+    sent_to(@one.notices, @client) == sent_to(@other.notices, @client)
+  }
+
+  first == second
+}
+
+pub fn Twins.accept(edit self, seat: Size, number: Size, other_number: Size) -> Bool fails nothing {
+  proved require answers_look_alike(self, seat, number, other_number)
+  claim result
+
+  proof same_table(@one, @other, @client)
+  proof same_are_answered(self, seat, number, other_number)
+  spec is_held = held(@one.seats, @client)
+  spec names = @one.names()
+  spec offers = game.offers_in(@one.game)
+  spec other_offers = game.offers_in(@other.game)
+  spec found = offers.find_where(offer => game.is_open_to(offer, seat, number))
+  spec maker = found else 0
+  first = refusal_of(edit @one, (edit room) => room.accept(seat, number))
+  second = refusal_of(edit @other, (edit room) => room.accept(seat, other_number))
+  prove (first is none) == (second is none)
+  prove first == second
+  prove (first is none) == (found is not none)
+  prove if found is not none {
+    sent_to(@one.notices, @client) == sent_to(@other.notices, @client)
+  } by {
+    spec ended = pact.involving(offers.with_item_at(maker, none), [maker, seat])
+    spec other_ended = pact.involving(other_offers.with_item_at(maker, none), [maker, seat])
+    prove game.is_open_to(other_offers[maker], seat, other_number)
+    prove @one.game is some(g) and game.pact_of(g, seat)?.maker == maker
+    prove @other.game is some(g) and game.pact_of(g, seat)?.maker == maker
+    prove offers_look_alike(
+      is_held,
+      offers.with_item_at(maker, none),
+      other_offers.with_item_at(maker, none),
+    )
+    prove offers_look_alike(is_held, ended, other_ended)
+    prove told_of(is_held, ended, names, @client) == told_of(is_held, other_ended, names, @client)
+  }
+
+  prove games_look_alike(@one.game, @other.game, @one.seats, @client)
+  first == second
+}
+
+// Either the client gives the same number in both rooms, or someone else answers the same maker.
+// The terms may then differ, unless that maker is the client.
+spec fn answers_look_alike(twins: Twins, seat: Size, number: Size, other_number: Size) -> Bool {
+  if seat >= twins.one.seats.size { return false }
+  if is_held_by(twins.one.seats[seat], twins.client) { return number == other_number }
+  any maker: Size {
+    game.is_open_to(offer_by(twins.one, maker), seat, number)
+      and game.is_open_to(offer_by(twins.other, maker), seat, other_number)
+  }
+}
+
+spec fn offer_by(room: Room, maker: Size) -> Offer? { game.offer_of(try room.game, maker) }
+
+// In just one of the rooms, a rival makes an offer to another. If that ends one to the client, it
+// looks just like a withdrawal.
+pub fn Twins.rival_offers_elsewhere(edit self, seat: Size, numbers: List<Int>) fails nothing {
+  proved require is_rival(self, seat)
+
+  proof same_table(@one, @other, @client)
+  var one = copy @one, other = copy @other
+  offer = one.open_offer(seat, numbers) catch _ { return }
+  if one.seats[offer.terms.rival].client() == @client { return }
+  _ = refusal_of(edit other, (edit room) => room.withdraw(seat))
+  spec is_held = held(@one.seats, @client)
+  prove not is_held_by(@one.seats[offer.terms.rival], @client)
+  prove sent_to(one.notices, @client)
+    == sent_to(@one.notices, @client)
+      + told_of(is_held, [offer_by(@one, seat)], @one.names(), @client)
+  prove if offer_by(@other, seat) is none {
+    sent_to(one.notices, @client) == sent_to(other.notices, @client)
+  }
+
+  prove if offer_by(@other, seat) is not none {
+    sent_to(other.notices, @client)
+      == sent_to(@one.notices, @client)
+        + told_of(is_held, [offer_by(@other, seat)], @one.names(), @client)
+  }
+
+  prove offers_look_alike(is_held, [offer_by(@one, seat)], [offer_by(@other, seat)])
+  prove sent_to(one.notices, @client) == sent_to(other.notices, @client)
+  self = Twins { one, other, client: @client }
+}
+
+// In just one of the rooms, an offer between two rivals is withdrawn or declined.
+pub fn Twins.rivals_end_offer(edit self, offer: Offer, is_withdrawn: Bool) fails nothing {
+  proved require offer_by(@one, offer.terms.maker) == offer
+  proved require is_rival(self, offer.terms.maker) and is_rival(self, offer.terms.rival)
+
+  _ = refusal_of(edit @one, (edit room) => if is_withdrawn {
+    room.withdraw(offer.terms.maker)
+  } else {
+    room.decline(offer.terms.rival, offer.number)
+  })
 }

@@ -43,6 +43,71 @@ proof fn only_own_lines_matter(
   }
 }
 
+// What `tell_all` sends to a client.
+spec fn announced(is_held: [Bool], lines: Str, client: ClientId) -> [Notice] {
+  opaque
+  meant_for(is_held, is_held.map(_ => some(Text(lines))), client)
+}
+
+// What `tell_ended` sends to a client.
+spec fn told_of(is_held: [Bool], ended: [Offer?], names: [Text], client: ClientId) -> [Notice] {
+  opaque
+  meant_for(is_held, endings(ended, names), client)
+}
+
+spec fn offers_look_alike(is_held: [Bool], one: [Offer?], other: [Offer?]) -> Bool {
+  every at, is_own in is_held {
+    if is_own { pact.look_alike(one, other, at) }
+  }
+}
+
+proof fn only_own_offers_matter(
+  is_held: [Bool],
+  ended: [Offer?],
+  other_ended: [Offer?],
+  names: [Text],
+  client: ClientId,
+) {
+  about told_of(is_held, ended, names, client), told_of(is_held, other_ended, names, client)
+
+  require endings(ended, names) returns _ and endings(other_ended, names) returns _
+  require offers_look_alike(is_held, ended, other_ended)
+
+  claim told_of(is_held, ended, names, client) == told_of(is_held, other_ended, names, client)
+
+  only_own_lines_matter(is_held, endings(ended, names), endings(other_ended, names), client)
+}
+
+proof fn silence_is_not_sent(is_held: [Bool], lines: [Text?], client: ClientId) {
+  require every at, own in lines {
+    if at < is_held.size and is_held[at] { own is none }
+  }
+
+  claim meant_for(is_held, lines, client) == []
+
+  if lines.size > 0 {
+    silence_is_not_sent(is_held, lines[..lines.size - 1], client)
+  }
+}
+
+proof fn others_offers_end_unheard(
+  is_held: [Bool],
+  ended: [Offer?],
+  names: [Text],
+  client: ClientId,
+) {
+  about told_of(is_held, ended, names, client)
+
+  require endings(ended, names) returns _
+  require every at, is_own in is_held {
+    every offer in ended { not (is_own and pact.concerns(offer, at)) }
+  }
+
+  claim told_of(is_held, ended, names, client) == []
+
+  silence_is_not_sent(is_held, endings(ended, names), client)
+}
+
 spec fn undecided(seats: [Seat], playing: Game?) -> [Int] {
   current = playing else return []
   range_list(0, seats.size).filter(at => is_awaited(seats, current, at))
@@ -86,5 +151,13 @@ proof fn same_are_kept(one: [Seat], other: [Seat], client: ClientId, keep: fn(Se
 
   if one.size > 0 {
     same_are_kept(one[..one.size - 1], other[..one.size - 1], client, keep)
+  }
+}
+
+proof fn same_are_answered(twins: Twins, seat: Size, number: Size, other_number: Size) {
+  require answers_look_alike(twins, seat, number, other_number)
+  claim every maker: Size {
+    game.is_open_to(offer_by(twins.one, maker), seat, number)
+      == game.is_open_to(offer_by(twins.other, maker), seat, other_number)
   }
 }
