@@ -313,8 +313,6 @@ pub fn Board.forecast(self, numbers: List<Int>) -> Landfall fails Objection {
 
   space = @stop().shore_space
   for owner in 0..@players {
-    invariant every earlier in 0..owner { fits(self, earlier, numbers) }
-
     needed = @party_space(owner, numbers)
     prove fits(self, owner, numbers) == (needed <= space)
     if needed > space { fail Objection.share_too_large(owner, needed, space) }
@@ -343,10 +341,6 @@ pub fn forecast_comes_true(before: Board, numbers: List<Int>, parties: [List<Int
   claim if succeeds { result }
 
   tried = List.filled(before.players, numbers)
-  prove every each in before.raft.passengers {
-    raft.is_named(each.creature, tried) == raft.is_named(each.creature, parties)
-  }
-
   proof filter_same(
     before.raft.creatures(),
     each => raft.is_named(each, tried),

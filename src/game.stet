@@ -107,8 +107,6 @@ pub proof fn secrets_are_kept(one: Game, other: Game, seat: Size) {
   require have_same_partners(one, other) and have_same_dealings(one, other, seat)
 
   claim one.view(seat) == other.view(seat)
-
-  pact.same_are_known(one.offers, other.offers, seat)
 }
 
 // The games differ only in their secrets: the hands, what was chosen, the offers, the terms of

@@ -456,7 +456,6 @@ fn play_turn(take playing: Game) -> (Report, Game) {
   }
 
   for seat in 0..playing.board.players {
-    invariant playing.board == (old playing).board
     invariant every each: Size {
       game.noted(old playing, each) is none
         or game.noted(playing, each) == game.noted(old playing, each)

@@ -179,6 +179,8 @@ pub fn Twins.choose(edit self, seat: Size, choice: Choice) -> Bool fails nothing
   prove first == second
 
   proof same_are_awaited(@one.seats, @one.game, @other.seats, @other.game, @client)
+
+  // These take a refusal and a last choice apart from the rest, which keeps the search short.
   prove if first is not none {
     sent_to(@one.notices, @client) == sent_to(@other.notices, @client)
   }
@@ -377,7 +379,6 @@ pub fn Twins.rival_offers_elsewhere(edit self, seat: Size, numbers: List<Int>) f
   if one.seats[offer.terms.rival].client() == @client { return }
   _ = refusal_of(edit other, (edit room) => room.withdraw(seat))
   spec is_held = held(@one.seats, @client)
-  prove not is_held_by(@one.seats[offer.terms.rival], @client)
   prove sent_to(one.notices, @client)
     == sent_to(@one.notices, @client)
       + told_of(is_held, [offer_by(@one, seat)], @one.names(), @client)
@@ -392,6 +393,8 @@ pub fn Twins.rival_offers_elsewhere(edit self, seat: Size, numbers: List<Int>) f
   }
 
   prove offers_look_alike(is_held, [offer_by(@one, seat)], [offer_by(@other, seat)])
+
+  // So all that the client hears in either room is the end of any offer that was made to it.
   prove sent_to(one.notices, @client) == sent_to(other.notices, @client)
   self = Twins { one, other, client: @client }
 }

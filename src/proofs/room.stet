@@ -74,8 +74,6 @@ proof fn only_own_offers_matter(
   require offers_look_alike(is_held, ended, other_ended)
 
   claim told_of(is_held, ended, names, client) == told_of(is_held, other_ended, names, client)
-
-  only_own_lines_matter(is_held, endings(ended, names), endings(other_ended, names), client)
 }
 
 proof fn silence_is_not_sent(is_held: [Bool], lines: [Text?], client: ClientId) {
