@@ -60,11 +60,17 @@ The proofs are about calls that return. A panic drops the change that it's in.
 
 **A landfall**
 
-- A party is accepted just when it's the player's own and fits on the shore. Exactly those who were named by their owners go ashore, and they leave the raft.
+- A party is accepted just when it's the player's own, it fits on the shore, and they have no pact. Exactly those who were named by their owners go ashore, and they leave the raft.
 - The island feeds just those who landed. Each becomes a colony or starves, by the rules of feeding.
 - Each piece soaks by the load that stayed, and one that sinks takes just those who are on it. The raft then feeds just those who are left. At the last island it neither sinks nor feeds.
 - A score is exactly the points of the player's own colonies that lasted, the islands' bonuses, and one for each of their portions that a rival ate there. A draft scores nothing, and earlier islands never change.
 - The winners are just those with the highest score.
+
+**Pacts and forecasts**
+
+- A pact is made only by accepting an offer that's open to that seat, under that number. It has that offer's terms, and binds just its two players. Their other offers end.
+- A pact lasts until the reveal, and then exactly its creatures go ashore for those two, whatever they or the autopilot do. Making or ending an offer changes no choice.
+- A forecast is given just when it's a landing, the creatures are aboard and each share fits. If just those creatures do land, the landfall is the one that was forecast.
 
 **Turns**
 
@@ -74,14 +80,17 @@ The proofs are about calls that return. A panic drops the change that it's in.
 **Secrets**
 
 - Nothing on the board changes and no hand moves until every seat has chosen. The autopilot never replaces a player's choice.
-- The lines that a room addresses to a connection, and its refusals, are the same whatever the others hold or have chosen, whatever their keys are, and whatever is still to be dealt. That holds through joining, talk, choices, time-outs, lost connections and resumed seats. A player learns who has chosen, and at a reveal, its outcome and their own next hand.
+- The lines that a room addresses to a connection, and its refusals, are the same whatever the others hold, have chosen or have offered each other, whatever their keys are, and whatever is still to be dealt. That holds through joining, talk, choices, forecasts, offers and their answers, time-outs, lost connections and resumed seats. A player learns who has chosen, who has a pact with whom, their own offers and pact, and at a reveal, its outcome and their own next hand.
+- An offer that's replaced by one to someone else looks to its rival just like one that's withdrawn.
 - A room finds a seat for a key only if it's exactly that seat's key.
 
-The proof of secrecy stops at the room, and says nothing of how long a reply takes. That the lobby acts only for a connection's own seat, asks for the key, and delivers each line to the right connection is only tested. src/talk.tests plays random games in two worlds that differ only in secrets, and compares what a player is sent.
+The proof of secrecy stops at the room, and says nothing of how long a reply takes. That the lobby acts only for a connection's own seat, asks for the key, and delivers each line to the right connection is only tested. So is that a bot's yes or no depends on no secret, though it's given just the board and the terms. src/talk.tests plays random games in two worlds that differ only in secrets, and compares what a player is sent.
 
 ## What's only tested
 
 The deal, how tied players take turns to board, reading commands, the autopilot's play, and that each pick meets just one fate over a whole game. So is whether the screens and reports say what happened. Rooms, making keys, the pace of lines, timing a player out at the deadline and waiting for them again, and so that nobody can hold up a game for good, are tested on a simulated network with players acting at once. src/lobby.tests limits a command's work on a full server. test/run.stet plays forty full tables on the built server.
+
+So are these parts of bargaining: that an offer names just two players' creatures, how offers are numbered, that both players are told when one ends, and when a bot accepts. src/landing.tests has worked cases, and src/pact.tests compares people's random bargaining with a plain model.
 
 ## Where things are
 
@@ -91,6 +100,7 @@ All of it is in src/.
 |-|-|
 | species, food_chain, raft, island, voyage | the cards, the rules and the deal |
 | board, game | what's in plain sight, and the secrets |
+| pact, bargaining | offers and pacts, and who may know of them |
 | screen, narration, guide, command, refusal | what players read and type |
 | autopilot | the computer player |
 | room, lobby, directory, mail, pace, talk, main | seats, clocks and connections |
