@@ -34,17 +34,18 @@ const long_chain_terms = """
 const long_chain_offer = "Offer 1 from ann: {long_chain_terms} Type accept 1 or decline 1.\n"
 
 const pact_made = "ann and bob have made a pact.\n"
+const waiting_for_cy = "Waiting for cy: 120s left.\n"
 const bound = "! You have a pact, so your landing is settled."
 
 fn at_the_bank() -> World { talk.world_playing(game.at_starfish_bank(), everyone) }
 
 // Types a line that mustn't be refused.
-fn play(edit world: World, player: Str, line: Str) {
+pub fn play(edit world: World, player: Str, line: Str) {
   expect not world.send(player, line)[player].lines().any(each => each.starts_with("! "))
 }
 
 // The reply to a line that nobody else may hear of, and that mustn't change what anyone knows.
-fn ask(edit world: World, player: Str, line: Str) -> Text {
+pub fn ask(edit world: World, player: Str, line: Str) -> Text {
   before = everyone.map(each => world.view(each))
   sent = world.send(player, line)
   expect sent.all((reader, text) => reader == player or text == "")
@@ -53,7 +54,7 @@ fn ask(edit world: World, player: Str, line: Str) -> Text {
 }
 
 // Returns what a player is sent on coming back.
-fn resume(edit world: World, player: Str) -> Text {
+pub fn resume(edit world: World, player: Str) -> Text {
   key = world.key(player) else panic("they have no seat")
   world.send(player, "resume tonga {key}")[player]
 }
@@ -149,8 +150,8 @@ test "an offer outlasts a choice and a lost connection, and is shown again" {
   play(edit world, "ann", "land 1 6 8")
   play(edit world, "bob", "land 9")
   play(edit world, "ann", "quit")
-  expect world.send("bob", "look")["bob"].ends_with(long_chain_offer)
-  expect resume(edit world, "ann").ends_with("You offer bob: {long_chain_terms}\n")
+  expect world.send("bob", "look")["bob"].ends_with(long_chain_offer + waiting_for_cy)
+  expect resume(edit world, "ann").ends_with("You offer bob: {long_chain_terms}\n{waiting_for_cy}")
   expect not ask(edit world, "cy", "look").contains("If nobody else lands")
 }
 
@@ -211,12 +212,15 @@ test "a third player's elder can still take a pact's food" {
 
 test "look shows everyone who has a pact, and only its players its creatures" {
   var world = with_a_pact()
-  expect ask(edit world, "cy", "look").ends_with("or stay\nann and bob have a pact.")
+  expect ask(edit world, "cy", "look")
+    .ends_with("or stay\nann and bob have a pact.\n{waiting_for_cy.trim_end()}")
   (player, partner) = each(("ann", "bob"), ("bob", "ann"))
   play(edit world, player, "quit")
   shown = resume(edit world, player)
   expect shown.contains("\nYour move is settled by your pact.\n")
-  expect shown.ends_with("ann and bob have a pact.\nYour pact with {partner}: {long_chain_terms}\n")
+  expect shown.ends_with(
+    "ann and bob have a pact.\nYour pact with {partner}: {long_chain_terms}\n{waiting_for_cy}"
+  )
 }
 
 test "a forecast takes no account of a pact" {
@@ -248,7 +252,7 @@ test "a player who was cut off can come back and accept" {
   var world = at_the_bank()
   play(edit world, "bob", "quit")
   for line in ["offer 1 2 4 6 8", "land 1 6 8"] { play(edit world, "ann", line) }
-  expect resume(edit world, "bob").ends_with(long_chain_offer)
+  expect resume(edit world, "bob").ends_with("{long_chain_offer}Waiting for bob, cy: 120s left.\n")
   expect world.send("bob", "accept 1")["cy"] == pact_made
 }
 

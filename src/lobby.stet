@@ -87,7 +87,7 @@ pub fn Lobby.obey(edit self, edit tx: Tx, client: ClientId, command: Command) {
     :withdraw => @at_seat(edit tx, client, (edit room, seat) => room.withdraw(seat))
     :accept(number) => @at_seat(edit tx, client, (edit room, seat) => room.accept(seat, number))
     :decline(number) => @at_seat(edit tx, client, (edit room, seat) => room.decline(seat, number))
-    :look => @at_seat(edit tx, client, (edit room, seat) => room.look(seat))
+    :look => @at_seat(edit tx, client, (edit room, seat) => room.look(seat, Clock.monotonic()))
     :say(words) => @at_seat(edit tx, client, (edit room, seat) => room.say(seat, words))
     :leave => {
       @at_seat(edit tx, client, (edit room, seat) => room.leave(seat))
@@ -146,7 +146,7 @@ fn Lobby.resume(edit self, edit tx: Tx, client: ClientId, name: Name, key: Str) 
   }
 
   @change_room(edit tx, name, (edit room) => {
-    room.resume(seat, client)
+    room.resume(seat, client, Clock.monotonic())
     count_line(edit room, client)
   })
 }

@@ -138,7 +138,7 @@ test "the others learn only that a player has chosen, until everyone has" with s
       .starts_with("You pick the {hand[0]}, for piece a.\nWaiting for bo.")
     expect receive("bo") == "ann has chosen.\nYou have 120s to choose.\n"
     _ = send("ann", "pick {hand[5]} b")
-    expect send("bo", "look") == before
+    expect send("bo", "look") == before + "Waiting for bo: 120s left.\n"
 
     revealed = "ann's #1 {hand[5]} boards b.\n  bo's #2 {options(screens[1])[0]} boards e.\n"
     next = send("bo", simple_move(screens[1]))
@@ -183,7 +183,7 @@ test "a landing party stays secret through a refusal and a resumed seat, until a
       expect send("bo", "land {number}") == "! You have no creature {number} aboard.\n"
     }
 
-    expect send("bo", "look") == before
+    expect send("bo", "look") == before + "Waiting for bo, cy: 120s left.\n"
     _ = send("bo", "stay")
     wait(2m)
     landfall = receive("bo")

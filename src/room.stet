@@ -14,6 +14,7 @@ import ./pact { Offer }
 import ./raft { PlayerCount }
 import ./refusal { refuse }
 import ./screen
+import ./turn_clock { TurnClock }
 import ./voyage
 
 const max_players = 6
@@ -38,13 +39,13 @@ fn Seat.client(self) -> ClientId? {
   }
 }
 
-// A `deadline` is set while one player is waiting for another.
+// The `clock` runs while one player is waiting for another.
 pub type Room {
   name: Name,
   turn_limit: Duration,
   seats: List<Seat> = [],
   game: Game? = none,
-  deadline: MonotonicTime? = none,
+  clock: TurnClock = :off,
   pub readonly abandoned_at: MonotonicTime? = none,
   notices: List<Notice> = [],
   pub paces: SeatPaces = SeatPaces(),
@@ -156,10 +157,13 @@ pub fn Room.seat_with_key(self, key: Str) -> Size? {
 
 pub fn Room.client_at(self, seat: Size) -> ClientId? { @seats[seat].client() }
 
-pub fn Room.resume(edit self, seat: Size, client: ClientId) {
+pub fn Room.resume(edit self, seat: Size, client: ClientId, now: MonotonicTime) {
   @seats[seat].presence = :here(client)
   @tell_all("{@seats[seat].name} is back.")
-  @look(seat)
+
+  // A player who has chosen may start the clock by coming back, and their screen has to show it.
+  _ = @set_clock(now)
+  @look(seat, now)
 }
 
 // The brackets keep a player's words from passing for the server's.
@@ -211,12 +215,16 @@ fn screens(seats: [Seat], game: Game, names: [Text]) -> List<Text?> {
   })
 }
 
-pub fn Room.look(edit self, seat: Size) {
+pub fn Room.look(edit self, seat: Size, now: MonotonicTime) {
   game = @game else return @tell(seat, "{@roster()} Type start when everyone is here.")
   view = game.view(seat)
   var lines = [screen.route(view.board, @names()), screen.turn(view, @names())].list()
   if view.choice is some(choice) { lines.push(screen.choice(view, choice)) }
   lines.extend(screen.dealings(view, @names()))
+  if @clock.reading(now) is some(reading) {
+    lines.push("{waiting_for(@awaited(), @names())}: {reading}.")
+  }
+
   @tell(seat, lines.join("\n"))
 }
 
@@ -232,12 +240,12 @@ pub fn Room.choose(edit self, seat: Size, choice: Choice) {
 
   awaited = @awaited()
   if awaited.is_empty() { return }
-  @tell(seat, waiting_for(awaited, @names()))
+  @tell(seat, "{waiting_for(awaited, @names())}. You can change your mind until then.")
   if not had_chosen { @tell_others(seat, "{@seats[seat].name} has chosen.") }
 }
 
 fn waiting_for(awaited: [Size], names: [Text]) -> Text {
-  "Waiting for {awaited.map(seat => names[seat]).join(", ")}. You can change your mind until then."
+  "Waiting for {awaited.map(seat => names[seat]).join(", ")}"
 }
 
 pub fn Room.forecast(edit self, seat: Size, numbers: List<Int>) {
@@ -322,8 +330,7 @@ pub fn Room.wake(edit self, seat: Size) {
 }
 
 pub fn Room.is_overdue(self, now: MonotonicTime) -> Bool {
-  (@deadline is some(deadline) and now >= deadline)
-    or (@abandoned_at is some(since) and now >= since + abandonment_limit)
+  @clock.has_run_out(now) or (@abandoned_at is some(since) and now >= since + abandonment_limit)
 }
 
 // Stops waiting for the players who were holding things up.
@@ -373,9 +380,9 @@ fn Room.set_clock(edit self, now: MonotonicTime) -> Turn {
   // The clock runs just while someone is kept waiting. It starts with the whole limit, and nothing
   // buys more time.
   claim if is_anyone_kept_waiting(self) {
-    @deadline == ((old @deadline) else (now + @turn_limit))
+    @clock == if (old @clock) is :off { :running(now + @turn_limit) } else { old @clock }
   } else {
-    @deadline is none
+    @clock is :off
   }
 
   proof ready_when_none_is_awaited(self)
@@ -394,9 +401,9 @@ fn Room.set_clock(edit self, now: MonotonicTime) -> Turn {
   }
 
   if turn is not :waiting {
-    @deadline = none
-  } else if @deadline is none {
-    @deadline = now + @turn_limit
+    @clock = :off
+  } else if @clock is :off {
+    @clock = :running(now + @turn_limit)
     @tell_each(warnings(awaited, @seats.size, @turn_limit))
   }
 

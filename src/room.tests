@@ -26,13 +26,19 @@ pub fn change_secrets(edit room: Room, player: Str, edit rng: random.Rng) {
 type Step = join | leave | cut_off | resume | bots | start | move | time_passes
 
 // Does what the lobby would for this client, unless the step makes no sense for it just now.
-fn Room.take_step(edit self, step: Step, client: ClientId, edit rng: random.Rng) {
+fn Room.take_step(
+  edit self,
+  step: Step,
+  client: ClientId,
+  now: MonotonicTime,
+  edit rng: random.Rng,
+) {
   name = "p{Int(client)}"
   seated = @seats.find_where(seat => seat.client() == client)
   if step is :time_passes { return }
   seat = seated else {
     if step is :join { @join(client, Name(name), name) }
-    if step is :resume and @seat_with_key(name) is some(own) { @resume(own, client) }
+    if step is :resume and @seat_with_key(name) is some(own) { @resume(own, client, now) }
     return
   }
 
@@ -43,7 +49,7 @@ fn Room.take_step(edit self, step: Step, client: ClientId, edit rng: random.Rng)
     :bots => @set_bots(rng.below(6))
     :start => @start(n => rng.below(n))
     :move => if @game is some(game) { @choose(seat, autopilot.choose(game.view(seat))) }
-    :join | :resume | :cut_off | :time_passes => @look(seat)
+    :join | :resume | :cut_off | :time_passes => @look(seat, now)
   }
 }
 
@@ -52,7 +58,7 @@ test "however players come and go, nobody is left waiting without a clock" (seed
   for _ in 0..300 {
     // Half of the steps are moves, so that games get to their end.
     step: Step = if rng.chance(0.5) { :move } else { Step.all[rng.below(Step.all.size)] }
-    room.take_step(step, ClientId(rng.below(3)), edit rng) catch _ {}
+    room.take_step(step, ClientId(rng.below(3)), now, edit rng) catch _ {}
     if step is :time_passes { now += 2m }
     if room.is_overdue(now) { room.stop_waiting() }
     room.advance(now)
@@ -63,7 +69,7 @@ test "however players come and go, nobody is left waiting without a clock" (seed
     expect game.board.players == room.seats.size
     for at, seat in room.seats {
       if seat.presence is :here(_) and game.has_chosen(at) {
-        expect room.deadline is some(deadline) and now < deadline <= now + 2m
+        expect room.clock is :running(deadline) and now < deadline <= now + 2m
       }
     }
   }

@@ -12,7 +12,7 @@ pub type Twins { one: Room, other: Room, client: ClientId }
 spec fn look_alike(one: Room, other: Room, client: ClientId) -> Bool {
   one.name == other.name
     and one.turn_limit == other.turn_limit
-    and one.deadline == other.deadline
+    and one.clock == other.clock
     and one.abandoned_at == other.abandoned_at
     and seats_look_alike(one.seats, other.seats, client)
     and games_look_alike(one.game, other.game, one.seats, client)
@@ -86,10 +86,10 @@ pub fn Twins.say(edit self, seat: Size, words: Str) fails nothing {
   @other.say(seat, words)
 }
 
-pub fn Twins.look(edit self, seat: Size) fails nothing {
+pub fn Twins.look(edit self, seat: Size, now: MonotonicTime) fails nothing {
   proof same_table(@one, @other, @client)
-  @one.look(seat)
-  @other.look(seat)
+  @one.look(seat, now)
+  @other.look(seat, now)
 }
 
 pub fn Twins.wake(edit self, seat: Size) fails nothing {
@@ -120,11 +120,11 @@ pub fn Twins.cut_off(edit self, seat: Size) fails nothing {
 }
 
 // A client that resumes a seat learns that seat's secrets, and no other's.
-pub fn Twins.resume(edit self, seat: Size, newcomer: ClientId) fails nothing {
+pub fn Twins.resume(edit self, seat: Size, newcomer: ClientId, now: MonotonicTime) fails nothing {
   proved require newcomer != @client or have_same_secrets(@one, @other, seat)
 
-  @one.resume(seat, newcomer)
-  @other.resume(seat, newcomer)
+  @one.resume(seat, newcomer, now)
+  @other.resume(seat, newcomer, now)
   proof same_table(@one, @other, @client)
 }
 

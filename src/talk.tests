@@ -142,6 +142,13 @@ pub fn World.send(edit self, player: Str, line: Str) -> Map<Text, Text> {
   @deliver(edit tx)
 }
 
+// Returns what each player is sent when this one resumes their seat without closing its connection.
+pub fn World.move_seat(edit self, player: Str) -> Map<Text, Text> {
+  var tx = Tx.for_test()
+  _ = @connect(edit tx, player)
+  @send(player, "resume tonga {@key(player) else panic("they have no seat")}")
+}
+
 // Returns what each player is sent when this much time has passed.
 pub fn World.wait(edit self, time: Duration) -> Map<Text, Text> {
   var tx = Tx.for_test()
