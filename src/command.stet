@@ -21,6 +21,8 @@ pub type Command =
   | withdraw
   | accept(Size)
   | decline(Size)
+  | pause
+  | unpause
   | look
   | say(Text)
   | leave
@@ -56,6 +58,8 @@ pub fn parse(line: [u8]) -> Command {
     ["accept", ..] => refuse("Type accept and the offer's number, as in: accept 1")
     ["decline", number] => :decline(parse_number(number))
     ["decline", ..] => refuse("Type decline and the offer's number, as in: decline 1")
+    ["pause"] => :pause
+    ["unpause"] => :unpause
     ["look"] => :look
     ["say", _, ..] => :say(parse_speech(text["say".size..].trim()))
     ["leave"] => :leave

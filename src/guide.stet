@@ -24,7 +24,9 @@ pub const help = """
     withdraw               end your offer
     accept N               make offer N a pact, which binds you both
     decline N              turn offer N down
-    look                   show the route, the raft, your move, offers and pacts
+    pause                  stop the clock for a short break, before you choose
+    unpause                end your pause, as choosing also does
+    look                   show the game, your move, offers, pacts and the clock
     say WORDS              talk to the room; promises aren't binding
     leave                  give up your seat
     resume ROOM KEY        take your seat again after being cut off

@@ -87,6 +87,9 @@ pub fn Lobby.obey(edit self, edit tx: Tx, client: ClientId, command: Command) {
     :withdraw => @at_seat(edit tx, client, (edit room, seat) => room.withdraw(seat))
     :accept(number) => @at_seat(edit tx, client, (edit room, seat) => room.accept(seat, number))
     :decline(number) => @at_seat(edit tx, client, (edit room, seat) => room.decline(seat, number))
+    :pause => @at_seat(edit tx, client, (edit room, seat) => room.pause(seat, Clock.monotonic()))
+    :unpause =>
+      @at_seat(edit tx, client, (edit room, seat) => room.unpause(seat, Clock.monotonic()))
     :look => @at_seat(edit tx, client, (edit room, seat) => room.look(seat, Clock.monotonic()))
     :say(words) => @at_seat(edit tx, client, (edit room, seat) => room.say(seat, words))
     :leave => {

@@ -26,6 +26,8 @@ claim never uses Room.tell except [
   Room.decline,
   Room.accept,
   Room.wake,
+  Room.pause,
+  Room.unpause,
   Room.stop_waiting,
   Room.set_clock,
   Room.end_turn,

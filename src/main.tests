@@ -426,6 +426,30 @@ test "the clock stops if the player who was waiting is cut off, and their choice
   })
 }
 
+test "a player who pauses and falls silent is cut off after an hour, and the game goes on"
+    with scenarios {
+  with_server(() => {
+    screens = set_sail(["ann", "bo", "cy"])
+    _ = send("ann", simple_move(screens[0]))
+    wait(90s)
+    _ = send("bo", "pause")
+
+    // What the others say doesn't keep bo's connection open.
+    wait(50m)
+    for player in ["cy", "ann"] { _ = send(player, "say hello?") }
+    wait(599s)
+    expect send("ann", "look").ends_with("\nWaiting for bo, cy: 30s left, paused by bo.\n")
+    wait(2s)
+    expect receive("ann").lines() == [
+      "bo is cut off, and the autopilot takes over until they're back.",
+      "The clock runs again: 30s left.",
+    ]
+    wait(31s)
+    expect receive("ann")
+      .starts_with("cy is out of time, and the autopilot takes over.\n\nThe picks")
+  })
+}
+
 test "an abandoned game is kept for half an hour" with scenarios {
   with_server(() => {
     screens = set_sail(["ann", "bo"])

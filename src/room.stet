@@ -39,7 +39,7 @@ fn Seat.client(self) -> ClientId? {
   }
 }
 
-// The `clock` runs while one player is waiting for another.
+// The `clock` runs while one player is waiting for another, unless it's paused.
 pub type Room {
   name: Name,
   turn_limit: Duration,
@@ -221,7 +221,7 @@ pub fn Room.look(edit self, seat: Size, now: MonotonicTime) {
   var lines = [screen.route(view.board, @names()), screen.turn(view, @names())].list()
   if view.choice is some(choice) { lines.push(screen.choice(view, choice)) }
   lines.extend(screen.dealings(view, @names()))
-  if @clock.reading(now) is some(reading) {
+  if @clock.reading(now, @names()) is some(reading) {
     lines.push("{waiting_for(@awaited(), @names())}: {reading}.")
   }
 
@@ -329,6 +329,32 @@ pub fn Room.wake(edit self, seat: Size) {
   @tell_all("{@seats[seat].name} is back.")
 }
 
+pub fn Room.pause(edit self, seat: Size, now: MonotonicTime) {
+  deadline = match @clock {
+    :off => refuse("No clock is running.")
+    :running(deadline) => deadline
+    :paused(pauser, _) => refuse("The clock is already paused, by {@seats[pauser].name}.")
+  }
+
+  if not @awaited().has(seat) { refuse("You've chosen, so nobody is waiting for you.") }
+  @clock = :paused(seat, turn_clock.time_left(deadline, now))
+  @tell_all("{@seats[seat].name} pauses the clock.")
+}
+
+pub fn Room.unpause(edit self, seat: Size, now: MonotonicTime) {
+  :paused(pauser, left) = @clock else refuse("The clock isn't paused.")
+  if seat != pauser {
+    refuse("Only {@seats[pauser].name}, who paused the clock, can unpause it.")
+  }
+
+  @run_clock_again(left, now)
+}
+
+fn Room.run_clock_again(edit self, left: Duration, now: MonotonicTime) {
+  @clock = :running(now + left)
+  @tell_all("The clock runs again: {turn_clock.in_words(left)}.")
+}
+
 pub fn Room.is_overdue(self, now: MonotonicTime) -> Bool {
   @clock.has_run_out(now) or (@abandoned_at is some(since) and now >= since + abandonment_limit)
 }
@@ -405,6 +431,9 @@ fn Room.set_clock(edit self, now: MonotonicTime) -> Turn {
   } else if @clock is :off {
     @clock = :running(now + @turn_limit)
     @tell_each(warnings(awaited, @seats.size, @turn_limit))
+  } else if @clock is :paused(pauser, left) and not awaited.has(pauser) {
+    // They've chosen, or else they've gone, and mustn't hold up the game for good.
+    @run_clock_again(left, now)
   }
 
   turn

@@ -1,9 +1,10 @@
-// What players type and are sent as the two-minute clock runs.
+// What players type and are sent as the two-minute clock runs and is paused.
 import clock { FakeRandom }
 import tasks
 import ./game { Game }
 import ./landing { ask, play, resume }
 import ./samples
+import ./species { Species }
 import ./talk { World }
 
 with Random = FakeRandom()
@@ -79,4 +80,138 @@ test "a player whose return starts the clock is shown it" {
   play(edit world, "ann", "quit")
   expect_look_to_end(edit world, "Your move: pick SPECIES [PIECE]", ["bob", "cy"])
   expect resume(edit world, "ann").ends_with("\nWaiting for bob, cy: 120s left.\n")
+}
+
+const not_paused = "! The clock isn't paused."
+const runs_again = "The clock runs again: 30s left.\n"
+const paused_by_bob = "Waiting for bob, cy: 30s left, paused by bob."
+
+// bob has just paused, with 30s left.
+fn with_a_pause() -> World {
+  var world = after_a_pick(90s)
+  sent = world.send("bob", "pause")
+  expect everyone.all(player => sent[player] == "bob pauses the clock.\n")
+  world
+}
+
+test "there's nothing to pause before a game, or before anyone has chosen" {
+  var world = at_first_pick()
+  play(edit world, "di", "join fiji di")
+  player = each("bob", "di")
+  expect ask(edit world, player, "pause") == "! No clock is running."
+  expect ask(edit world, player, "unpause") == not_paused
+  expect ask(edit world, "di", "look") == "In fiji: di. Type start when everyone is here."
+}
+
+test "a pause stops the clock, which goes on from where it stopped" {
+  var world = with_a_pause()
+  wait_quietly(edit world, 50s)
+  expect_look_to_end(edit world, paused_by_bob)
+  wait_quietly(edit world, 10s)
+  sent = world.send("bob", "unpause")
+  expect everyone.all(player => sent[player] == runs_again)
+  expect_time_out(edit world, 30s, ["bob", "cy"])
+}
+
+test "only a player who is awaited can pause, and only that player can unpause" {
+  var world = after_a_pick(10s)
+  expect ask(edit world, "ann", "pause") == "! You've chosen, so nobody is waiting for you."
+  expect ask(edit world, "bob", "unpause") == not_paused
+  wait_quietly(edit world, 10s)
+  play(edit world, "bob", "pause")
+  wait_quietly(edit world, 5s)
+  expect ask(edit world, each("bob", "cy"), "pause") == "! The clock is already paused, by bob."
+  expect ask(edit world, each("ann", "cy"), "unpause")
+    == "! Only bob, who paused the clock, can unpause it."
+  expect_look_to_end(edit world, "Waiting for bob, cy: 100s left, paused by bob.")
+}
+
+test "a pause ends when its player chooses, but not if the choice is refused" {
+  var world = with_a_pause()
+  wait_quietly(edit world, 30s)
+  view = world.view("bob") else panic("he has a seat")
+  missing = Species.all.first_where(card => not view.hand.has(card)) else panic("a hand has six")
+  expect ask(edit world, "bob", "pick {missing.name}")
+    == "! There's no {missing.name} in your hand."
+  expect_look_to_end(edit world, paused_by_bob)
+
+  wait_quietly(edit world, 10s)
+  sent = pick(edit world, "bob")
+  expect everyone.all(player => sent[player].ends_with("\n{runs_again}"))
+  expect_time_out(edit world, 30s, ["cy"])
+}
+
+test "talk and choices go on during a pause, and a reveal ends it silently" {
+  var world = with_a_pause()
+  expect world.send("cy", "say ready?")["bob"] == "<cy> ready?\n"
+  view = world.view("ann") else panic("she has a seat")
+  card = view.hand.first_where(each => each != view.hand[0]) else panic("a hand is mixed")
+  play(edit world, "ann", "pick {card.name}")
+  _ = pick(edit world, "cy")
+  wait_quietly(edit world, 40s)
+  expect_look_to_end(edit world, "Waiting for bob: 30s left, paused by bob.")
+
+  sent = pick(edit world, "bob")
+  for player in everyone {
+    expect sent[player].contains("ann's #1 {card.name} ") and not sent[player].contains("clock")
+  }
+
+  expect pick(edit world, "ann")["bob"] == "ann has chosen.\nYou have 120s to choose.\n"
+  expect_time_out(edit world, 120s, ["bob", "cy"])
+}
+
+// The number of this player's eldest creature.
+fn eldest(world: World, player: Str) -> Int {
+  view = world.view(player) else panic("they have no seat")
+  view.board.creatures_of(view.seat)[0].number
+}
+
+test "a pact ends the pause of either of its players" {
+  players = ["ann", "bob", "cy", "di"]
+  var world = talk.world_playing(Game(samples.seeded_voyage(4, 1)), players)
+  for _ in 0..5 {
+    for player in players { _ = pick(edit world, player) }
+  }
+
+  terms = [eldest(world, "ann"), eldest(world, "bob")]
+  play(edit world, "cy", "stay")
+  play(edit world, "ann", "offer {terms[0]} {terms[1]}")
+  wait_quietly(edit world, 100s)
+  play(edit world, each("ann", "bob"), "pause")
+  wait_quietly(edit world, 50s)
+  sent = world.send("bob", "accept 1")
+  for player in players {
+    expect sent[player] == "ann and bob have made a pact.\nThe clock runs again: 20s left.\n"
+  }
+
+  wait_quietly(edit world, 20s - 1ms)
+  report = world.wait(1ms)["cy"]
+  expect report.starts_with("di is out of time, and the autopilot takes over.\n\nLandfall at")
+  expect terms.all(number => report.contains("\n    #{number} "))
+}
+
+test "a pause ends if its player leaves or is cut off" {
+  var world = with_a_pause()
+  wait_quietly(edit world, 5m)
+  sent = world.send("bob", each("leave", "quit"))
+  expect ["ann", "cy"].all(player => sent[player].ends_with("\n{runs_again}"))
+  expect_time_out(edit world, 30s, ["cy"])
+}
+
+test "the turn ends if the player who paused goes, and nobody else is awaited" {
+  var world = with_a_pause()
+  _ = pick(edit world, "cy")
+  heard = world.send("bob", each("leave", "quit"))["ann"]
+  expect heard.contains("The picks are revealed") and not heard.contains("clock")
+}
+
+test "a pause moves with its seat to a new connection" {
+  var world = with_a_pause()
+  expect world.move_seat("bob")["bob"].ends_with("\n{paused_by_bob}\n")
+  expect world.send("bob", "unpause")["bob"] == runs_again
+}
+
+test "help teaches both commands" {
+  var world = at_first_pick()
+  expect ask(edit world, "ann", "help").contains(each("\n  pause ", "\n  unpause "))
 }
