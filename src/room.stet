@@ -347,7 +347,9 @@ pub fn Room.unpause(edit self, seat: Size, now: MonotonicTime) {
     refuse("Only {@seats[pauser].name}, who paused the clock, can unpause it.")
   }
 
-  @run_clock_again(left, now)
+  if @turn() is :waiting { return @run_clock_again(left, now) }
+  @clock = :off
+  @tell_all("{@seats[seat].name} ends the pause. Nobody is waiting, so no clock is running.")
 }
 
 fn Room.run_clock_again(edit self, left: Duration, now: MonotonicTime) {
@@ -399,6 +401,18 @@ pub fn Room.advance(edit self, now: MonotonicTime) {
 
 type Turn = idle | waiting | ready
 
+fn Room.turn(self) -> Turn {
+  claim (result is :ready) == is_ready(self)
+  claim (result is :waiting) == is_anyone_kept_waiting(self)
+
+  proof ready_when_none_is_awaited(self)
+  awaited = @awaited()
+  is_anyone_waiting =
+    @game is not none and @seats.count(seat => seat.presence is :here(_)) > awaited.size
+  if not is_anyone_waiting { return :idle }
+  if awaited.is_empty() { :ready } else { :waiting }
+}
+
 // While nobody is waiting there's no clock, and the autopilot doesn't play on by itself.
 fn Room.set_clock(edit self, now: MonotonicTime) -> Turn {
   claim (result is :ready) == is_ready(self)
@@ -411,28 +425,22 @@ fn Room.set_clock(edit self, now: MonotonicTime) -> Turn {
     @clock is :off
   }
 
-  proof ready_when_none_is_awaited(self)
   is_abandoned = @seats.all(seat => seat.client() is none)
   @abandoned_at = if is_abandoned { @abandoned_at else now } else { none }
 
+  turn = @turn()
   awaited = @awaited()
-  is_anyone_waiting =
-    @game is not none and @seats.count(seat => seat.presence is :here(_)) > awaited.size
-  turn: Turn = if not is_anyone_waiting {
-    :idle
-  } else if awaited.is_empty() {
-    :ready
-  } else {
-    :waiting
-  }
+
+  // A pause lasts even if nobody is left waiting, or a rival could break it by reconnecting. It
+  // ends if its player has chosen, and also if they've gone, or they'd hold up the game for good.
+  if @clock is :paused(pauser, _) and awaited.has(pauser) { return turn }
 
   if turn is not :waiting {
     @clock = :off
   } else if @clock is :off {
     @clock = :running(now + @turn_limit)
     @tell_each(warnings(awaited, @seats.size, @turn_limit))
-  } else if @clock is :paused(pauser, left) and not awaited.has(pauser) {
-    // They've chosen, or else they've gone, and mustn't hold up the game for good.
+  } else if @clock is :paused(_, left) {
     @run_clock_again(left, now)
   }
 

@@ -211,6 +211,25 @@ test "a pause moves with its seat to a new connection" {
   expect world.send("bob", "unpause")["bob"] == runs_again
 }
 
+test "a rival can't break a pause by reconnecting" {
+  var world = with_a_pause()
+  play(edit world, "ann", "quit")
+  expect_look_to_end(edit world, paused_by_bob, ["bob", "cy"])
+  expect resume(edit world, "ann").ends_with("\n{paused_by_bob}\n")
+  wait_quietly(edit world, 5m)
+  expect world.send("bob", "unpause")["ann"] == runs_again
+  expect_time_out(edit world, 30s, ["bob", "cy"])
+}
+
+test "no clock runs after a pause if nobody is waiting any more" {
+  var world = with_a_pause()
+  play(edit world, "ann", each("leave", "quit"))
+  expect world.send("bob", "unpause")["cy"]
+    == "bob ends the pause. Nobody is waiting, so no clock is running.\n"
+  wait_quietly(edit world, 5m)
+  expect pick(edit world, "bob")["cy"] == "bob has chosen.\nYou have 120s to choose.\n"
+}
+
 test "help teaches both commands" {
   var world = at_first_pick()
   expect ask(edit world, "ann", "help").contains(each("\n  pause ", "\n  unpause "))
