@@ -426,6 +426,34 @@ test "the clock stops if the player who was waiting is cut off, and their choice
   })
 }
 
+test "of two players who pause at once, one does" with scenarios {
+  with_server(() => {
+    _ = send("ann", simple_move(set_sail(["ann", "bo", "cy"])[0]))
+    players = ["bo", "cy"]
+    replies = simulate(only: [], () => tasks.map(players, player => send(player, "pause")))
+    is_refused = replies.map(reply => reply.contains("! The clock is already paused"))
+    expect is_refused.sorted() == [false, true]
+    expect receive("ann") == "{if is_refused[0] { "cy" } else { "bo" }} pauses the clock.\n"
+  })
+}
+
+test "a pause at the deadline either prevents the time-out or is refused" with scenarios {
+  with_server(() => {
+    _ = send("ann", simple_move(set_sail(["ann", "bo"])[0]))
+    wait(119.5s + 250ms * each(0..8))
+    reply = send("bo", "pause")
+    wait(1m)
+    has_paused = reply.contains("bo pauses the clock.")
+    expect has_paused != reply.contains("! No clock is running.")
+    expect has_paused != receive("ann").contains("bo is out of time")
+    if not has_paused { return }
+
+    _ = send("bo", "unpause")
+    wait(2s)
+    expect receive("ann").contains("bo is out of time")
+  })
+}
+
 test "a player who pauses and falls silent is cut off after an hour, and the game goes on"
     with scenarios {
   with_server(() => {

@@ -23,7 +23,7 @@ pub fn change_secrets(edit room: Room, player: Str, edit rng: random.Rng) {
   }
 }
 
-type Step = join | leave | cut_off | resume | bots | start | move | time_passes
+type Step = join | leave | cut_off | resume | bots | start | move | pause | unpause | time_passes
 
 // Does what the lobby would for this client, unless the step makes no sense for it just now.
 fn Room.take_step(
@@ -49,6 +49,8 @@ fn Room.take_step(
     :bots => @set_bots(rng.below(6))
     :start => @start(n => rng.below(n))
     :move => if @game is some(game) { @choose(seat, autopilot.choose(game.view(seat))) }
+    :pause => @pause(seat, now)
+    :unpause => @unpause(seat, now)
     :join | :resume | :cut_off | :time_passes => @look(seat, now)
   }
 }
@@ -67,6 +69,14 @@ test "however players come and go, nobody is left waiting without a clock" (seed
 
     game = room.game else continue
     expect game.board.players == room.seats.size
+
+    // Only a player who is here, and has yet to choose, can keep the clock paused.
+    if room.clock is :paused(pauser, left) {
+      expect room.seats[pauser].presence is :here(_) and not game.has_chosen(pauser)
+      expect 0s < left <= 2m and not room.is_overdue(now + 24h)
+      continue
+    }
+
     for at, seat in room.seats {
       if seat.presence is :here(_) and game.has_chosen(at) {
         expect room.clock is :running(deadline) and now < deadline <= now + 2m

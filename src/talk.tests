@@ -26,6 +26,8 @@ table Step    | weight: F64 {
   withdraw    | 1.0
   accept      | 1.0
   decline     | 1.0
+  pause       | 6.0
+  unpause     | 2.0
   join        | 1.0
   bots        | 1.0
   start       | 3.0
@@ -89,7 +91,7 @@ fn World.line_for(self, step: Step, player: Str, edit rng: random.Rng) -> Text? 
     :typo => "pick crba"
     :resume => "resume tonga {try @key(player)}"
     :wrong_key => "resume tonga {rng.below(10)}"
-    :start | :withdraw | :look | :rooms | :leave | :quit => Text(step.name)
+    :start | :withdraw | :pause | :unpause | :look | :rooms | :leave | :quit => Text(step.name)
     :drop | :time_passes => none
   }
 }
@@ -218,9 +220,11 @@ fn World.next_step(self, count: Size, edit rng: random.Rng) -> (Step, Text) {
 }
 
 test "the steps reach every kind of refusal, a time-out, a resumed seat and the end of a game" {
+  set_time_limit(120s)
   var heard = ""
-  for count in 2..=6 {
-    var rng = random.new(count), world = World {}
+  for seed in 0..10 {
+    var rng = random.new(seed), world = World {}
+    count = 2 + seed % 5
     for _ in 0..step_count {
       (step, actor) = world.next_step(count, edit rng)
       heard += world.take_step(step, actor, random.new(rng.next()))["ann"]
@@ -245,6 +249,9 @@ test "the steps reach every kind of refusal, a time-out, a resumed seat and the 
     "has ended",
     "have made a pact",
     "You have a pact",
+    "pauses the clock",
+    "left, paused by",
+    "The clock runs again",
     "The voyage is over",
   ]
   expect phrases.filter(phrase => not heard.contains(phrase)) == []

@@ -1,5 +1,6 @@
 // What players type and are sent as the two-minute clock runs and is paused.
 import clock { FakeRandom }
+import random
 import tasks
 import ./game { Game }
 import ./landing { ask, play, resume }
@@ -230,7 +231,102 @@ test "no clock runs after a pause if nobody is waiting any more" {
   expect pick(edit world, "bob")["cy"] == "bob has chosen.\nYou have 120s to choose.\n"
 }
 
+test "pausing over and over gains no time from rounding" {
+  var world = after_a_pick(110s)
+  for _ in 0..10 {
+    wait_quietly(edit world, 300ms)
+    play(edit world, "bob", "pause")
+    wait_quietly(edit world, 700ms)
+    play(edit world, "bob", "unpause")
+  }
+
+  expect_time_out(edit world, 7s, ["bob", "cy"])
+}
+
 test "help teaches both commands" {
   var world = at_first_pick()
   expect ask(edit world, "ann", "help").contains(each("\n  pause ", "\n  unpause "))
+}
+
+// A plain model of one turn, which counts milliseconds down and has no deadline.
+type Model {
+  chosen: Set<Text> = Set(),
+  away: Set<Text> = Set(),
+  left_ms: Int? = none,
+  pauser: Text? = none,
+}
+
+fn Model.awaited(self) -> List<Text> {
+  everyone
+    .map(player => Text(player))
+    .filter(player => not @chosen.has(player) and not @away.has(player))
+}
+
+fn Model.is_anyone_waiting(self) -> Bool { @chosen.any(player => not @away.has(player)) }
+
+fn Model.last_line(self) -> Text? {
+  suffix = if @pauser is some(name) { ", paused by {name}" } else { "" }
+  "Waiting for {@awaited().join(", ")}: {(try @left_ms).ceil_div(1000)}s left{suffix}."
+}
+
+// Takes a random step in both the model and the world.
+fn Model.take_step(edit self, edit world: World, edit rng: random.Rng) {
+  player = everyone[rng.below(everyone.size)]
+  if @away.has(player) {
+    _ = resume(edit world, player)
+    @away.swap_remove(player)
+  } else {
+    match rng.below(8) {
+      0 => {
+        play(edit world, player, "quit")
+        @away.add(player)
+      }
+      1 => {
+        _ = pick(edit world, player)
+        @chosen.add(player)
+      }
+      2..=4 => {
+        may_pause = @left_ms is not none and @pauser is none and not @chosen.has(player)
+        expect world.send(player, "pause")[player].starts_with("! ") != may_pause
+        if may_pause { @pauser = player }
+      }
+      else => {
+        may_unpause = @pauser == player
+        expect world.send(player, "unpause")[player].starts_with("! ") != may_unpause
+        if may_unpause { @pauser = none }
+      }
+    }
+  }
+
+  if @pauser is some(name) and not @awaited().has(name) { @pauser = none }
+  if @pauser is none {
+    @left_ms = if @is_anyone_waiting() { @left_ms else 120_000 } else { none }
+  }
+}
+
+test "refusals, the time that's shown, and when a turn ends all agree with a plain model" (
+  seed: Int,
+) {
+  set_time_limit(120s)
+  var rng = random.new(seed), model = Model {}, world = at_first_pick()
+  loop {
+    model.take_step(edit world, edit rng)
+    passed_ms = rng.between(100, 40_000)
+    _ = world.wait(1ms * passed_ms)
+    if model.pauser is none { model.left_ms = model.left_ms.map(left => left - passed_ms) }
+
+    is_late = model.left_ms is some(left) and left <= 0
+    is_over = is_late or (model.is_anyone_waiting() and model.awaited().is_empty())
+    expect (world.view("ann")?.board.picks == 1) == is_over
+    if is_over { return }
+
+    for reader in everyone.filter(player => not model.away.has(player)) {
+      shown = ask(edit world, reader, "look")
+      if model.last_line() is some(line) {
+        expect shown.ends_with("\n{line}")
+      } else {
+        expect not shown.contains("Waiting for")
+      }
+    }
+  }
 }
