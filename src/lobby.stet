@@ -149,7 +149,9 @@ fn Lobby.resume(edit self, edit tx: Tx, client: ClientId, name: Name, key: Str) 
   }
 
   @change_room(edit tx, name, (edit room) => {
-    room.resume(seat, client, Clock.monotonic())
+    now = Clock.monotonic()
+    room.resume(seat, client, now)
+    room.look(seat, now)
     count_line(edit room, client)
   })
 }
@@ -188,6 +190,9 @@ pub fn keep_time() {
 
 // The room may have moved on since it was found to be overdue.
 fn Lobby.time_out(edit self, edit tx: Tx, name: Name, now: MonotonicTime) {
+  // Nobody runs out of time early, or while the clock is paused.
+  claim before Room.stop_waiting(late) { room.is_past_deadline(late, now) }
+
   found = @rooms.get(name) else return
   if not found.is_overdue(now) { return }
   if found.abandoned_at is not none { return @close_room(name) }

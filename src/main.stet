@@ -35,6 +35,9 @@ claim never uses Room.tell except [
 
 claim never uses Notice.new except [Room.tell]
 
+// Only this times a player out, and it's proved not to during a pause.
+claim never uses Room.stop_waiting except [lobby.Lobby.time_out]
+
 type TurnLimit = Duration where 1s <= it <= 30m, "has to be from 1s to 30m"
 
 data Options is cli.Cli {

@@ -4,7 +4,7 @@ part secrecy, proofs/room
 
 import sha256
 import ./autopilot
-import ./board { Choice, Objection }
+import ./board { Choice, Objection, View }
 import ./command { Name }
 import ./game { Game, Report }
 import ./mail { ClientId, Notice }
@@ -163,7 +163,6 @@ pub fn Room.resume(edit self, seat: Size, client: ClientId, now: MonotonicTime) 
 
   // A player who has chosen may start the clock by coming back, and their screen has to show it.
   _ = @set_clock(now)
-  @look(seat, now)
 }
 
 // The brackets keep a player's words from passing for the server's.
@@ -217,15 +216,15 @@ fn screens(seats: [Seat], game: Game, names: [Text]) -> List<Text?> {
 
 pub fn Room.look(edit self, seat: Size, now: MonotonicTime) {
   game = @game else return @tell(seat, "{@roster()} Type start when everyone is here.")
-  view = game.view(seat)
-  var lines = [screen.route(view.board, @names()), screen.turn(view, @names())].list()
-  if view.choice is some(choice) { lines.push(screen.choice(view, choice)) }
-  lines.extend(screen.dealings(view, @names()))
-  if @clock.reading(now, @names()) is some(reading) {
-    lines.push("{waiting_for(@awaited(), @names())}: {reading}.")
-  }
+  @tell(seat, overview(game.view(seat), @awaited(), @clock.reading(now, @names()), @names()))
+}
 
-  @tell(seat, lines.join("\n"))
+fn overview(view: View, awaited: [Size], clock_reading: Text?, names: [Text]) -> Text {
+  var lines = [screen.route(view.board, names), screen.turn(view, names)].list()
+  if view.choice is some(choice) { lines.push(screen.choice(view, choice)) }
+  lines.extend(screen.dealings(view, names))
+  if clock_reading is some(reading) { lines.push("{waiting_for(awaited, names)}: {reading}.") }
+  lines.join("\n")
 }
 
 fn Room.object(self, objection: Objection) -> never {
@@ -330,6 +329,15 @@ pub fn Room.wake(edit self, seat: Size) {
 }
 
 pub fn Room.pause(edit self, seat: Size, now: MonotonicTime) {
+  claim succeeds == ((old @clock) is :running(_) and undecided(@seats, @game).has(seat))
+  claim if succeeds and (old @clock) is :running(end) {
+    @clock == :paused(seat, if now < end { end - now } else { 0s })
+  } else {
+    @clock == old @clock
+  }
+
+  claim identical(@game, old @game) and @seats == old @seats
+
   deadline = match @clock {
     :off => refuse("No clock is running.")
     :running(deadline) => deadline
@@ -342,6 +350,15 @@ pub fn Room.pause(edit self, seat: Size, now: MonotonicTime) {
 }
 
 pub fn Room.unpause(edit self, seat: Size, now: MonotonicTime) {
+  claim succeeds == ((old @clock) is :paused(holder, _) and holder == seat)
+  claim if succeeds and (old @clock) is :paused(_, rest) {
+    @clock == if is_anyone_kept_waiting(self) { :running(now + rest) } else { :off }
+  } else {
+    @clock == old @clock
+  }
+
+  claim identical(@game, old @game) and @seats == old @seats
+
   :paused(pauser, left) = @clock else refuse("The clock isn't paused.")
   if seat != pauser {
     refuse("Only {@seats[pauser].name}, who paused the clock, can unpause it.")
@@ -359,6 +376,10 @@ fn Room.run_clock_again(edit self, left: Duration, now: MonotonicTime) {
 
 pub fn Room.is_overdue(self, now: MonotonicTime) -> Bool {
   @clock.has_run_out(now) or (@abandoned_at is some(since) and now >= since + abandonment_limit)
+}
+
+pub spec fn is_past_deadline(room: Room, now: MonotonicTime) -> Bool {
+  room.clock is :running(deadline) and deadline <= now
 }
 
 // Stops waiting for the players who were holding things up.
@@ -417,12 +438,25 @@ fn Room.turn(self) -> Turn {
 fn Room.set_clock(edit self, now: MonotonicTime) -> Turn {
   claim (result is :ready) == is_ready(self)
 
-  // The clock runs just while someone is kept waiting. It starts with the whole limit, and nothing
-  // buys more time.
-  claim if is_anyone_kept_waiting(self) {
-    @clock == if (old @clock) is :off { :running(now + @turn_limit) } else { old @clock }
+  // Unless it stays paused, the clock runs just while someone is kept waiting. It starts with the
+  // whole limit, and nothing buys more time.
+  claim if (old @clock) is :paused(holder, _) and undecided(@seats, @game).has(holder) {
+    @clock == old @clock
+  } else if is_anyone_kept_waiting(self) {
+    @clock == match old @clock {
+      :off => :running(now + @turn_limit)
+      :running(deadline) => :running(deadline)
+      :paused(_, rest) => :running(now + rest)
+    }
   } else {
     @clock is :off
+  }
+
+  // Nobody who has gone, or has chosen, keeps the others waiting with a pause.
+  claim if @clock is :paused(holder, _) {
+    @seats[holder].presence is :here(_)
+      and @game is some(playing)
+      and game.noted(playing, holder) is none
   }
 
   is_abandoned = @seats.all(seat => seat.client() is none)

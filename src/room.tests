@@ -1,5 +1,4 @@
 import random
-import ./board { View }
 
 // These find a seat by its player's name, and so don't rely on how the code matches it to a client.
 pub fn view_of(room: Room, player: Str) -> View? {

@@ -88,6 +88,7 @@ pub fn Twins.say(edit self, seat: Size, words: Str) fails nothing {
 
 pub fn Twins.look(edit self, seat: Size, now: MonotonicTime) fails nothing {
   proof same_table(@one, @other, @client)
+  proof same_are_awaited(@one.seats, @one.game, @other.seats, @other.game, @client)
   @one.look(seat, now)
   @other.look(seat, now)
 }
@@ -125,6 +126,7 @@ pub fn Twins.resume(edit self, seat: Size, newcomer: ClientId, now: MonotonicTim
 
   @one.resume(seat, newcomer, now)
   @other.resume(seat, newcomer, now)
+  proof same_are_awaited(@one.seats, @one.game, @other.seats, @other.game, @client)
   proof same_table(@one, @other, @client)
 }
 
@@ -221,6 +223,24 @@ pub fn Twins.set_clock(edit self, now: MonotonicTime) -> Bool fails nothing {
   proof same_table(@one, @other, @client)
   proof same_are_awaited(@one.seats, @one.game, @other.seats, @other.game, @client)
   @one.set_clock(now) == @other.set_clock(now)
+}
+
+pub fn Twins.pause(edit self, seat: Size, now: MonotonicTime) -> Bool fails nothing {
+  claim result
+
+  proof same_table(@one, @other, @client)
+  proof same_are_awaited(@one.seats, @one.game, @other.seats, @other.game, @client)
+  refusal_of(edit @one, (edit room) => room.pause(seat, now))
+    == refusal_of(edit @other, (edit room) => room.pause(seat, now))
+}
+
+pub fn Twins.unpause(edit self, seat: Size, now: MonotonicTime) -> Bool fails nothing {
+  claim result
+
+  proof same_table(@one, @other, @client)
+  proof same_are_awaited(@one.seats, @one.game, @other.seats, @other.game, @client)
+  refusal_of(edit @one, (edit room) => room.unpause(seat, now))
+    == refusal_of(edit @other, (edit room) => room.unpause(seat, now))
 }
 
 // A reveal tells the client its report, the new board and the client's own next hand. Two games
