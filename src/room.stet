@@ -426,7 +426,6 @@ fn Room.turn(self) -> Turn {
   claim (result is :ready) == is_ready(self)
   claim (result is :waiting) == is_anyone_kept_waiting(self)
 
-  proof ready_when_none_is_awaited(self)
   awaited = @awaited()
   is_anyone_waiting =
     @game is not none and @seats.count(seat => seat.presence is :here(_)) > awaited.size

@@ -238,7 +238,6 @@ pub fn Twins.unpause(edit self, seat: Size, now: MonotonicTime) -> Bool fails no
   claim result
 
   proof same_table(@one, @other, @client)
-  proof same_are_awaited(@one.seats, @one.game, @other.seats, @other.game, @client)
   refusal_of(edit @one, (edit room) => room.unpause(seat, now))
     == refusal_of(edit @other, (edit room) => room.unpause(seat, now))
 }
@@ -402,15 +401,6 @@ pub fn Twins.rival_offers_elsewhere(edit self, seat: Size, numbers: List<Int>) f
   prove sent_to(one.notices, @client)
     == sent_to(@one.notices, @client)
       + told_of(is_held, [offer_by(@one, seat)], @one.names(), @client)
-  prove if offer_by(@other, seat) is none {
-    sent_to(one.notices, @client) == sent_to(other.notices, @client)
-  }
-
-  prove if offer_by(@other, seat) is not none {
-    sent_to(other.notices, @client)
-      == sent_to(@one.notices, @client)
-        + told_of(is_held, [offer_by(@other, seat)], @one.names(), @client)
-  }
 
   prove offers_look_alike(is_held, [offer_by(@one, seat)], [offer_by(@other, seat)])
 

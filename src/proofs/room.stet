@@ -134,13 +134,6 @@ proof fn same_are_awaited(
   }
 }
 
-proof fn ready_when_none_is_awaited(room: Room) {
-  claim is_ready(room)
-    == (room.game is not none
-      and room.seats.count(seat => seat.presence is :here(_)) > 0
-      and undecided(room.seats, room.game).size == 0)
-}
-
 proof fn same_are_kept(one: [Seat], other: [Seat], client: ClientId, keep: fn(Seat) -> Bool) {
   require seats_look_alike(one, other, client)
   require every at, seat in one { keep(seat) == keep(other[at]) }
