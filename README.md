@@ -77,12 +77,15 @@ The proofs are about calls that return. A panic drops the change that it's in.
 **Turns**
 
 - When the lobby advances a room, its turn ends just if someone is present and not out of time, and all such players have chosen.
-- The clock runs just while one of them has chosen and another hasn't. It starts with the whole limit, and isn't extended while it runs. A time-out affects just those who hadn't chosen.
+- Unless it's paused, the clock runs just while one of them has chosen and another hasn't. It starts with the whole limit, and isn't extended while it runs. A time-out affects just those who hadn't chosen.
+- Nobody is timed out before the deadline, or while the clock is paused.
+- A player can pause just when the clock is running and they're being waited for, and only they can unpause. Neither command changes a choice, an offer or a pact.
+- When the lobby advances a room, a pause lasts just if its player is still there and has yet to choose. After a pause the clock goes on with exactly the time that was left, or is off if nobody is kept waiting.
 
 **Secrets**
 
 - Nothing on the board changes and no hand moves until every seat has chosen. The autopilot never replaces a player's choice.
-- The lines that a room addresses to a connection, and its refusals, are the same whatever the others hold, have chosen or have offered each other, whatever their keys are, and whatever is still to be dealt. That holds through joining, talk, choices, forecasts, offers and their answers, time-outs, lost connections and resumed seats. A player learns who has chosen, who has a pact with whom, their own offers and pact, and at a reveal, its outcome and their own next hand.
+- The lines that a room addresses to a connection, and its refusals, are the same whatever the others hold, have chosen or have offered each other, whatever their keys are, and whatever is still to be dealt. That holds through joining, talk, choices, forecasts, offers and their answers, pauses, time-outs, lost connections and resumed seats. A player learns who has chosen, who has a pact with whom, what's on the clock, their own offers and pact, and at a reveal, its outcome and their own next hand.
 - An offer that's replaced by one to someone else looks to its rival just like one that's withdrawn.
 - A room finds a seat for a key only if it's exactly that seat's key.
 
@@ -90,7 +93,7 @@ The proof of secrecy stops at the room, and says nothing of how long a reply tak
 
 ## What's only tested
 
-The deal, how tied players take turns to board, reading commands, the autopilot's play, and that each pick meets just one fate over a whole game. So is whether the screens and reports say what happened. Rooms, making keys, the pace of lines, timing a player out at the deadline and waiting for them again, and so that nobody can hold up a game for good, are tested on a simulated network with players acting at once. src/lobby.tests limits a command's work on a full server. test/run.stet plays forty full tables on the built server.
+The deal, how tied players take turns to board, reading commands, the autopilot's play, and that each pick meets just one fate over a whole game. So is whether the screens and reports say what happened, including the seconds left, which src/turn_clock.tests compares with a plain model. Rooms, making keys, the pace of lines, timing a player out at the deadline and waiting for them again, and so that nobody can hold up a game for good by leaving or falling silent, even in a pause, are tested on a simulated network with players acting at once. src/lobby.tests limits a command's work on a full server. test/run.stet plays forty full tables on the built server.
 
 So are these parts of bargaining: that an offer names just two players' creatures, how offers are numbered, that both players are told when one ends, and when a bot accepts. src/landing.tests has worked cases, and src/pact.tests compares people's random bargaining with a plain model.
 
@@ -105,5 +108,5 @@ All of it is in src/.
 | pact, bargaining | offers and pacts, and who may know of them |
 | screen, narration, guide, command, refusal | what players read and type |
 | autopilot | the computer player |
-| room, lobby, directory, mail, pace, talk, main | seats, clocks and connections |
+| room, turn_clock, lobby, directory, mail, pace, talk, main | seats, clocks and connections |
 | secrecy, proofs/ | the proof that a room keeps secrets, and lemmas |
