@@ -42,7 +42,7 @@ The others learn only that you have a pact, and their elders can still take your
 
 ## What's proved
 
-The proofs are about calls that return. A panic drops the change that it's in.
+The proofs don't rule out an internal error. A command that meets one is undone.
 
 **Feeding one place**
 
@@ -51,9 +51,11 @@ The proofs are about calls that return. A panic drops the change that it's in.
 - No creature starves while enough of its food is left over, or because a younger one ate first.
 - The eldest eat first. Each portion comes from the eater's owner while they have one, and otherwise from a rival, and in both cases from the eldest host that has any left.
 
+The proofs take the creatures as listed with the eldest first. That they keep that order, and each a number of its own, from one island to the next is only tested.
+
 **The draft**
 
-- Any card in a player's hand may be picked, and no other.
+- Any card in a player's hand may be picked, and no other. A pick that names a piece is refused if that piece already has no room for it.
 - The picks that are revealed are the ones that were chosen, one for each seat, and just those board the raft.
 - The lowest score boards first. A pick gets the piece that it named if that has room, and otherwise the most buoyant one that does.
 - No piece carries more than its space, and nobody rides on one that has sunk. A pick is washed away only if no piece has room.
@@ -74,22 +76,29 @@ The proofs are about calls that return. A panic drops the change that it's in.
 - A pact lasts until the reveal, and then exactly its creatures go ashore for those two, whatever they or the autopilot do. Making or ending an offer changes no choice.
 - A forecast is given just when it's a landing, the creatures are aboard and each share fits. If just those creatures do land, the landfall is the one that was forecast.
 
+That the autopilot never accepts an offer for a player who is away is only tested.
+
 **Turns**
 
-- When the lobby advances a room, its turn ends just if someone is present and not out of time, and all such players have chosen.
-- Unless it's paused, the clock runs just while one of them has chosen and another hasn't. It starts with the whole limit, and isn't extended while it runs. A time-out affects just those who hadn't chosen.
-- Nobody is timed out before the deadline, or while the clock is paused.
+A player is *present* if they're connected and aren't out of time.
+
+- A turn ends just when someone is present, and everyone who is present has chosen.
+- Unless it's paused, the clock runs just while one of them has chosen and another hasn't. It starts with the whole limit, and isn't extended while it runs.
+- Nobody is timed out before the deadline, or while the clock is paused. A time-out affects just those who hadn't chosen.
 - A player can pause just when the clock is running and they're being waited for, and only they can unpause. Neither command changes a choice, an offer or a pact.
-- When the lobby advances a room, a pause lasts just if its player is still there and has yet to choose. After a pause the clock goes on with exactly the time that was left, or is off if nobody is kept waiting.
+- A pause lasts until its player unpauses, chooses or is no longer present. The clock then goes on with exactly the time that was left, or is off if nobody is kept waiting.
+
+These are proved of `pause`, `unpause`, time-outs, and the step that brings a room's turn and clock up to date. It's only tested that this step follows every change to a room, and that no other command, such as `say` or `offer`, resets the clock or breaks a pause.
 
 **Secrets**
 
 - Nothing on the board changes and no hand moves until every seat has chosen. The autopilot never replaces a player's choice.
-- The lines that a room addresses to a connection, and its refusals, are the same whatever the others hold, have chosen or have offered each other, whatever their keys are, and whatever is still to be dealt. That holds through joining, talk, choices, forecasts, offers and their answers, pauses, time-outs, lost connections and resumed seats. A player learns who has chosen, who has a pact with whom, what's on the clock, their own offers and pact, and at a reveal, its outcome and their own next hand.
+- What a room tells a player, even in a refusal, doesn't depend on the others' hands, choices, keys or offers to each other, or on what's still to be dealt. That holds through joining, talk, choices, forecasts, offers and their answers, pauses, time-outs, lost connections and resumed seats.
+- A player does learn who has chosen, who has a pact with whom, what's on the clock, and their own offers and pact. At a reveal they learn its outcome, and their own next hand.
 - An offer that's replaced by one to someone else looks to its rival just like one that's withdrawn.
 - A room finds a seat for a key only if it's exactly that seat's key.
 
-The proof of secrecy stops at the room, and says nothing of how long a reply takes. That the lobby acts only for a connection's own seat, asks for the key, and delivers each line to the right connection is only tested. So is that a bot's yes or no depends on no secret, though it's given just the board and the terms. src/talk.tests plays random games in two worlds that differ only in secrets, and compares what a player is sent.
+The proof of secrecy stops at the room, and says nothing of how long a reply takes. It's only tested that a connection acts for just its own seat, needs the key to resume one, and is sent just its own lines. It's also only tested that a bot's yes or no depends on no secret, though the bot is given just the board and the terms. src/talk.tests plays random games in two worlds that differ only in secrets, and compares what a player is sent.
 
 ## What's only tested
 
