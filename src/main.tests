@@ -454,6 +454,42 @@ test "a pause at the deadline either prevents the time-out or is refused" with s
   })
 }
 
+// ann picks, and 90s later bob pauses.
+fn pause_with_30s_left() {
+  _ = send("ann", simple_move(set_sail(["ann", "bob"])[0]))
+  wait(90s)
+  _ = send("bob", "pause")
+}
+
+test "a silent player's pause ends after five minutes, and the game goes on" with scenarios {
+  with_server(() => {
+    pause_with_30s_left()
+    wait(299s)
+    expect send("ann", "look").ends_with("\nWaiting for bob: 30s left, paused by bob.\n")
+    wait(1s)
+    for player in ["ann", "bob"] {
+      expect receive(player)
+        == "bob's five minutes of pause are up.\nThe clock runs again: 30s left.\n"
+    }
+
+    wait(27s)
+    expect receive("ann") == ""
+    wait(2s)
+    expect receive("ann")
+      .starts_with("bob is out of time, and the autopilot takes over.\n\nThe picks")
+  })
+}
+
+test "a backlog of blank lines on a closed connection doesn't prolong a pause" with scenarios {
+  with_server(() => {
+    pause_with_30s_left()
+    _ = write_bytes("bob", "\n".repeat(45_000), 1s)
+    close("bob")
+    wait(330s)
+    expect receive("ann").contains("The picks are revealed")
+  })
+}
+
 test "a player who pauses and falls silent is cut off after an hour, and the game goes on"
     with scenarios {
   with_server(() => {

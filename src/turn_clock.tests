@@ -243,9 +243,50 @@ test "pausing over and over gains no time from rounding" {
   expect_time_out(edit world, 7s, ["bob", "cy"])
 }
 
-test "help teaches both commands" {
+const bobs_pause_is_up = "bob's five minutes of pause are up.\n"
+const no_pause_left = "! You've used your five minutes of pause for this turn."
+
+// After exactly this long, everyone is told that bob's pause is up, and then the `sequel`.
+fn expect_pause_to_run_out(edit world: World, time: Duration, sequel: Str) {
+  wait_quietly(edit world, time - 1ms)
+  sent = world.wait(1ms)
+  for player in everyone { expect sent[player] == bobs_pause_is_up + sequel }
+}
+
+test "each player has five minutes of pause in a turn, which reconnecting doesn't renew" {
+  var world = after_a_pick(10s)
+  play(edit world, "bob", "pause")
+  wait_quietly(edit world, 3m)
+  expect world.send("bob", "quit")["ann"].ends_with("\nThe clock runs again: 110s left.\n")
+  _ = resume(edit world, "bob")
+  wait_quietly(edit world, 10s)
+  play(edit world, "bob", "pause")
+  expect_pause_to_run_out(edit world, 2m, "The clock runs again: 100s left.\n")
+
+  wait_quietly(edit world, 5s)
+  expect ask(edit world, "bob", "pause") == no_pause_left
+  wait_quietly(edit world, 5s)
+  play(edit world, "cy", "pause")
+  wait_quietly(edit world, 5s)
+  for player in ["bob", "cy"] { _ = pick(edit world, player) }
+
+  _ = pick(edit world, "ann")
+  play(edit world, "bob", "pause")
+  expect_pause_to_run_out(edit world, 5m, "The clock runs again: 120s left.\n")
+}
+
+test "a pause that runs out while nobody is waiting leaves no clock, and isn't renewed" {
+  var world = with_a_pause()
+  play(edit world, "ann", "quit")
+  expect world.wait(5m)["cy"]
+    == "{bobs_pause_is_up}bob ends the pause. Nobody is waiting, so no clock is running.\n"
+  expect resume(edit world, "ann").ends_with("\nWaiting for bob, cy: 120s left.\n")
+  expect ask(edit world, "bob", "pause") == no_pause_left
+}
+
+test "help teaches both commands, and the limit" {
   var world = at_first_pick()
-  expect ask(edit world, "ann", "help").contains(each("\n  pause ", "\n  unpause "))
+  expect ask(edit world, "ann", "help").contains(each("\n  pause ", "\n  unpause ", "five minutes"))
 }
 
 // A plain model of one turn, which counts milliseconds down and has no deadline.
