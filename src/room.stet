@@ -338,6 +338,9 @@ pub fn Room.pause(edit self, seat: Size, now: MonotonicTime) {
 
   claim identical(@game, old @game) and @seats == old @seats
 
+  // The room will need attention within five minutes, even if nobody types another line.
+  claim if succeeds { @is_overdue(now + 5m) }
+
   deadline = match @clock {
     :off => refuse("No clock is running.")
     :running(deadline) => deadline

@@ -289,6 +289,57 @@ test "help teaches both commands, and the limit" {
   expect ask(edit world, "ann", "help").contains(each("\n  pause ", "\n  unpause ", "five minutes"))
 }
 
+type Trick = pause | unpause | reconnect | move_seat | talk
+
+// Returns what ann is sent when bob tries this.
+fn try_trick(edit world: World, trick: Trick) -> Text {
+  match trick {
+    :pause | :unpause => world.send("bob", trick.name)["ann"]
+    :reconnect => {
+      gone = world.send("bob", "quit")["ann"]
+      gone + world.move_seat("bob")["ann"]
+    }
+    :move_seat => world.move_seat("bob")["ann"]
+    :talk => world.send("bob", "say one moment")["ann"]
+  }
+}
+
+// Times a turn, and the pauses in it, by what a waiting player is told.
+type Stopwatch {
+  waited: Duration = 0s,
+  paused: Duration = 0s,
+  is_paused: Bool = false,
+  is_over: Bool = false,
+}
+
+fn Stopwatch.note(edit self, passed: Duration, heard: Str) {
+  if @is_over { return }
+  @waited += passed
+  if @is_paused { @paused += passed }
+  if heard.contains("pauses the clock") { @is_paused = true }
+  if heard.contains("The clock runs again") { @is_paused = false }
+  @is_over = heard.contains("The picks are revealed")
+}
+
+test "whatever a player does each second, they hold up a turn by five minutes at most" (seed: Int) {
+  set_time_limit(120s)
+  var rng = random.new(seed), world = after_a_pick(0s), watch = Stopwatch {}
+  var habits = [Trick.pause].list() + rng.sample(Trick.all, rng.below(3))
+  rng.shuffle(edit habits)
+  gap = 1ms * rng.between(1, 330)
+  rest = 1s - gap * habits.size
+  while not watch.is_over {
+    for trick in habits {
+      _ = tasks.sleep(gap)
+      watch.note(gap, try_trick(edit world, trick))
+    }
+
+    watch.note(rest, world.wait(rest)["ann"])
+    expect watch.paused <= 5m + 1s
+    expect watch.waited <= 2m + 5m + 2s
+  }
+}
+
 // A plain model of one turn, which counts milliseconds down and has no deadline.
 type Model {
   chosen: Set<Text> = Set(),
