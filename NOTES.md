@@ -2,7 +2,7 @@
 
 ## Open questions
 
-- Should a pause have a time limit, or should the others be able to end it? The ticket says "a short break" but gives no length, so there's none. Rule 7 holds, since a pause ends when its player leaves or is cut off, and an hour of silence cuts them off. But that's a long wait, and it also cuts off any of the others who are silent. A player who pauses and keeps sending lines, even blank ones, can hold up the game for as long as they like.
+None.
 
 ## Rules that must always hold
 
@@ -20,6 +20,7 @@
 12. A refusal changes no offer, pact or choice.
 13. I never run out of time while the clock is paused, and it goes on with just the time that was left.
 14. Pausing and unpausing change nobody's choice, offer or pact.
+15. Whatever a player does, their pauses last at most five minutes and a second in a turn.
 
 ## Other rules
 
@@ -45,8 +46,8 @@ The game's own rules are the text that the `rules` command prints, in src/guide.
 - After a game the room stays together for another, without those who left or were cut off.
 - The turn clock runs only while a player who is connected has chosen and is waiting. A player who runs out of time isn't waited for again until they type something, even if it's refused. That carries over into the room's next game.
 - While the clock is running or paused, `look` and `resume` end with who is awaited, in order of seat, the seconds left, rounded up and never below 0, and who has paused. That includes a clock that the `resume` itself starts. A player who ran out of time, and returns by some other line, has to `look` to see it.
-- Only a player who is awaited may pause, and only a running clock, as often as they like. That includes the moment at 0s before a time-out, which may come up to a second late.
-- A pause ends when its player unpauses, chooses, makes a pact, leaves or is cut off. The room is told what's left if the clock then runs, and a reveal ends a pause silently. Moving a seat that's still connected to a new connection doesn't end it.
+- Only a player who is awaited may pause, and only a running clock, as often as they like until their five minutes for that turn are used up. That includes the moment at 0s before a time-out, which may come up to a second late. Such a pause is counted from when the clock reached 0s.
+- A pause ends when its player unpauses, chooses, makes a pact, leaves or is cut off. When their five minutes are up, the room is told so, and it ends as if they had unpaused. The room is told what's left if the clock then runs, and a reveal ends a pause silently. Moving a seat that's still connected to a new connection doesn't end it.
 - A pause lasts even if everyone who has chosen leaves or is cut off, so a rival can't break it by reconnecting. If it ends while nobody is waiting, no clock runs, and the next one has the whole limit. An `unpause` then tells the room so.
 - The autopilot sees only what its seat would, and never moves unless a player is waiting.
 - `leave` gives up a seat for good. After `quit` or a lost connection, the key that's shown at the start of the game resumes it, and closes any older connection to that seat. A wrong key closes the connection.

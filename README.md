@@ -26,7 +26,7 @@ Friends join the same room under their own names before someone types `start`. O
 
 Once one player has chosen, the others have two minutes, which `--turn-limit 5m` would make five. An autopilot plays for anyone who is out of time or cut off, until they're back. `look` ends with who is being waited for, and how long they have.
 
-If you're being waited for, `pause` stops the clock for a short break. Talk, choices and bargaining go on. The clock runs again from where it stopped when you type `unpause`, choose or make a pact, and also if you leave or are cut off. A pause has no limit of its own, though an hour of silence cuts you off.
+If you're being waited for, `pause` stops the clock for a short break. Talk, choices and bargaining go on. The clock runs again from where it stopped when you type `unpause`, choose or make a pact, and also if you leave or are cut off. You have five minutes of pause in all for each pick or landing, and reconnecting doesn't renew them. When they're up, the clock runs again by itself.
 
 The server is meant for friends. Connections aren't encrypted, and anyone who can reach it can join a room that's waiting. One client could fill all 5,000 of its rooms, which would push out every game whose players are all cut off, and keep others from opening a room.
 

@@ -24,7 +24,7 @@ pub const help = """
     withdraw               end your offer
     accept N               make offer N a pact, which binds you both
     decline N              turn offer N down
-    pause                  stop the clock for a short break, before you choose
+    pause                  stop the clock before you choose, five minutes a turn
     unpause                end your pause, as choosing also does
     look                   show the game, your move, offers, pacts and the clock
     say WORDS              talk to the room; promises aren't binding

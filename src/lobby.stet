@@ -13,6 +13,9 @@ import ./species { Species }
 
 pub const max_rooms = 5_000
 
+// A pause may end a second late at most, and that includes the time that it takes to check.
+const clock_check_interval = 500ms
+
 pub shared port Shared = SharedState<Lobby>
 
 // `places` has the room of each client that's in one.
@@ -174,7 +177,7 @@ fn Lobby.change_room<E>(edit self, edit tx: Tx, name: Name, change: fn(edit Room
 
 // Runs until the server stops. A panic in one room doesn't affect the others.
 pub fn keep_time() {
-  while tasks.sleep(1s) is :woke {
+  while tasks.sleep(clock_check_interval) is :woke {
     now = Clock.monotonic()
     overdue =
       shared_state.read(Shared, state => state.rooms.keys_where((_, room) => room.is_overdue(now)))
@@ -196,5 +199,7 @@ fn Lobby.time_out(edit self, edit tx: Tx, name: Name, now: MonotonicTime) {
   found = @rooms.get(name) else return
   if not found.is_overdue(now) { return }
   if found.abandoned_at is not none { return @close_room(name) }
-  @change_room(edit tx, name, (edit room) => room.stop_waiting())
+
+  // Any change to a room ends a pause that's up, even one that does nothing else.
+  @change_room(edit tx, name, (edit room) => if room.is_out_of_time(now) { room.stop_waiting() })
 }

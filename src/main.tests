@@ -490,27 +490,29 @@ test "a backlog of blank lines on a closed connection doesn't prolong a pause" w
   })
 }
 
-test "a player who pauses and falls silent is cut off after an hour, and the game goes on"
-    with scenarios {
+test "an hour of silence cuts a player off even in a pause, and the game goes on" with scenarios {
   with_server(() => {
     screens = set_sail(["ann", "bo", "cy"])
+    _ = send("cy", "look")
+
+    // What the others say doesn't keep cy's connection open.
+    wait(55m)
+    for player in ["bo", "ann"] { _ = send(player, "say hello?") }
     _ = send("ann", simple_move(screens[0]))
     wait(90s)
     _ = send("bo", "pause")
-
-    // What the others say doesn't keep bo's connection open.
-    wait(50m)
-    for player in ["cy", "ann"] { _ = send(player, "say hello?") }
-    wait(599s)
+    wait(209s)
     expect send("ann", "look").ends_with("\nWaiting for bo, cy: 30s left, paused by bo.\n")
     wait(2s)
-    expect receive("ann").lines() == [
-      "bo is cut off, and the autopilot takes over until they're back.",
-      "The clock runs again: 30s left.",
-    ]
-    wait(31s)
-    expect receive("ann")
-      .starts_with("cy is out of time, and the autopilot takes over.\n\nThe picks")
+    expect receive("ann") == "cy is cut off, and the autopilot takes over until they're back.\n"
+    wait(121s)
+    expect receive("ann").starts_with("""
+      bo's five minutes of pause are up.
+      The clock runs again: 30s left.
+      bo is out of time, and the autopilot takes over.
+
+      The picks are revealed:
+      """)
   })
 }
 

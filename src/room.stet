@@ -14,10 +14,11 @@ import ./pact { Offer }
 import ./raft { PlayerCount }
 import ./refusal { refuse }
 import ./screen
-import ./turn_clock { TurnClock }
+import ./turn_clock { PauseAllowance, TurnClock, pause_limit }
 import ./voyage
 
 const max_players = 6
+const full_allowances: [PauseAllowance; max_players] = [pause_limit; max_players]
 
 // How long a game is kept once all of its players have been cut off.
 const abandonment_limit = 30m
@@ -39,13 +40,15 @@ fn Seat.client(self) -> ClientId? {
   }
 }
 
-// The `clock` runs while one player is waiting for another, unless it's paused.
+// The `clock` runs while one player is waiting for another, unless it's paused. `pause_allowances`
+// has what each seat has left in this turn, and is brought up to date when a pause ends.
 pub type Room {
   name: Name,
   turn_limit: Duration,
   seats: List<Seat> = [],
   game: Game? = none,
   clock: TurnClock = :off,
+  pause_allowances: [PauseAllowance; max_players] = full_allowances,
   pub readonly abandoned_at: MonotonicTime? = none,
   notices: List<Notice> = [],
   pub paces: SeatPaces = SeatPaces(),
@@ -206,6 +209,7 @@ fn how_to_resume(room: Name, key: Text?) -> Text? {
 fn Room.begin_turn(edit self, take game: Game) {
   @tell_each(screens(@seats, game, @names()))
   @game = game
+  @pause_allowances = full_allowances
 }
 
 fn screens(seats: [Seat], game: Game, names: [Text]) -> List<Text?> {
@@ -329,9 +333,17 @@ pub fn Room.wake(edit self, seat: Size) {
 }
 
 pub fn Room.pause(edit self, seat: Size, now: MonotonicTime) {
-  claim succeeds == ((old @clock) is :running(_) and undecided(@seats, @game).has(seat))
+  claim succeeds
+    == ((old @clock) is :running(_)
+      and undecided(@seats, @game).has(seat)
+      and @pause_allowances[seat] > 0s)
+
   claim if succeeds and (old @clock) is :running(end) {
-    @clock == :paused(seat, if now < end { end - now } else { 0s })
+    @clock == :paused(
+      seat,
+      if now < end { end - now } else { 0s },
+      min(now, end) + @pause_allowances[seat],
+    )
   } else {
     @clock == old @clock
   }
@@ -344,17 +356,24 @@ pub fn Room.pause(edit self, seat: Size, now: MonotonicTime) {
   deadline = match @clock {
     :off => refuse("No clock is running.")
     :running(deadline) => deadline
-    :paused(pauser, _) => refuse("The clock is already paused, by {@seats[pauser].name}.")
+    :paused(pauser, _, _) => refuse("The clock is already paused, by {@seats[pauser].name}.")
   }
 
   if not @awaited().has(seat) { refuse("You've chosen, so nobody is waiting for you.") }
-  @clock = :paused(seat, turn_clock.time_left(deadline, now))
+  allowance = @pause_allowances[seat]
+  if allowance == 0s {
+    refuse("You've used your five minutes of pause for this turn.")
+  }
+
+  // Time past the deadline counts as pause. Otherwise a player could put off their time-out for
+  // hours, by pausing for just the moments when the clock is checked.
+  @clock = :paused(seat, turn_clock.time_left(deadline, now), min(now, deadline) + allowance)
   @tell_all("{@seats[seat].name} pauses the clock.")
 }
 
 pub fn Room.unpause(edit self, seat: Size, now: MonotonicTime) {
-  claim succeeds == ((old @clock) is :paused(holder, _) and holder == seat)
-  claim if succeeds and (old @clock) is :paused(_, rest) {
+  claim succeeds == ((old @clock) is :paused(holder, _, _) and holder == seat)
+  claim if succeeds and (old @clock) is :paused(_, rest, _) {
     @clock == if is_anyone_kept_waiting(self) { :running(now + rest) } else { :off }
   } else {
     @clock == old @clock
@@ -362,11 +381,16 @@ pub fn Room.unpause(edit self, seat: Size, now: MonotonicTime) {
 
   claim identical(@game, old @game) and @seats == old @seats
 
-  :paused(pauser, left) = @clock else refuse("The clock isn't paused.")
+  :paused(pauser, left, until) = @clock else refuse("The clock isn't paused.")
   if seat != pauser {
     refuse("Only {@seats[pauser].name}, who paused the clock, can unpause it.")
   }
 
+  @pause_allowances[seat] = turn_clock.time_left(until, now)
+  @end_pause(seat, left, now)
+}
+
+fn Room.end_pause(edit self, seat: Size, left: Duration, now: MonotonicTime) {
   if @turn() is :waiting { return @run_clock_again(left, now) }
   @clock = :off
   @tell_all("{@seats[seat].name} ends the pause. Nobody is waiting, so no clock is running.")
@@ -378,8 +402,12 @@ fn Room.run_clock_again(edit self, left: Duration, now: MonotonicTime) {
 }
 
 pub fn Room.is_overdue(self, now: MonotonicTime) -> Bool {
-  @clock.has_run_out(now) or (@abandoned_at is some(since) and now >= since + abandonment_limit)
+  @is_out_of_time(now)
+    or @clock.is_pause_up(now)
+    or (@abandoned_at is some(since) and now >= since + abandonment_limit)
 }
+
+pub fn Room.is_out_of_time(self, now: MonotonicTime) -> Bool { @clock.has_run_out(now) }
 
 pub spec fn is_past_deadline(room: Room, now: MonotonicTime) -> Bool {
   room.clock is :running(deadline) and deadline <= now
@@ -442,21 +470,24 @@ fn Room.set_clock(edit self, now: MonotonicTime) -> Turn {
 
   // Unless it stays paused, the clock runs just while someone is kept waiting. It starts with the
   // whole limit, and nothing buys more time.
-  claim if (old @clock) is :paused(holder, _) and undecided(@seats, @game).has(holder) {
+  claim if (old @clock) is :paused(holder, _, end)
+      and undecided(@seats, @game).has(holder)
+      and now < end {
     @clock == old @clock
   } else if is_anyone_kept_waiting(self) {
     @clock == match old @clock {
       :off => :running(now + @turn_limit)
       :running(deadline) => :running(deadline)
-      :paused(_, rest) => :running(now + rest)
+      :paused(_, rest, _) => :running(now + rest)
     }
   } else {
     @clock is :off
   }
 
-  // Nobody who has gone, or has chosen, keeps the others waiting with a pause.
-  claim if @clock is :paused(holder, _) {
-    @seats[holder].presence is :here(_)
+  // Nobody who has gone, has chosen or has used up their pause keeps the others waiting with one.
+  claim if @clock is :paused(holder, _, end) {
+    now < end
+      and @seats[holder].presence is :here(_)
       and @game is some(playing)
       and game.noted(playing, holder) is none
   }
@@ -469,14 +500,21 @@ fn Room.set_clock(edit self, now: MonotonicTime) -> Turn {
 
   // A pause lasts even if nobody is left waiting, or a rival could break it by reconnecting. It
   // ends if its player has chosen, and also if they've gone, or they'd hold up the game for good.
-  if @clock is :paused(pauser, _) and awaited.has(pauser) { return turn }
+  if @clock is :paused(pauser, left, until) {
+    if awaited.has(pauser) and now < until { return turn }
+    @pause_allowances[pauser] = turn_clock.time_left(until, now)
+    if awaited.has(pauser) {
+      @tell_all("{@seats[pauser].name}'s five minutes of pause are up.")
+      @end_pause(pauser, left, now)
+    }
+  }
 
   if turn is not :waiting {
     @clock = :off
   } else if @clock is :off {
     @clock = :running(now + @turn_limit)
     @tell_each(warnings(awaited, @seats.size, @turn_limit))
-  } else if @clock is :paused(_, left) {
+  } else if @clock is :paused(_, left, _) {
     @run_clock_again(left, now)
   }
 

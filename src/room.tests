@@ -61,7 +61,7 @@ test "however players come and go, nobody is left waiting without a clock" (seed
     step: Step = if rng.chance(0.5) { :move } else { Step.all[rng.below(Step.all.size)] }
     room.take_step(step, ClientId(rng.below(3)), now, edit rng) catch _ {}
     if step is :time_passes { now += 2m }
-    if room.is_overdue(now) { room.stop_waiting() }
+    if room.is_out_of_time(now) { room.stop_waiting() }
     room.advance(now)
     _ = room.take_notices()
     if room.is_deserted() { room = Room("tonga", 2m) }
@@ -70,9 +70,10 @@ test "however players come and go, nobody is left waiting without a clock" (seed
     expect game.board.players == room.seats.size
 
     // Only a player who is here, and has yet to choose, can keep the clock paused.
-    if room.clock is :paused(pauser, left) {
+    if room.clock is :paused(pauser, left, _) {
       expect room.seats[pauser].presence is :here(_) and not game.has_chosen(pauser)
-      expect 0s < left <= 2m and not room.is_overdue(now + 24h)
+      expect 0s < left <= 2m and not room.is_out_of_time(now + 24h)
+      expect not room.is_overdue(now) and room.is_overdue(now + 5m)
       continue
     }
 

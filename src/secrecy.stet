@@ -13,6 +13,7 @@ spec fn look_alike(one: Room, other: Room, client: ClientId) -> Bool {
   one.name == other.name
     and one.turn_limit == other.turn_limit
     and one.clock == other.clock
+    and one.pause_allowances == other.pause_allowances
     and one.abandoned_at == other.abandoned_at
     and seats_look_alike(one.seats, other.seats, client)
     and games_look_alike(one.game, other.game, one.seats, client)

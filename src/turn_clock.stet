@@ -1,8 +1,22 @@
 // The clock that limits how long one player may keep another waiting.
-pub type TurnClock = off | running(deadline: MonotonicTime) | paused(seat: Size, left: Duration)
+
+// How long each player may keep the clock paused, in all, in one turn.
+pub const pause_limit = 5m
+
+pub type PauseAllowance = Duration where 0s <= it <= pause_limit
+
+// A pause keeps the time that was `left`, and may last `until` its player's allowance is used up.
+pub type TurnClock =
+  | off
+  | running(deadline: MonotonicTime)
+  | paused(seat: Size, left: Duration, until: MonotonicTime)
 
 pub fn TurnClock.has_run_out(self, now: MonotonicTime) -> Bool {
   self is :running(deadline) and now >= deadline
+}
+
+pub fn TurnClock.is_pause_up(self, now: MonotonicTime) -> Bool {
+  self is :paused(_, _, until) and now >= until
 }
 
 // What a player sees on the clock, unless it's off. `names` has the players' names, by seat.
@@ -10,7 +24,7 @@ pub fn TurnClock.reading(self, now: MonotonicTime, names: [Text]) -> Text? {
   match self {
     :off => none
     :running(deadline) => in_words(time_left(deadline, now))
-    :paused(seat, left) => "{in_words(left)}, paused by {names[seat]}"
+    :paused(seat, left, _) => "{in_words(left)}, paused by {names[seat]}"
   }
 }
 

@@ -193,7 +193,7 @@ test "a pact ends the pause of either of its players" {
 
 test "a pause ends if its player leaves or is cut off" {
   var world = with_a_pause()
-  wait_quietly(edit world, 5m)
+  wait_quietly(edit world, 5m - 1ms)
   sent = world.send("bob", each("leave", "quit"))
   expect ["ann", "cy"].all(player => sent[player].ends_with("\n{runs_again}"))
   expect_time_out(edit world, 30s, ["cy"])
@@ -217,7 +217,7 @@ test "a rival can't break a pause by reconnecting" {
   play(edit world, "ann", "quit")
   expect_look_to_end(edit world, paused_by_bob, ["bob", "cy"])
   expect resume(edit world, "ann").ends_with("\n{paused_by_bob}\n")
-  wait_quietly(edit world, 5m)
+  wait_quietly(edit world, 5m - 1ms)
   expect world.send("bob", "unpause")["ann"] == runs_again
   expect_time_out(edit world, 30s, ["bob", "cy"])
 }
@@ -284,6 +284,21 @@ test "a pause that runs out while nobody is waiting leaves no clock, and isn't r
   expect ask(edit world, "bob", "pause") == no_pause_left
 }
 
+test "pausing at 0s, just while the clock is checked, doesn't stretch the five minutes" {
+  var world = after_a_pick(0s)
+  _ = tasks.sleep(2m)
+  for _ in 0..299 {
+    _ = tasks.sleep(990ms)
+    play(edit world, "bob", "pause")
+    wait_quietly(edit world, 10ms)
+    play(edit world, "bob", "unpause")
+  }
+
+  play(edit world, "bob", "pause")
+  expect_pause_to_run_out(edit world, 1s, "The clock runs again: 0s left.\n")
+  expect world.wait(1ms)["bob"].starts_with("Time's up.")
+}
+
 test "help teaches both commands, and the limit" {
   var world = at_first_pick()
   expect ask(edit world, "ann", "help").contains(each("\n  pause ", "\n  unpause ", "five minutes"))
@@ -346,6 +361,7 @@ type Model {
   away: Set<Text> = Set(),
   left_ms: Int? = none,
   pauser: Text? = none,
+  pause_left_ms: Map<Text, Int> = Map.of(everyone, player => (Text(player), 300_000)),
 }
 
 fn Model.awaited(self) -> List<Text> {
@@ -359,6 +375,24 @@ fn Model.is_anyone_waiting(self) -> Bool { @chosen.any(player => not @away.has(p
 fn Model.last_line(self) -> Text? {
   suffix = if @pauser is some(name) { ", paused by {name}" } else { "" }
   "Waiting for {@awaited().join(", ")}: {(try @left_ms).ceil_div(1000)}s left{suffix}."
+}
+
+fn Model.wait(edit self, passed_ms: Int) {
+  if @pauser is some(name) {
+    @pause_left_ms[name] -= passed_ms
+    if @pause_left_ms[name] <= 0 { @pauser = none }
+  } else {
+    @left_ms = @left_ms.map(left => left - passed_ms)
+  }
+
+  @settle()
+}
+
+fn Model.settle(edit self) {
+  if @pauser is some(name) and not @awaited().has(name) { @pauser = none }
+  if @pauser is none {
+    @left_ms = if @is_anyone_waiting() { @left_ms else 120_000 } else { none }
+  }
 }
 
 // Takes a random step in both the model and the world.
@@ -378,7 +412,10 @@ fn Model.take_step(edit self, edit world: World, edit rng: random.Rng) {
         @chosen.add(player)
       }
       2..=4 => {
-        may_pause = @left_ms is not none and @pauser is none and not @chosen.has(player)
+        may_pause = @left_ms is not none
+          and @pauser is none
+          and not @chosen.has(player)
+          and @pause_left_ms[player] > 0
         expect world.send(player, "pause")[player].starts_with("! ") != may_pause
         if may_pause { @pauser = player }
       }
@@ -390,10 +427,7 @@ fn Model.take_step(edit self, edit world: World, edit rng: random.Rng) {
     }
   }
 
-  if @pauser is some(name) and not @awaited().has(name) { @pauser = none }
-  if @pauser is none {
-    @left_ms = if @is_anyone_waiting() { @left_ms else 120_000 } else { none }
-  }
+  @settle()
 }
 
 test "refusals, the time that's shown, and when a turn ends all agree with a plain model" (
@@ -403,9 +437,10 @@ test "refusals, the time that's shown, and when a turn ends all agree with a pla
   var rng = random.new(seed), model = Model {}, world = at_first_pick()
   loop {
     model.take_step(edit world, edit rng)
-    passed_ms = rng.between(100, 40_000)
+    is_long_break = model.pauser is not none and rng.chance(0.3)
+    passed_ms = rng.between(100, if is_long_break { 300_000 } else { 40_000 })
     _ = world.wait(1ms * passed_ms)
-    if model.pauser is none { model.left_ms = model.left_ms.map(left => left - passed_ms) }
+    model.wait(passed_ms)
 
     is_late = model.left_ms is some(left) and left <= 0
     is_over = is_late or (model.is_anyone_waiting() and model.awaited().is_empty())
