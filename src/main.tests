@@ -308,6 +308,55 @@ test "a key moves a seat to a new connection, and closes the old one" with scena
   })
 }
 
+test "a resume for the seat that a connection already holds does just what look does"
+    with scenarios {
+  with_server(() => {
+    screens = set_sail(["ann", "bob"])
+    line = resume_line(screens[1])
+    close("bob")
+    _ = receive("ann")
+    _ = send("bob", line)
+    expect send("bob", line) == send("bob", "look")
+    expect receive("ann") == "bob is back.\n"
+
+    _ = send("ann", simple_move(screens[0]))
+    wait(122s)
+    second = receive("ann")
+    expect receive("bob").contains("Time's up.")
+    expect send("bob", line) == "bob is back.\n" + send("bob", "look")
+    expect receive("ann") == "bob is back.\n"
+    expect send("ann", simple_move(second)).contains("Waiting for bob.")
+  })
+}
+
+// At the first landing, ann stays aboard and bob pauses. Returns the game's first screens.
+fn pause_at_a_landing() -> List<Text> {
+  players = ["ann", "bob"]
+  first = set_sail(players)
+  _ = draft(players, first)
+  _ = send("ann", "stay")
+  _ = send("bob", "pause")
+  _ = receive("ann")
+  first
+}
+
+test "any other resume or join from a seat is refused, and costs nothing" with scenarios {
+  with_server(() => {
+    anns_line = resume_line(pause_at_a_landing()[0])
+    for line in [Text("resume tonga 0123"), anns_line, "join fiji bob"] {
+      expect send("bob", line)
+        == "! You're playing in tonga. Typing leave would give up that seat for good.\n"
+    }
+
+    expect receive("ann") == ""
+    for player in ["ann", "bob"] { expect send(player, "look").ends_with(", paused by bob.\n") }
+
+    _ = send("di", "join fiji di")
+    expect send("di", "resume tonga 0123") == "! You're in fiji. Type leave first.\n"
+    expect send("di", "look").starts_with("In fiji: di.")
+  })
+}
+
 test "a wrong key, or the key of a seat that was given up, closes the connection" with scenarios {
   with_server(() => {
     screens = set_sail(["ann", "bo"])
