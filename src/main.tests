@@ -357,6 +357,20 @@ test "any other resume or join from a seat is refused, and costs nothing" with s
   })
 }
 
+test "when a seat's old and new connections both resume it, one keeps it and its pause"
+    with scenarios {
+  with_server(() => {
+    line = "{resume_line(pause_at_a_landing()[1])}\n"
+
+    // After a burst, the old connection always has a line that's waiting its turn.
+    writes = [("bob", line.repeat(each(1, 100))), ("phone", line)]
+    _ = simulate(only: [], () => tasks.map(writes, ((name, text)) => write_bytes(name, text, 1s)))
+    wait(20s)
+    expect send("ann", "look").ends_with(", paused by bob.\n")
+    expect send("phone", "look").ends_with(", paused by bob.\n")
+  })
+}
+
 test "a wrong key, or the key of a seat that was given up, closes the connection" with scenarios {
   with_server(() => {
     screens = set_sail(["ann", "bo"])

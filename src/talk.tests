@@ -355,6 +355,53 @@ test "the autopilot moves for a connected player only if they've been silent sin
   }
 }
 
+// Plays a random game. Whenever a step leaves its player seated and connected, `check` is given the
+// world and that player.
+fn for_seated_players(seed: Int, check: fn(World, Str, edit random.Rng)) {
+  var rng = random.new(seed), world = World {}
+  count = rng.between(2, 6)
+  for _ in 0..step_count {
+    (step, actor) = world.next_step(count, edit rng)
+    _ = world.take_step(step, actor, random.new(rng.next()))
+    if world.room() is some(table) and room.is_connected(table, actor) {
+      check(world, actor, edit rng)
+    }
+  }
+}
+
+// The line has to leave the seat, the clock and the connections as `look` would, and tell the
+// others no more. Returns its player's reply, and the one that `look` would get.
+fn World.expect_harmless(self, player: Str, line: Str) -> (Text, Text) {
+  var tried = copy self, looked = copy self
+  sent = tried.send(player, line)
+  shown = looked.send(player, "look")
+  expect tried.links == looked.links and tried.key(player) == looked.key(player)
+  expect sent.all((reader, text) => reader == player or text == shown[reader])
+  expect tried.send(player, "look") == looked.send(player, "look")
+  (sent[player], shown[player])
+}
+
+test "no resume or join from a seat costs anything, or advises leaving a game" (seed: Int) {
+  set_time_limit(120s)
+  for_seated_players(seed, (world, player, edit rng) => {
+    whose = if rng.chance(0.3) { Text(player) } else { players[rng.below(players.size)] }
+    place = if rng.chance(0.7) { "tonga" } else { "fiji" }
+    is_resume = rng.chance(0.7)
+    key = world.key(whose) else "0123"
+    line = if is_resume { "resume {place} {key}" } else { "join {place} {whose}" }
+    (reply, shown) = world.expect_harmless(player, line)
+    if (is_resume and place == "tonga" and whose == player) or shown.contains("too many lines") {
+      expect reply == shown
+    } else if world.turn() is none {
+      expect reply.ends_with("! You're in tonga. Type leave first.\n")
+    } else {
+      expect reply.ends_with(
+        "! You're playing in tonga. Typing leave would give up that seat for good.\n"
+      )
+    }
+  })
+}
+
 // No time passes here. A seat may send 50 lines at once, and each connection that got to it with
 // one of those may then be heard to drop.
 test "whatever a rival repeats, on however many connections, a player hears only one burst" (
