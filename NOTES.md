@@ -21,6 +21,7 @@ None.
 13. I never run out of time while the clock is paused, and it goes on with just the time that was left.
 14. Pausing and unpausing change nobody's choice, offer or pact.
 15. Whatever a player does, their pauses last at most five minutes and a second in a turn.
+16. No `resume` or `join` from my seat itself costs me that seat, my connection or my pause.
 
 ## Other rules
 
@@ -50,7 +51,8 @@ The game's own rules are the text that the `rules` command prints, in src/guide.
 - A pause ends when its player unpauses, chooses, makes a pact, leaves or is cut off. When their five minutes are up, the room is told so, and it ends as if they had unpaused. The room is told what's left if the clock then runs, and a reveal ends a pause silently. Moving a seat that's still connected to a new connection doesn't end it.
 - A pause lasts even if everyone who has chosen leaves or is cut off, so a rival can't break it by reconnecting. If it ends while nobody is waiting, no clock runs, and the next one has the whole limit. An `unpause` then tells the room so.
 - The autopilot sees only what its seat would, and never moves unless a player is waiting.
-- `leave` gives up a seat for good. After `quit` or a lost connection, the key that's shown at the start of the game resumes it, and closes any older connection to that seat. A wrong key closes the connection.
+- `leave` gives up a seat for good. After `quit` or a lost connection, the key that's shown at the start of the game resumes it, and closes any older connection to that seat. A wrong key closes a connection that has no seat.
+- A `resume` for the seat that the connection already holds does just what `look` does. Any other well-formed `resume` or `join` from a seat is refused, alike whether or not the key is good. During a game, that refusal warns that `leave` is for good.
 - Games are kept in memory, and don't outlive the server.
 - A game whose players have all been cut off is kept for 30 minutes. The server holds 5,000 rooms, and when it's full the game that has been abandoned for longest makes way.
 - Names of rooms and players are up to 12 letters and digits, and are put in lower case. `rooms` lists the 50 that have been open for longest.

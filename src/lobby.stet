@@ -72,7 +72,8 @@ pub fn Lobby.obey(edit self, edit tx: Tx, client: ClientId, command: Command) {
   match command {
     :rooms => @mail.tell(edit tx, client, @list_rooms())
     :join(name, player) => {
-      @enter(client, name)
+      @refuse_if_seated(client)
+      @places.put(client, name)
       if not @rooms.has(name) { @open_room(name) }
       key = codec.hex(Random.bytes(16))
       @change_room(edit tx, name, (edit room) => {
@@ -93,7 +94,7 @@ pub fn Lobby.obey(edit self, edit tx: Tx, client: ClientId, command: Command) {
     :pause => @at_seat(edit tx, client, (edit room, seat) => room.pause(seat, Clock.monotonic()))
     :unpause =>
       @at_seat(edit tx, client, (edit room, seat) => room.unpause(seat, Clock.monotonic()))
-    :look => @at_seat(edit tx, client, (edit room, seat) => room.look(seat, Clock.monotonic()))
+    :look => @look(edit tx, client)
     :say(words) => @at_seat(edit tx, client, (edit room, seat) => room.say(seat, words))
     :leave => {
       @at_seat(edit tx, client, (edit room, seat) => room.leave(seat))
@@ -136,17 +137,33 @@ fn Lobby.close_room(edit self, name: Name) {
   @directory.remove(name)
 }
 
-fn Lobby.enter(edit self, client: ClientId, name: Name) {
-  if @places.get(client) is some(current) { refuse("You're in {current}. Type leave first.") }
-  @places.put(client, name)
+fn Lobby.refuse_if_seated(self, client: ClientId) {
+  name = @places.get(client) else return
+  if @rooms.at(name).is_under_way() {
+    refuse("You're playing in {name}. Typing leave would give up that seat for good.")
+  }
+
+  refuse("You're in {name}. Type leave first.")
+}
+
+fn Lobby.look(edit self, edit tx: Tx, client: ClientId) {
+  @at_seat(edit tx, client, (edit room, seat) => room.look(seat, Clock.monotonic()))
 }
 
 // The old connection may be dead without the server knowing it yet, so the new one replaces it.
 fn Lobby.resume(edit self, edit tx: Tx, client: ClientId, name: Name, key: Str) {
-  seat = @rooms.get(name)?.seat_with_key(key)
+  // If one that was just replaced took the seat back, both connections would close.
+  if @mail.is_closing(client) { return }
+
+  found = @rooms.get(name)?.seat_with_key(key)
+  holder = if found is some(held) { @rooms.at(name).client_at(held) } else { none }
+  if holder == client { return @look(edit tx, client) }
+  @refuse_if_seated(client)
+
+  seat = found
     else return @mail.hang_up(edit tx, client, "! No seat has that key. The game may be over.")
-  @enter(client, name)
-  if @rooms.at(name).client_at(seat) is some(replaced) {
+  @places.put(client, name)
+  if holder is some(replaced) {
     @places.remove(replaced)
     @mail.hang_up(edit tx, replaced, "Your seat was resumed on another connection.")
   }

@@ -50,6 +50,8 @@ pub fn Mail.hang_up(edit self, edit tx: Tx, client: ClientId, lines: Str) {
   @outboxes.at_to_edit(client).is_last = true
 }
 
+pub fn Mail.is_closing(self, client: ClientId) -> Bool { @outboxes.at(client).is_last }
+
 pub fn Mail.has_output(self, client: ClientId) -> Bool { @outboxes.at(client).text != "" }
 
 pub fn Mail.take_outbox(edit self, client: ClientId) -> Outbox {

@@ -298,7 +298,7 @@ test "a player who is cut off comes back to the same hand" with scenarios {
 test "a key moves a seat to a new connection, and closes the old one" with scenarios {
   with_server(() => {
     screens = set_sail(["ann", "bo"])
-    expect send("ann", resume_line(screens[0])) == "! You're in tonga. Type leave first.\n"
+    expect send("ann", resume_line(screens[0])) == send("ann", "look")
     line = "{resume_line(screens[0])}\n"
     closed =
       simulate(only: [], () => tasks.map_index(2, i => write_bytes("new{i}", line, 1s).is_closed()))

@@ -62,6 +62,8 @@ pub fn Room.names(self) -> List<Text> { @seats.map(seat => seat.name) }
 
 pub fn Room.is_open(self) -> Bool { @game is none and @seats.size < max_players }
 
+pub fn Room.is_under_way(self) -> Bool { @game is not none }
+
 // Nobody is here, and nobody can come back.
 pub fn Room.is_deserted(self) -> Bool { @seats.all(seat => seat.presence is :gone | :bot) }
 
@@ -118,7 +120,7 @@ fn copies(lines: Str, count: Size, except: Size? = none) -> List<Text?> {
 fn Room.roster(self) -> Text { "In {@name}: {@names().join(", ")}." }
 
 fn Room.refuse_if_under_way(self) {
-  if @game is not none { refuse("A game is under way in {@name}.") }
+  if @is_under_way() { refuse("A game is under way in {@name}.") }
 }
 
 pub fn Room.join(edit self, client: ClientId, name: Name, key: Str) {

@@ -355,15 +355,17 @@ test "the autopilot moves for a connected player only if they've been silent sin
   }
 }
 
-// Plays a random game. Whenever a step leaves its player seated and connected, `check` is given the
-// world and that player.
+// Plays a random game. Whenever a step leaves its player's newest connection in their seat,
+// `check` is given the world and that player.
 fn for_seated_players(seed: Int, check: fn(World, Str, edit random.Rng)) {
   var rng = random.new(seed), world = World {}
   count = rng.between(2, 6)
   for _ in 0..step_count {
     (step, actor) = world.next_step(count, edit rng)
     _ = world.take_step(step, actor, random.new(rng.next()))
-    if world.room() is some(table) and room.is_connected(table, actor) {
+    table = world.room() else continue
+    seat = table.names().find(actor) else continue
+    if table.client_at(seat) is some(client) and client == world.client_of(actor) {
       check(world, actor, edit rng)
     }
   }
