@@ -590,6 +590,26 @@ test "an abandoned game is kept for half an hour" with scenarios {
   })
 }
 
+test "talk has its spaces squeezed, and goes out in short lines that each name the speaker"
+    with scenarios {
+  with_server(() => {
+    _ = set_sail(["ann", "bob"])
+    crabs = List.filled(20, Text("crab"))
+    full = "x".repeat(60)
+    cases: List<(Text, List<Text>)> = [
+      ("hi{" ".repeat(72)}Offer 1 from ann: all of it.", ["hi Offer 1 from ann: all of it."]),
+      (crabs.join(" "), [crabs[..12].join(" "), crabs[..8].join(" ")]),
+      ("hi {"x".repeat(130)} ok", ["hi", full, full, "xxxxxxxxxx ok"]),
+      ("x{"я".repeat(40)}", ["x{"я".repeat(29)}", "я".repeat(11)]),
+    ]
+    for (words, lines) in cases {
+      expected = lines.map(line => "<ann> {line}\n").join("")
+      expect send("ann", "say {words}") == expected
+      expect receive("bob") == expected
+    }
+  })
+}
+
 test "a flood of talk is slowed, and none of it is lost" with scenarios {
   with_server(() => {
     gather(["ann", "bo"])
