@@ -48,6 +48,8 @@ data Link { player: Text, client: ClientId }
 // A server with one room. `links` has the connections that are open, with the newest last.
 pub type World { state: Lobby = lobby.empty(), links: List<Link> = [] }
 
+pub fn empty_world() -> World { World {} }
+
 fn World.room(self) -> Room? { lobby.get_room(@state, "tonga") }
 
 pub fn World.view(self, player: Str) -> View? { room.view_of(try @room(), player) }
