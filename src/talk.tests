@@ -116,6 +116,13 @@ fn World.client_of(self, player: Str) -> ClientId? {
   @links.last_where(link => link.player == player)?.client
 }
 
+// A player's newest connection has no seat if its resume was refused, though an older one may.
+fn World.types_from_seat(self, player: Str) -> Bool {
+  table = @room() else return false
+  seat = table.names().find(player) else return false
+  table.client_at(seat) is some(client) and client == @client_of(player)
+}
+
 fn World.close(edit self, edit tx: Tx, client: ClientId) {
   @state.disconnect(edit tx, client)
   @links.retain(link => link.client != client)
@@ -339,10 +346,12 @@ test "the autopilot moves for a connected player only if they've been silent sin
   for _ in 0..step_count {
     (step, actor) = world.next_step(count, edit rng)
     undecided = players.filter(player => world.view(player) is some(view) and view.choice is none)
-    if world.line_for(step, actor, edit rng) is not none { silent.swap_remove(actor) }
+    is_line = world.line_for(step, actor, edit rng) is not none
+    was_seated = world.types_from_seat(actor)
 
     turn = world.turn()
     sent = world.take_step(step, actor, random.new(rng.next()))
+    if is_line and (was_seated or world.types_from_seat(actor)) { silent.swap_remove(actor) }
     silent.extend(players.filter(player => sent[player].contains("Time's up")))
     if world.turn() == turn { continue }
 
@@ -365,11 +374,7 @@ fn for_seated_players(seed: Int, check: fn(World, Str, edit random.Rng)) {
   for _ in 0..step_count {
     (step, actor) = world.next_step(count, edit rng)
     _ = world.take_step(step, actor, random.new(rng.next()))
-    table = world.room() else continue
-    seat = table.names().find(actor) else continue
-    if table.client_at(seat) is some(client) and client == world.client_of(actor) {
-      check(world, actor, edit rng)
-    }
+    if world.types_from_seat(actor) { check(world, actor, edit rng) }
   }
 }
 
