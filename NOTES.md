@@ -22,6 +22,7 @@ None.
 14. Pausing and unpausing change nobody's choice, offer or pact.
 15. Whatever a player does, their pauses last at most five minutes and a second in a turn.
 16. No `resume` or `join` from my seat itself costs me that seat, my connection or my pause.
+17. Every line of talk begins with its speaker's name in angle brackets, and is under 80 bytes.
 
 ## Other rules
 
@@ -53,6 +54,7 @@ The game's own rules are the text that the `rules` command prints, in src/guide.
 - The autopilot sees only what its seat would, and never moves unless a player is waiting.
 - `leave` gives up a seat for good. After `quit` or a lost connection, the key that's shown at the start of the game resumes it, and closes any older connection to that seat. A wrong key closes a connection that has no seat.
 - A `resume` for the seat that the connection already holds does just what `look` does. Any other well-formed `resume` or `join` from a seat is refused, alike whether or not the key is good. During a game, that refusal warns that `leave` is for good.
+- In talk, each run of spaces (U+0020) becomes one. Each line takes as many whole words as fit in 60 bytes after the speaker's name, and the space at a break is dropped. A longer word starts a line, and is broken after the last whole code point that fits. Its rest counts as a word.
 - Games are kept in memory, and don't outlive the server.
 - A game whose players have all been cut off is kept for 30 minutes. The server holds 5,000 rooms, and when it's full the game that has been abandoned for longest makes way.
 - Names of rooms and players are up to 12 letters and digits, and are put in lower case. `rooms` lists the 50 that have been open for longest.

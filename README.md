@@ -28,6 +28,8 @@ Once one player has chosen, the others have two minutes, which `--turn-limit 5m`
 
 If you're being waited for, `pause` stops the clock for a short break. Talk, choices and bargaining go on. The clock runs again from where it stopped when you type `unpause`, choose or make a pact, and also if you leave or are cut off. You have five minutes of pause in all for each pick or landing, and reconnecting doesn't renew them. When they're up, the clock runs again by itself.
 
+Talk goes out in short lines that each begin with the speaker's name, as in `<ann> hello`, so that it can't pass for an offer or any other word from the server. That protects screens of 80 columns or more. On a narrower one, check an offer with `look`.
+
 The server is meant for friends. Connections aren't encrypted, and anyone who can reach it can join a room that's waiting. One client could fill all 5,000 of its rooms, which would push out every game whose players are all cut off, and keep others from opening a room.
 
 ## Pacts

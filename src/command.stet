@@ -4,7 +4,7 @@ import ./raft { Piece }
 import ./refusal { Refusal, refuse }
 import ./species { Species }
 
-const max_name_size = 12
+pub const max_name_size = 12
 
 // The name of a room or of a player. Everyone sees it, so it mustn't be able to pass for more.
 pub type Name = Text

@@ -14,6 +14,7 @@ import ./pact { Offer }
 import ./raft { PlayerCount }
 import ./refusal { refuse }
 import ./screen
+import ./speech
 import ./turn_clock { PauseAllowance, TurnClock, pause_limit }
 import ./voyage
 
@@ -170,8 +171,9 @@ pub fn Room.resume(edit self, seat: Size, client: ClientId, now: MonotonicTime) 
   _ = @set_clock(now)
 }
 
-// The brackets keep a player's words from passing for the server's.
-pub fn Room.say(edit self, seat: Size, words: Str) { @tell_all("<{@seats[seat].name}> {words}") }
+pub fn Room.say(edit self, seat: Size, words: Str) {
+  @tell_all(speech.lines(@seats[seat].name, words).join("\n"))
+}
 
 pub fn Room.set_bots(edit self, count: Size) {
   @refuse_if_under_way()
