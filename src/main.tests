@@ -634,10 +634,27 @@ test "a rival can't cut off a slow reader by flooding from one new connection af
   })
 }
 
-test "a line that's too long ends the connection" with scenarios {
+const too_long = "! That line is too long. The most is 512 bytes.\n"
+
+test "a line of over 512 bytes is refused, and costs nothing" with scenarios {
   with_server(() => {
-    _ = receive("ann")
-    reply = write_bytes("ann", "say {"a".repeat(600)}\n", 1s)
+    _ = pause_at_a_landing()
+    for line in ["say {"я".repeat(255)}", "{" ".repeat(600)}leave", "x".repeat(8192)] {
+      expect send("bob", line) == too_long
+    }
+
+    expect receive("ann") == ""
+    expect send("bob", "look").ends_with(", paused by bob.\n")
+    _ = send("bob", "say {"я".repeat(254)}")
+    expect receive("ann").count("я") == 254
+  })
+}
+
+test "a line of over 8,192 bytes ends the connection" with scenarios {
+  with_server(() => {
+    _ = pause_at_a_landing()
+    reply = write_bytes("bob", "{"x".repeat(8193)}{each("\n", "\r\n")}", 1s)
     expect reply.bytes() == "That line is too long. Goodbye.\n" and reply.is_closed()
+    expect receive("ann").starts_with("bob is cut off")
   })
 }
