@@ -1,5 +1,6 @@
 // These tests run the real main on a simulated network and clock, so a wait takes no time and a
 // race can be repeated.
+import random
 import tasks
 import server/scenarios { checkpoint, close, send_sigterm, wait, write_bytes }
 
@@ -79,7 +80,8 @@ test "anyone can read the rules and list the species" with scenarios {
 test "a web page's request is cut off before its body is obeyed" with scenarios {
   with_server(() => {
     _ = receive("browser")
-    reply = write_bytes("browser", "POST / HTTP/1.1\r\nHost: a\r\n\r\nhelp\n", 1s)
+    path = "a".repeat(each(0, 600, 8000))
+    reply = write_bytes("browser", "POST /{path} HTTP/1.1\r\nHost: a\r\n\r\nhelp\n", 1s)
     expect reply.is_closed() and not reply.bytes().contains("Commands")
   })
 }
@@ -647,6 +649,53 @@ test "a line of over 512 bytes is refused, and costs nothing" with scenarios {
     expect send("bob", "look").ends_with(", paused by bob.\n")
     _ = send("bob", "say {"я".repeat(254)}")
     expect receive("ann").count("я") == 254
+  })
+}
+
+// Lines that would do harm if they were obeyed, or that the listener might take for an attack.
+const openings: List<Text> = [
+  "leave",
+  "quit",
+  "stay",
+  "unpause",
+  "say hi",
+  "",
+  "POST / HTTP/1.1",
+  "Host: a",
+  "\u{16}\u{3}",
+]
+
+test "no refused line of up to 8,192 bytes costs a seat, a connection or a pause" (seed: Int)
+    with scenarios {
+  set_time_limit(120s)
+  with_server(() => {
+    var rng = random.new(seed)
+    _ = pause_at_a_landing()
+    for opening in openings {
+      size = [513, rng.between(513, 8192), 8192][rng.below(3)]
+      var line = copy opening.bytes
+      line.grow_to(size, [u8(' '), 'x', 0, 0xff][rng.below(4)])
+      line.extend(if rng.chance(0.5) { "\n" } else { "\r\n" })
+
+      // The line arrives in two parts, which may split its ending.
+      split = if rng.chance(0.5) { line.size - 1 } else { rng.below(line.size) }
+      expect write_bytes("bob", line[..split], 1s).bytes() == ""
+      expect write_bytes("bob", line[split..], 1s).bytes() == too_long
+    }
+
+    for line in openings.last_items(3) { expect send("bob", line).starts_with("! I don't know") }
+    expect receive("ann") == ""
+    expect send("bob", "look").ends_with(", paused by bob.\n")
+  })
+}
+
+test "a long line brings back a player who ran out of time, as any refused line does"
+    with scenarios {
+  with_server(() => {
+    _ = send("ann", simple_move(set_sail(["ann", "bob"])[0]))
+    wait(122s)
+    _ = receive("bob")
+    expect send("bob", each(" ", "x").repeat(513)) == "bob is back.\n{too_long}"
   })
 }
 
