@@ -21,7 +21,7 @@ None.
 13. I never run out of time while the clock is paused, and it goes on with just the time that was left.
 14. Pausing and unpausing change nobody's choice, offer or pact.
 15. Whatever a player does, their pauses last at most five minutes and a second in a turn.
-16. No `resume` or `join` from my seat itself costs me that seat, my connection or my pause.
+16. No `resume`, `join` or refused line of up to 8,192 bytes from my seat itself costs me that seat, my connection or my pause.
 17. Every line of talk begins with its speaker's name in angle brackets, and is under 80 bytes.
 
 ## Other rules
@@ -58,5 +58,6 @@ The game's own rules are the text that the `rules` command prints, in src/guide.
 - Games are kept in memory, and don't outlive the server.
 - A game whose players have all been cut off is kept for 30 minutes. The server holds 5,000 rooms, and when it's full the game that has been abandoned for longest makes way.
 - Names of rooms and players are up to 12 letters and digits, and are put in lower case. `rooms` lists the 50 that have been open for longest.
-- After a burst of 40 lines, a connection is slowed to 10 a second. It's closed after a line of over 512 bytes, an hour of silence, or falling 64 KB behind.
+- After a burst of 40 lines, a connection is slowed to 10 a second. It's closed after a line of over 8,192 bytes, an hour of silence, or falling 64 KB behind.
+- A line of 513 to 8,192 bytes without its ending, even a blank one, is refused whole, and counts as any other refused line does.
 - A seat keeps that pace too, with a burst of 50, however many connections join or resume it. Lines beyond that are refused.

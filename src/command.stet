@@ -4,6 +4,7 @@ import ./raft { Piece }
 import ./refusal { Refusal, refuse }
 import ./species { Species }
 
+const max_line_size = 512
 pub const max_name_size = 12
 
 // The name of a room or of a player. Everyone sees it, so it mustn't be able to pass for more.
@@ -32,7 +33,14 @@ pub type Command =
   | help
   | quit
 
+// A blank line gets no reply, unless it's too long.
+pub fn is_ignored(line: [u8]) -> Bool { line.size <= max_line_size and line.trim().is_empty() }
+
 pub fn parse(line: [u8]) -> Command {
+  if line.size > max_line_size {
+    refuse("That line is too long. The most is {max_line_size} bytes.")
+  }
+
   text = (line.utf8() else refuse("That isn't UTF-8 text.")).trim()
   lower = text.lower_ascii()
   words = lower.words().list()

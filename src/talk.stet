@@ -9,7 +9,8 @@ import ./lobby { Shared }
 import ./mail { ClientId }
 import ./pace
 
-const max_line_size = 512
+// Only a longer line closes the connection. A shorter one that's too long to obey is refused.
+const max_read_size = 8_192
 
 pub const options: listener.Options = listener.Options {
   idle_timeout: 1h,
@@ -36,13 +37,13 @@ pub fn handle_connection(edit connection: listener.Connection) {
 
     connection.mark_idle()
     line = connection.read_line_or(
-      max_line_size,
+      max_read_size,
       mail.arrival(session.client),
       () => shared_state.read(Shared, state => state.mail.has_output(session.client)),
     ) else continue
 
     keep_pace(edit connection, edit bucket)
-    if not line.trim().is_empty() { handle_line(session.client, line) }
+    if not command.is_ignored(line) { handle_line(session.client, line) }
   }
 }
 
