@@ -455,6 +455,30 @@ test "a player who ran out of time is waited for again, even if their move is re
   })
 }
 
+test "a new game waits for a player who ran out of time at the end of the last" with scenarios {
+  with_server(() => {
+    players = ["ann", "bob"]
+    var screens = set_sail(players)
+    for leg in 1..=4 {
+      _ = draft(players, screens)
+      _ = send("ann", "stay")
+      if leg == 4 { wait(122s) }
+      screens[1] = if leg == 4 { receive("bob") } else { send("bob", "stay") }
+      screens[0] = receive("ann")
+    }
+
+    expect screens[1].contains("Time's up.") and screens[1].contains("The voyage is over")
+    screens = [send("ann", "start"), receive("bob")]
+    expect not screens.any(screen => screen.contains("is back"))
+
+    _ = send("ann", simple_move(screens[0]))
+    expect receive("bob") == "ann has chosen.\nYou have 120s to choose.\n"
+    expect send("ann", "look").ends_with("\nWaiting for bob: 120s left.\n")
+    card = options(screens[1])[5]
+    expect send("bob", "pick {card} a").contains("bob's #2 {card} boards a.")
+  })
+}
+
 test "when two players run out of time, each hears of the other, and of nobody's cards"
     with scenarios {
   with_server(() => {
