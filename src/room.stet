@@ -194,6 +194,13 @@ fn bot_seats(count: Size) -> List<Seat> {
 
 // `below(n)` has to return a random number from 0 to n - 1.
 pub fn Room.start(edit self, below: fn(Int) -> Int) {
+  // A new game waits for everyone who is connected, whatever happened in the last.
+  claim if succeeds {
+    every at, seat in old @seats {
+      if seat.client() is not none { @game is some(playing) and is_awaited(@seats, playing, at) }
+    }
+  }
+
   @refuse_if_under_way()
   players =
     PlayerCount.of(@seats.size) else refuse("It takes two. Wait for a friend, or type bots 1.")

@@ -355,6 +355,9 @@ test "the autopilot moves for a connected player only if they've been silent sin
     silent.extend(players.filter(player => sent[player].contains("Time's up")))
     if world.turn() == turn { continue }
 
+    // A time-out counts only in its own game.
+    if turn is none { silent = Set() }
+
     table = world.room() else continue
     for player in undecided.filter(each => room.is_connected(table, each)) {
       has_made_pact = sent[player].lines().any(line => {
