@@ -46,7 +46,7 @@ The game's own rules are the text that the `rules` command prints, in src/guide.
 - A bot accepts just when its points in the offer are more than the most that it could score if it alone landed. Bots make no offers, and the autopilot never makes or answers one for a person.
 - Anyone in a room may set its bots or start its game. Nobody can join a game that's under way, or watch one.
 - After a game the room stays together for another, without those who left or were cut off.
-- The turn clock runs only while a player who is connected has chosen and is waiting. A player who runs out of time isn't waited for again until they type something, even if it's refused. That carries over into the room's next game.
+- The turn clock runs only while a player who is connected has chosen and is waiting. A player who runs out of time isn't waited for again until they type something, even if it's refused, or a new game starts. A new game waits for everyone who is connected, and doesn't say that they're back.
 - While the clock is running or paused, `look` and `resume` end with who is awaited, in order of seat, the seconds left, rounded up and never below 0, and who has paused. That includes a clock that the `resume` itself starts. A player who ran out of time, and returns by some other line, has to `look` to see it.
 - Only a player who is awaited may pause, and only a running clock, as often as they like until their five minutes for that turn are used up. That includes the moment at 0s before a time-out, which may come up to a second late. Such a pause is counted from when the clock reached 0s.
 - A pause ends when its player unpauses, chooses, makes a pact, leaves or is cut off. When their five minutes are up, the room is told so, and it ends as if they had unpaused. The room is told what's left if the clock then runs, and a reveal ends a pause silently. Moving a seat that's still connected to a new connection doesn't end it.

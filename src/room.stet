@@ -208,6 +208,10 @@ pub fn Room.start(edit self, below: fn(Int) -> Int) {
 }
 
 fn Room.set_sail(edit self, take game: Game) {
+  for edit seat in @seats {
+    if seat.presence is :dozing(client) { seat.presence = :here(client) }
+  }
+
   @tell_each(@seats.map(seat => how_to_resume(@name, seat.key)))
   @tell_all(screen.route(game.board, @names()))
   @begin_turn(game)

@@ -149,6 +149,7 @@ pub fn Twins.set_sail(edit self, first: Game, second: Game) fails nothing {
   proof same_table(@one, @other, @client)
   @one.set_sail(first)
   @other.set_sail(second)
+  proof same_table(@one, @other, @client)
   proof only_own_lines_matter(
     held(@one.seats, @client),
     @one.seats.map(seat => how_to_resume(@one.name, seat.key)),
