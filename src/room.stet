@@ -164,6 +164,8 @@ pub fn Room.seat_with_key(self, key: Str) -> Size? {
 pub fn Room.client_at(self, seat: Size) -> ClientId? { @seats[seat].client() }
 
 pub fn Room.resume(edit self, seat: Size, client: ClientId, now: MonotonicTime) {
+  claim keeps_pauses(old self, self, now)
+
   @seats[seat].presence = :here(client)
   @tell_all("{@seats[seat].name} is back.")
 
@@ -347,6 +349,18 @@ pub fn Room.wake(edit self, seat: Size) {
   @tell_all("{@seats[seat].name} is back.")
 }
 
+// How much longer this seat may keep the clock paused in this turn.
+spec fn pause_left(room: Room, seat: Int, now: MonotonicTime) -> Duration {
+  if room.clock is :paused(holder, _, until) and holder == seat { return max(until - now, 0s) }
+  room.pause_allowances[seat]
+}
+
+spec fn keeps_pauses(before: Room, after: Room, now: MonotonicTime) -> Bool {
+  every seat in 0..max_players {
+    pause_left(after, seat, now) == pause_left(before, seat, now)
+  }
+}
+
 pub fn Room.pause(edit self, seat: Size, now: MonotonicTime) {
   claim succeeds
     == ((old @clock) is :running(_)
@@ -364,6 +378,7 @@ pub fn Room.pause(edit self, seat: Size, now: MonotonicTime) {
   }
 
   claim identical(@game, old @game) and @seats == old @seats
+  claim @pause_allowances == old @pause_allowances
 
   // The room will need attention within five minutes, even if nobody types another line.
   claim if succeeds { @is_overdue(now + 5m) }
@@ -395,6 +410,7 @@ pub fn Room.unpause(edit self, seat: Size, now: MonotonicTime) {
   }
 
   claim identical(@game, old @game) and @seats == old @seats
+  claim keeps_pauses(old self, self, now)
 
   :paused(pauser, left, until) = @clock else refuse("The clock isn't paused.")
   if seat != pauser {
@@ -506,6 +522,9 @@ fn Room.set_clock(edit self, now: MonotonicTime) -> Turn {
       and @game is some(playing)
       and game.noted(playing, holder) is none
   }
+
+  // However a pause ends, its player keeps just what they hadn't used.
+  claim keeps_pauses(old self, self, now)
 
   is_abandoned = @seats.all(seat => seat.client() is none)
   @abandoned_at = if is_abandoned { @abandoned_at else now } else { none }

@@ -302,8 +302,22 @@ pub fn Twins.open_offer(edit self, seat: Size, numbers: List<Int>) -> Bool fails
   claim result
 
   proof same_table(@one, @other, @client)
-  refusal_of(edit @one, (edit room) => { _ = room.open_offer(seat, numbers) })
-    == refusal_of(edit @other, (edit room) => { _ = room.open_offer(seat, numbers) })
+  spec is_held = held(@one.seats, @client)
+  spec names = @one.names()
+  spec replaced = offer_by(@one, seat)
+  spec other_replaced = offer_by(@other, seat)
+  prove offers_look_alike(is_held, [replaced], [other_replaced])
+  first = refusal_of(edit @one, (edit room) => { _ = room.open_offer(seat, numbers) })
+  second = refusal_of(edit @other, (edit room) => { _ = room.open_offer(seat, numbers) })
+  prove first == second
+  prove if first is none and second is none {
+    sent_to(@one.notices, @client) == sent_to(@other.notices, @client)
+  } by {
+    prove told_of(is_held, [replaced], names, @client)
+      == told_of(is_held, [other_replaced], names, @client)
+  }
+
+  first == second
 }
 
 pub fn Twins.withdraw(edit self, seat: Size) -> Bool fails nothing {
