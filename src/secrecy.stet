@@ -146,7 +146,6 @@ spec fn have_same_secrets(one: Room, other: Room, seat: Size) -> Bool {
 pub fn Twins.set_sail(edit self, first: Game, second: Game) fails nothing {
   proved require games_look_alike(first, second, @one.seats, @client)
 
-  proof same_table(@one, @other, @client)
   @one.set_sail(first)
   @other.set_sail(second)
   proof same_table(@one, @other, @client)
