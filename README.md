@@ -30,7 +30,15 @@ If you're being waited for, `pause` stops the clock for a short break. Talk, cho
 
 Talk goes out in short lines that each begin with the speaker's name, as in `<ann> hello`, so that it can't pass for an offer or any other word from the server. That protects screens of 80 columns or more. On a narrower one, check an offer with `look`.
 
-The server is meant for friends. Connections aren't encrypted, and anyone who can reach it can join a room that's waiting. One client could fill all 5,000 of its rooms, which would push out every game whose players are all cut off, and keep others from opening a room.
+If you're cut off, reconnect and type the `resume` line that you were shown when the game began. If you already have that seat, it just does what `look` does. A line of over 512 bytes is refused, and one of over 8,192 closes the connection.
+
+The server is meant for friends:
+
+- Connections aren't encrypted, and anyone who can reach the server can join a room that's waiting.
+- Anyone can fill the server. One client could take all 5,000 rooms, which would push out every game whose players are all cut off, and keep others from opening a room.
+- Games don't outlive a restart.
+- Nobody waits for a player who is cut off, so the game may be over before they're back.
+- Silence counts during a pause. An hour of it cuts a player off, even one who is only waiting.
 
 ## Pacts
 
@@ -84,13 +92,21 @@ That the autopilot never accepts an offer for a player who is away is only teste
 
 A player is *present* if they're connected and aren't out of time.
 
+- A new game waits for everyone who is connected, even if they ran out of time in the last.
 - A turn ends just when someone is present, and everyone who is present has chosen.
 - Unless it's paused, the clock runs just while one of them has chosen and another hasn't. It starts with the whole limit, and isn't extended while it runs.
 - Nobody is timed out before the deadline, or while the clock is paused. A time-out affects just those who hadn't chosen.
-- A player can pause just when the clock is running and they're being waited for, and only they can unpause. Neither command changes a choice, an offer or a pact.
-- A pause lasts until its player unpauses, chooses or is no longer present. The clock then goes on with exactly the time that was left, or is off if nobody is kept waiting.
+- A player can pause just when the clock is running, they're being waited for and they have some pause left, and only they can unpause. Neither command changes a choice, an offer or a pact.
+- A pause lasts until its player unpauses, chooses, is no longer present or has no pause left. The clock then goes on with exactly the time that was left, or is off if nobody is kept waiting.
+- A pause is due to end within five minutes. However it ends, its player keeps just the part that they hadn't used, and resuming a seat adds nothing to that.
 
-These are proved of `pause`, `unpause`, time-outs, and the step that brings a room's turn and clock up to date. It's only tested that this step follows every change to a room, and that no other command, such as `say` or `offer`, resets the clock or breaks a pause.
+These are proved of `start`, `pause`, `unpause`, time-outs, and the step that brings a room's turn and clock up to date. It's only tested that this step follows every change to a room, and that no other command, such as `say` or `offer`, resets the clock, breaks a pause or renews the five minutes. It's also only tested that each turn does renew them, and that a pause that's due ends within a second.
+
+**Talk**
+
+- Every line that talk is laid out in begins with the speaker's name in angle brackets, and is under 80 bytes.
+
+It's only tested that the room sends just those lines, under the right name, and that they keep every word and break where they should. src/speech.tests compares them with a plain model.
 
 **Secrets**
 
@@ -106,7 +122,9 @@ The proof of secrecy stops at the room, and says nothing of how long a reply tak
 
 The deal, how tied players take turns to board, reading commands, the autopilot's play, and that each pick meets just one fate over a whole game. So is whether the screens and reports say what happened, including the seconds left, which src/turn_clock.tests compares with a plain model. Rooms, making keys, the pace of lines, timing a player out at the deadline and waiting for them again, and so that nobody can hold up a game for good by leaving or falling silent, even in a pause, are tested on a simulated network with players acting at once. src/lobby.tests limits a command's work on a full server. test/run.stet plays forty full tables on the built server.
 
-So are these parts of bargaining: that an offer names just two players' creatures, how offers are numbered, that both players are told when one ends, and when a bot accepts. src/landing.tests has worked cases, and src/pact.tests compares people's random bargaining with a plain model.
+It's only tested that no `resume`, `join` or refused line of up to 8,192 bytes costs a seated player their seat, connection or pause. src/talk.tests tries drawn rooms and keys all through random games, and src/main.tests draws long lines.
+
+These parts of bargaining are only tested too: that an offer names just two players' creatures, how offers are numbered, that both players are told when one ends, and when a bot accepts. src/landing.tests has worked cases, and src/pact.tests compares people's random bargaining with a plain model.
 
 ## Where things are
 
@@ -117,7 +135,7 @@ All of it is in src/.
 | species, food_chain, raft, island, voyage | the cards, the rules and the deal |
 | board, game | what's in plain sight, and the secrets |
 | pact, bargaining | offers and pacts, and who may know of them |
-| screen, narration, guide, command, refusal | what players read and type |
+| screen, narration, speech, guide, command, refusal | what players read and type |
 | autopilot | the computer player |
 | room, turn_clock, lobby, directory, mail, pace, talk, main | seats, clocks and connections |
 | secrecy, proofs/ | the proof that a room keeps secrets, and lemmas |

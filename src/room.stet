@@ -533,7 +533,7 @@ fn Room.set_clock(edit self, now: MonotonicTime) -> Turn {
   awaited = @awaited()
 
   // A pause lasts even if nobody is left waiting, or a rival could break it by reconnecting. It
-  // ends if its player has chosen, and also if they've gone, or they'd hold up the game for good.
+  // ends if its player has chosen, has gone or has used up their allowance.
   if @clock is :paused(pauser, left, until) {
     if awaited.has(pauser) and now < until { return turn }
     @pause_allowances[pauser] = turn_clock.time_left(until, now)
