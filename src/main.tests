@@ -2,7 +2,7 @@
 // race can be repeated.
 import random
 import tasks
-import server/scenarios { checkpoint, close, send_sigterm, wait, write_bytes }
+import server/scenarios { checkpoint, close, run_command, send_sigterm, wait, write_bytes }
 
 fn with_server(scenario: fn()) {
   scenarios.run(main, settings: ["--listen", "127.0.0.1:8090"], scenario)
@@ -55,6 +55,22 @@ fn draft(players: [Str], take screens: List<Text>) -> List<Text> {
 
 fn resume_line(screen: Str) -> Text {
   screen.lines().first_where(line => line.starts_with("  resume ")) else panic("{screen}")
+}
+
+test "the server doesn't start with a turn limit outside 1s to 30m" with scenarios {
+  scenarios.run(main, autostart: false, () => {
+    ended = run_command("--listen 127.0.0.1:8090 --turn-limit {each("0s", "31m")}")
+    expect ended.exit_code == 2 and ended.stderr.contains("has to be from 1s to 30m")
+    expect not ended.stdout.contains("listening")
+  })
+}
+
+test "a player is given the turn limit that the server was started with" with scenarios {
+  (limit, seconds) = each(("1s", 1), ("5m", 300), ("30m", 1800))
+  scenarios.run(main, settings: ["--listen", "127.0.0.1:8090", "--turn-limit", limit], () => {
+    _ = send("ann", simple_move(set_sail(["ann", "bob"])[0]))
+    expect receive("bob") == "ann has chosen.\nYou have {seconds}s to choose.\n"
+  })
 }
 
 test "a player is welcomed, is forgiven a typo, and can quit" with scenarios {
@@ -245,6 +261,21 @@ test "of three offers round the table that are accepted at once, one becomes a p
   })
 }
 
+test "bots can fill a room, and sit after the people whenever they're set" with scenarios {
+  with_server(() => {
+    gather(["ann"])
+    _ = receive("bob")
+    _ = send("ann", "bots 5")
+    expect send("bob", "rooms") == "No room is waiting for players. Join any name to open one.\n"
+    expect send("bob", "join tonga bob") == "! That room is full.\n"
+
+    _ = send("ann", "bots 1")
+    expect send("bob", "join tonga bob").starts_with("bob joins. In tonga: ann, bot-1, bob.\n")
+    expect send("bob", "bots 2") == "In tonga: ann, bob, bot-1, bot-2.\n"
+    expect send("bob", "bots 0") == "In tonga: ann, bob.\n"
+  })
+}
+
 test "a game needs two to six players, and takes no more once it has begun" with scenarios {
   with_server(() => {
     gather(["ann"])
@@ -261,6 +292,35 @@ test "a game needs two to six players, and takes no more once it has begun" with
 
     expect send("bo", "join tonga bo").ends_with("! A game is under way in tonga.\n")
     expect send("bo", "rooms").starts_with("No room is waiting")
+  })
+}
+
+// The rows of the table of the raft's pieces on this screen.
+fn piece_rows(screen: Str) -> List<Text> {
+  table = screen.cut_text("after this island\n").1 else panic("{screen}")
+  table.cut_text("\nAboard").0.lines().map(row => Text(row))
+}
+
+test "screens say when a hand goes no further, and when the raft no longer matters" with scenarios {
+  with_server(() => {
+    var screens = set_sail(["ann", "bob"]), shown = List<Text>()
+    for turn in 0..24 {
+      shown.push(screens[0])
+      moves = screens.map(screen => if turn % 6 == 5 { "stay" } else { simple_move(screen) })
+      _ = send("ann", moves[0])
+      screens[1] = send("bob", moves[1])
+      screens[0] = receive("ann")
+    }
+
+    expect shown[3].contains("pick 4 of 5")
+      and shown[3].contains("\nYour hand (the rest go to bob):\n")
+    expect shown[4].contains("\nYour hand (the last pick of this leg):\n")
+    expect shown[17].contains("Leg 3 of 4") and shown[17].contains(": landing ==")
+    expect not piece_rows(shown[17]).any(row => row.contains("drifts away"))
+    for screen in shown[18..] {
+      rows = piece_rows(screen)
+      expect not rows.is_empty() and rows.all(row => row.ends_with("drifts away"))
+    }
   })
 }
 
@@ -399,6 +459,36 @@ test "a key that's nearly right, or is for another room, shows nothing of the se
     )
     expect send("eve", "resume {guess}") == "! No seat has that key. The game may be over.\n"
     expect receive("ann") == ""
+  })
+}
+
+test "keys follow their players into the next game, when the seats have shifted" with scenarios {
+  with_server(() => {
+    first = set_sail(["ann", "bob", "cy"])
+    close("ann")
+    players = ["bob", "cy"]
+    var screens = copy first[1..]
+    for _ in 0..4 {
+      _ = draft(players, screens)
+      _ = send("bob", "stay")
+      screens[1] = send("cy", "stay")
+      screens[0] = receive("bob")
+    }
+
+    expect screens.all(screen => screen.ends_with("In tonga: bob, cy. Type start to sail again.\n"))
+    second = [send("bob", "start"), receive("cy")]
+    for at, screen in second { expect resume_line(screen) == resume_line(first[at + 1]) }
+
+    back = send("phone", resume_line(first[2]))
+    expect back.contains("\ncy is back.\n") and options(back) == options(second[1])
+    replaced = write_bytes("cy", "", 1s)
+    expect replaced.bytes() == "Your seat was resumed on another connection.\n"
+    expect replaced.is_closed()
+
+    _ = receive("tablet")
+    refused = write_bytes("tablet", "{resume_line(first[0])}\n", 1s)
+    expect refused.bytes() == "! No seat has that key. The game may be over.\n"
+    expect refused.is_closed()
   })
 }
 
@@ -657,6 +747,24 @@ test "a rival can't cut off a slow reader by flooding from one new connection af
     for at in 0..10 { _ = write_bytes("new{at}", flood, 1s) }
     expect not write_bytes("bo", "", 1s).is_closed()
     expect send("bo", simple_move(screens[1])).contains("Waiting for ann.")
+  })
+}
+
+test "a malformed line is refused with its reason, and the connection stays open" with scenarios {
+  with_server(() => {
+    _ = receive("ann")
+    cases: List<(Text, Text)> = [
+      ("join tonga thirteenchars", "A name is up to 12 letters and digits."),
+      ("bots two", "That takes a number."),
+      ("pick crba", "There's no such species. Pick a card by its name."),
+      ("pick crab f", "The raft's pieces are a to e."),
+      ("say a\u{1b}b", "That has a control character."),
+    ]
+    for (line, reason) in cases { expect send("ann", line) == "! {reason}\n" }
+
+    reply = write_bytes("ann", [0xff, '\n'], 1s)
+    expect reply.bytes() == "! That isn't UTF-8 text.\n" and not reply.is_closed()
+    expect send("ann", "help").starts_with("Commands:\n")
   })
 }
 
