@@ -29,7 +29,7 @@ claim never uses Room.tell except [
   Room.pause,
   Room.unpause,
   Room.stop_waiting,
-  Room.set_clock,
+  Room.update_clock,
   Room.end_turn,
 ]
 

@@ -16,7 +16,9 @@ pub table Piece | space: Size | float: Size {
 
 pub data Passenger { creature: Creature, piece: Piece }
 
-pub type PlayerCount = Int where 2 <= it <= 6
+pub const max_players = 6
+
+pub type PlayerCount = Int where 2 <= it <= max_players
 
 // `water` is how much each piece has soaked up. The passengers are in the order that they boarded.
 pub type Raft {

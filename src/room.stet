@@ -11,15 +11,12 @@ import ./mail { ClientId, Notice }
 import ./narration
 import ./pace { SeatPaces }
 import ./pact { Offer }
-import ./raft { PlayerCount }
+import ./raft { PlayerCount, max_players }
 import ./refusal { refuse }
 import ./screen
 import ./speech
-import ./turn_clock { PauseAllowance, TurnClock, pause_limit }
+import ./turn_clock { EndedPause, TurnClock }
 import ./voyage
-
-const max_players = 6
-const full_allowances: [PauseAllowance; max_players] = [pause_limit; max_players]
 
 // How long a game is kept once all of its players have been cut off.
 const abandonment_limit = 30m
@@ -34,6 +31,8 @@ type Presence = here(ClientId) | dozing(ClientId) | cut_off | gone | bot
 // Whoever has the `key` can take the seat on a new connection.
 data Seat { name: Text, presence: Presence, key: Text? = none }
 
+fn Seat.is_present(self) -> Bool { @presence is :here(_) }
+
 fn Seat.client(self) -> ClientId? {
   match @presence {
     :here(client) | :dozing(client) => client
@@ -41,21 +40,19 @@ fn Seat.client(self) -> ClientId? {
   }
 }
 
-// The `clock` runs while one player is waiting for another, unless it's paused. `pause_allowances`
-// has what each seat has left in this turn, and is brought up to date when a pause ends.
 pub type Room {
   name: Name,
-  turn_limit: Duration,
+  clock: TurnClock,
   seats: List<Seat> = [],
   game: Game? = none,
-  clock: TurnClock = :off,
-  pause_allowances: [PauseAllowance; max_players] = full_allowances,
   pub readonly abandoned_at: MonotonicTime? = none,
   notices: List<Notice> = [],
   pub paces: SeatPaces = SeatPaces(),
 }
 
-pub fn Room.new(take name: Name, turn_limit: Duration) -> Room { Room { name, turn_limit } }
+pub fn Room.new(take name: Name, turn_limit: Duration) -> Room {
+  Room { name, clock: TurnClock(turn_limit) }
+}
 
 pub fn Room.take_notices(edit self) -> List<Notice> { @notices.take() }
 
@@ -164,13 +161,13 @@ pub fn Room.seat_with_key(self, key: Str) -> Size? {
 pub fn Room.client_at(self, seat: Size) -> ClientId? { @seats[seat].client() }
 
 pub fn Room.resume(edit self, seat: Size, client: ClientId, now: MonotonicTime) {
-  claim keeps_pauses(old self, self, now)
+  claim turn_clock.keeps_pauses(old @clock, @clock, now)
 
   @seats[seat].presence = :here(client)
   @tell_all("{@seats[seat].name} is back.")
 
   // A player who has chosen may start the clock by coming back, and their screen has to show it.
-  _ = @set_clock(now)
+  @update_clock(now)
 }
 
 pub fn Room.say(edit self, seat: Size, words: Str) {
@@ -226,7 +223,7 @@ fn how_to_resume(room: Name, key: Text?) -> Text? {
 fn Room.begin_turn(edit self, take game: Game) {
   @tell_each(screens(@seats, game, @names()))
   @game = game
-  @pause_allowances = full_allowances
+  @clock.renew_pauses()
 }
 
 fn screens(seats: [Seat], game: Game, names: [Text]) -> List<Text?> {
@@ -237,7 +234,15 @@ fn screens(seats: [Seat], game: Game, names: [Text]) -> List<Text?> {
 
 pub fn Room.look(edit self, seat: Size, now: MonotonicTime) {
   game = @game else return @tell(seat, "{@roster()} Type start when everyone is here.")
-  @tell(seat, overview(game.view(seat), @awaited(), @clock.reading(now, @names()), @names()))
+  @tell(
+    seat,
+    overview(
+      game.view(seat),
+      @awaited(),
+      screen.clock_reading(@clock.state, now, @names()),
+      @names(),
+    ),
+  )
 }
 
 fn overview(view: View, awaited: [Size], clock_reading: Text?, names: [Text]) -> Text {
@@ -339,7 +344,7 @@ fn Room.awaited(self) -> List<Size> {
 
   game = @game else return []
   seats: List<Size> = List.filled_by(@seats.size, seat => seat)
-  seats.filter(seat => @seats[seat].presence is :here(_) and not game.has_chosen(seat))
+  seats.filter(seat => @seats[seat].is_present() and not game.has_chosen(seat))
 }
 
 // Any line from a seat shows that its player is paying attention again.
@@ -349,87 +354,54 @@ pub fn Room.wake(edit self, seat: Size) {
   @tell_all("{@seats[seat].name} is back.")
 }
 
-// How much longer this seat may keep the clock paused in this turn.
-spec fn pause_left(room: Room, seat: Int, now: MonotonicTime) -> Duration {
-  if room.clock is :paused(holder, _, until) and holder == seat { return max(until - now, 0s) }
-  room.pause_allowances[seat]
-}
-
-spec fn keeps_pauses(before: Room, after: Room, now: MonotonicTime) -> Bool {
-  every seat in 0..max_players {
-    pause_left(after, seat, now) == pause_left(before, seat, now)
-  }
-}
-
 pub fn Room.pause(edit self, seat: Size, now: MonotonicTime) {
   claim succeeds
-    == ((old @clock) is :running(_)
-      and undecided(@seats, @game).has(seat)
-      and @pause_allowances[seat] > 0s)
-
-  claim if succeeds and (old @clock) is :running(end) {
-    @clock == :paused(
-      seat,
-      if now < end { end - now } else { 0s },
-      min(now, end) + @pause_allowances[seat],
-    )
+    == (undecided(@seats, @game).has(seat) and turn_clock.may_pause(old @clock, seat, now))
+  claim if succeeds {
+    turn_clock.has_paused(old @clock, @clock, seat, now)
   } else {
     @clock == old @clock
   }
 
   claim identical(@game, old @game) and @seats == old @seats
-  claim @pause_allowances == old @pause_allowances
 
   // The room will need attention within five minutes, even if nobody types another line.
   claim if succeeds { @is_overdue(now + 5m) }
 
-  deadline = match @clock {
-    :off => refuse("No clock is running.")
-    :running(deadline) => deadline
-    :paused(pauser, _, _) => refuse("The clock is already paused, by {@seats[pauser].name}.")
+  @clock.pause(seat, @awaited(), now) catch objection {
+    refuse(screen.pause_objection(objection, @names()))
   }
 
-  if not @awaited().has(seat) { refuse("You've chosen, so nobody is waiting for you.") }
-  allowance = @pause_allowances[seat]
-  if allowance == 0s {
-    refuse("You've used your five minutes of pause for this turn.")
-  }
-
-  // Time past the deadline counts as pause. Otherwise a player could put off their time-out for
-  // hours, by pausing for just the moments when the clock is checked.
-  @clock = :paused(seat, turn_clock.time_left(deadline, now), min(now, deadline) + allowance)
   @tell_all("{@seats[seat].name} pauses the clock.")
 }
 
 pub fn Room.unpause(edit self, seat: Size, now: MonotonicTime) {
-  claim succeeds == ((old @clock) is :paused(holder, _, _) and holder == seat)
-  claim if succeeds and (old @clock) is :paused(_, rest, _) {
-    @clock == if is_anyone_kept_waiting(self) { :running(now + rest) } else { :off }
+  claim succeeds == turn_clock.is_paused_by(old @clock, seat)
+  claim if succeeds {
+    turn_clock.goes_on(old @clock, @clock, is_anyone_kept_waiting(self), now)
   } else {
     @clock == old @clock
   }
 
   claim identical(@game, old @game) and @seats == old @seats
-  claim keeps_pauses(old self, self, now)
+  claim turn_clock.keeps_pauses(old @clock, @clock, now)
 
-  :paused(pauser, left, until) = @clock else refuse("The clock isn't paused.")
-  if seat != pauser {
-    refuse("Only {@seats[pauser].name}, who paused the clock, can unpause it.")
+  ended = @clock.unpause(seat, @turn() is :waiting, now) catch objection {
+    refuse(screen.pause_objection(objection, @names()))
   }
 
-  @pause_allowances[seat] = turn_clock.time_left(until, now)
-  @end_pause(seat, left, now)
+  @tell_pause_ended(ended)
 }
 
-fn Room.end_pause(edit self, seat: Size, left: Duration, now: MonotonicTime) {
-  if @turn() is :waiting { return @run_clock_again(left, now) }
-  @clock = :off
-  @tell_all("{@seats[seat].name} ends the pause. Nobody is waiting, so no clock is running.")
-}
-
-fn Room.run_clock_again(edit self, left: Duration, now: MonotonicTime) {
-  @clock = :running(now + left)
-  @tell_all("The clock runs again: {turn_clock.in_words(left)}.")
+fn Room.tell_pause_ended(edit self, ended: EndedPause) {
+  EndedPause { pause, ending } = ended
+  name = @seats[pause.seat].name
+  if ending is :used_up { @tell_all("{name}'s five minutes of pause are up.") }
+  if @clock.state is :running(_) {
+    @tell_all("The clock runs again: {screen.seconds_left(pause.left)}.")
+  } else if ending is not :no_longer_awaited {
+    @tell_all("{name} ends the pause. Nobody is waiting, so no clock is running.")
+  }
 }
 
 pub fn Room.is_overdue(self, now: MonotonicTime) -> Bool {
@@ -441,7 +413,7 @@ pub fn Room.is_overdue(self, now: MonotonicTime) -> Bool {
 pub fn Room.is_out_of_time(self, now: MonotonicTime) -> Bool { @clock.has_run_out(now) }
 
 pub spec fn is_past_deadline(room: Room, now: MonotonicTime) -> Bool {
-  room.clock is :running(deadline) and deadline <= now
+  room.clock.state is :running(deadline) and deadline <= now
 }
 
 // Stops waiting for the players who were holding things up.
@@ -479,7 +451,14 @@ pub fn Room.advance(edit self, now: MonotonicTime) {
   claim before Room.end_turn(room) { is_ready(room) }
   claim if is_ready(old self) { Room.end_turn called }
 
-  if @set_clock(now) is :ready { @end_turn() }
+  @note_abandonment(now)
+  @update_clock(now)
+  if @turn() is :ready { @end_turn() }
+}
+
+fn Room.note_abandonment(edit self, now: MonotonicTime) {
+  is_abandoned = @seats.all(seat => seat.client() is none)
+  @abandoned_at = if is_abandoned { @abandoned_at else now } else { none }
 }
 
 type Turn = idle | waiting | ready
@@ -488,71 +467,38 @@ fn Room.turn(self) -> Turn {
   claim (result is :ready) == is_ready(self)
   claim (result is :waiting) == is_anyone_kept_waiting(self)
 
-  awaited = @awaited()
-  is_anyone_waiting =
-    @game is not none and @seats.count(seat => seat.presence is :here(_)) > awaited.size
+  game = @game else return :idle
+  is_anyone_waiting = any at, seat in @seats { seat.is_present() and game.has_chosen(at) }
+  is_anyone_awaited = any at, seat in @seats { seat.is_present() and not game.has_chosen(at) }
   if not is_anyone_waiting { return :idle }
-  if awaited.is_empty() { :ready } else { :waiting }
+  if is_anyone_awaited { :waiting } else { :ready }
 }
 
-// While nobody is waiting there's no clock, and the autopilot doesn't play on by itself.
-fn Room.set_clock(edit self, now: MonotonicTime) -> Turn {
-  claim (result is :ready) == is_ready(self)
-
-  // Unless it stays paused, the clock runs just while someone is kept waiting. It starts with the
-  // whole limit, and nothing buys more time.
-  claim if (old @clock) is :paused(holder, _, end)
-      and undecided(@seats, @game).has(holder)
-      and now < end {
+// Tells the clock who is waiting for whom, and the players what it did about that.
+fn Room.update_clock(edit self, now: MonotonicTime) {
+  claim if turn_clock.stays_paused(old @clock, undecided(@seats, @game), now) {
     @clock == old @clock
-  } else if is_anyone_kept_waiting(self) {
-    @clock == match old @clock {
-      :off => :running(now + @turn_limit)
-      :running(deadline) => :running(deadline)
-      :paused(_, rest, _) => :running(now + rest)
-    }
   } else {
-    @clock is :off
+    turn_clock.goes_on(old @clock, @clock, is_anyone_kept_waiting(self), now)
   }
 
   // Nobody who has gone, has chosen or has used up their pause keeps the others waiting with one.
-  claim if @clock is :paused(holder, _, end) {
-    now < end
-      and @seats[holder].presence is :here(_)
+  claim if @clock.state is :paused(pause) {
+    turn_clock.pause_left(@clock, pause.seat, now) > 0s
+      and @seats[pause.seat].presence is :here(_)
       and @game is some(playing)
-      and game.noted(playing, holder) is none
+      and game.noted(playing, pause.seat) is none
   }
 
   // However a pause ends, its player keeps just what they hadn't used.
-  claim keeps_pauses(old self, self, now)
+  claim turn_clock.keeps_pauses(old @clock, @clock, now)
 
-  is_abandoned = @seats.all(seat => seat.client() is none)
-  @abandoned_at = if is_abandoned { @abandoned_at else now } else { none }
-
-  turn = @turn()
   awaited = @awaited()
-
-  // A pause lasts even if nobody is left waiting, or a rival could break it by reconnecting. It
-  // ends if its player has chosen, has gone or has used up their allowance.
-  if @clock is :paused(pauser, left, until) {
-    if awaited.has(pauser) and now < until { return turn }
-    @pause_allowances[pauser] = turn_clock.time_left(until, now)
-    if awaited.has(pauser) {
-      @tell_all("{@seats[pauser].name}'s five minutes of pause are up.")
-      @end_pause(pauser, left, now)
-    }
+  change = @clock.update(awaited, @turn() is :waiting, now) else return
+  match change {
+    :started => @tell_each(warnings(awaited, @seats.size, @clock.limit))
+    :pause_ended(ended) => @tell_pause_ended(ended)
   }
-
-  if turn is not :waiting {
-    @clock = :off
-  } else if @clock is :off {
-    @clock = :running(now + @turn_limit)
-    @tell_each(warnings(awaited, @seats.size, @turn_limit))
-  } else if @clock is :paused(_, left, _) {
-    @run_clock_again(left, now)
-  }
-
-  turn
 }
 
 spec fn is_anyone_kept_waiting(room: Room) -> Bool {

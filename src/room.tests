@@ -1,4 +1,5 @@
 import random
+import ./turn_clock { Pause }
 
 // These find a seat by its player's name, and so don't rely on how the code matches it to a client.
 pub fn view_of(room: Room, player: Str) -> View? {
@@ -70,7 +71,7 @@ test "however players come and go, nobody is left waiting without a clock" (seed
     expect game.board.players == room.seats.size
 
     // Only a player who is here, and has yet to choose, can keep the clock paused.
-    if room.clock is :paused(pauser, left, _) {
+    if room.clock.state is :paused(Pause { seat: pauser, left, .. }) {
       expect room.seats[pauser].presence is :here(_) and not game.has_chosen(pauser)
       expect 0s < left <= 2m and not room.is_out_of_time(now + 24h)
       expect not room.is_overdue(now) and room.is_overdue(now + 5m)
@@ -79,7 +80,7 @@ test "however players come and go, nobody is left waiting without a clock" (seed
 
     for at, seat in room.seats {
       if seat.presence is :here(_) and game.has_chosen(at) {
-        expect room.clock is :running(deadline) and now < deadline <= now + 2m
+        expect room.clock.state is :running(deadline) and now < deadline <= now + 2m
       }
     }
   }

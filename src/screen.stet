@@ -7,6 +7,7 @@ import ./island { favor_bonus }
 import ./pact { KnownOffer, Offer, Partners, Terms }
 import ./raft { Piece }
 import ./species { Food }
+import ./turn_clock { ClockState, PauseObjection }
 import ./voyage { picks_per_leg }
 
 const creatures_per_line = 3
@@ -219,5 +220,27 @@ pub fn objection(reason: Objection, names: [Text]) -> Text {
     :no_such_offer(number) => "No offer {number} is open to you."
     :bound => "You have a pact, so your landing is settled."
     :rival_bound(rival) => "{names[rival]} already has a pact."
+  }
+}
+
+// What a player sees on the clock, unless it's off.
+pub fn clock_reading(clock: ClockState, now: MonotonicTime, names: [Text]) -> Text? {
+  match clock {
+    :off => none
+    :running(deadline) => seconds_left(turn_clock.time_left(deadline, now))
+    :paused(pause) => "{seconds_left(pause.left)}, paused by {names[pause.seat]}"
+  }
+}
+
+pub fn seconds_left(left: Duration) -> Text { "{left.round_up(1s).seconds()}s left" }
+
+pub fn pause_objection(reason: PauseObjection, names: [Text]) -> Text {
+  match reason {
+    :not_running => "No clock is running."
+    :already_paused(pauser) => "The clock is already paused, by {names[pauser]}."
+    :not_awaited => "You've chosen, so nobody is waiting for you."
+    :used_up => "You've used your five minutes of pause for this turn."
+    :not_paused => "The clock isn't paused."
+    :not_yours(pauser) => "Only {names[pauser]}, who paused the clock, can unpause it."
   }
 }

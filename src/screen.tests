@@ -83,3 +83,6 @@ test "the route shows the colonies on the islands that have been passed" {
   expect lines[2..4] == ["  1. Crab Key: 4 space each, crab +3", "       ann: sargassum, shrimp"]
   expect lines.size == 7
 }
+
+expect [0s, 1us, 1s, 1001ms, 30m].map(seconds_left)
+  == ["0s left", "1s left", "1s left", "2s left", "1800s left"]

@@ -11,9 +11,7 @@ pub type Twins { one: Room, other: Room, client: ClientId }
 // the hands, choices, keys and dealings with each other of the seats that it doesn't hold.
 spec fn look_alike(one: Room, other: Room, client: ClientId) -> Bool {
   one.name == other.name
-    and one.turn_limit == other.turn_limit
     and one.clock == other.clock
-    and one.pause_allowances == other.pause_allowances
     and one.abandoned_at == other.abandoned_at
     and seats_look_alike(one.seats, other.seats, client)
     and games_look_alike(one.game, other.game, one.seats, client)
@@ -218,12 +216,20 @@ pub fn Twins.stop_waiting(edit self) fails nothing {
   proof same_table(@one, @other, @client)
 }
 
-pub fn Twins.set_clock(edit self, now: MonotonicTime) -> Bool fails nothing {
+pub fn Twins.note_abandonment(edit self, now: MonotonicTime) fails nothing {
+  @one.note_abandonment(now)
+  @other.note_abandonment(now)
+}
+
+// The rooms also agree on whether the turn then ends.
+pub fn Twins.update_clock(edit self, now: MonotonicTime) -> Bool fails nothing {
   claim result
 
   proof same_table(@one, @other, @client)
   proof same_are_awaited(@one.seats, @one.game, @other.seats, @other.game, @client)
-  @one.set_clock(now) == @other.set_clock(now)
+  @one.update_clock(now)
+  @other.update_clock(now)
+  @one.turn() == @other.turn()
 }
 
 pub fn Twins.pause(edit self, seat: Size, now: MonotonicTime) -> Bool fails nothing {
