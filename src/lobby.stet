@@ -196,8 +196,10 @@ fn Lobby.change_room<E>(edit self, edit tx: Tx, name: Name, change: fn(edit Room
 pub fn keep_time() {
   while tasks.sleep(clock_check_interval) is :woke {
     now = Clock.monotonic()
-    overdue =
-      shared_state.read(Shared, state => state.rooms.keys_where((_, room) => room.is_overdue(now)))
+    overdue = shared_state.read(
+      Shared,
+      state => state.rooms.keys_where((_, room) => room.overdue(now) is not none),
+    )
     for name in overdue {
       tasks.isolated(
         () => shared_state.change(Shared, (state, tx) => state.time_out(edit tx, name, now))
@@ -213,10 +215,10 @@ fn Lobby.time_out(edit self, edit tx: Tx, name: Name, now: MonotonicTime) {
   // Nobody runs out of time early, or while the clock is paused.
   claim before Room.stop_waiting(late) { room.is_past_deadline(late, now) }
 
-  found = @rooms.get(name) else return
-  if not found.is_overdue(now) { return }
-  if found.abandoned_at is not none { return @close_room(name) }
-
-  // Any change to a room ends a pause that's up, even one that does nothing else.
-  @change_room(edit tx, name, (edit room) => if room.is_out_of_time(now) { room.stop_waiting() })
+  overdue = @rooms.get(name)?.overdue(now) else return
+  match overdue {
+    :abandonment => @close_room(name)
+    :turn => @change_room(edit tx, name, (edit room) => room.stop_waiting())
+    :pause => @change_room(edit tx, name, (edit room) => room.update_clock(Clock.monotonic()))
+  }
 }

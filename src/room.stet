@@ -366,7 +366,7 @@ pub fn Room.pause(edit self, seat: Size, now: MonotonicTime) {
   claim identical(@game, old @game) and @seats == old @seats
 
   // The room will need attention within five minutes, even if nobody types another line.
-  claim if succeeds { @is_overdue(now + 5m) }
+  claim if succeeds { @overdue(now + 5m) is not none }
 
   @clock.pause(seat, @awaited(), now) catch objection {
     refuse(screen.pause_objection(objection, @names()))
@@ -404,13 +404,14 @@ fn Room.tell_pause_ended(edit self, ended: EndedPause) {
   }
 }
 
-pub fn Room.is_overdue(self, now: MonotonicTime) -> Bool {
-  @is_out_of_time(now)
-    or @clock.is_pause_up(now)
-    or (@abandoned_at is some(since) and now >= since + abandonment_limit)
-}
+// What has lasted too long, and has to be ended even if nobody types another line.
+pub type Overdue = abandonment | turn | pause
 
-pub fn Room.is_out_of_time(self, now: MonotonicTime) -> Bool { @clock.has_run_out(now) }
+pub fn Room.overdue(self, now: MonotonicTime) -> Overdue? {
+  if @abandoned_at is some(since) and now >= since + abandonment_limit { return :abandonment }
+  if @clock.has_run_out(now) { return :turn }
+  if @clock.is_pause_up(now) { :pause } else { none }
+}
 
 pub spec fn is_past_deadline(room: Room, now: MonotonicTime) -> Bool {
   room.clock.state is :running(deadline) and deadline <= now
@@ -475,7 +476,7 @@ fn Room.turn(self) -> Turn {
 }
 
 // Tells the clock who is waiting for whom, and the players what it did about that.
-fn Room.update_clock(edit self, now: MonotonicTime) {
+pub fn Room.update_clock(edit self, now: MonotonicTime) {
   claim if turn_clock.stays_paused(old @clock, undecided(@seats, @game), now) {
     @clock == old @clock
   } else {

@@ -62,7 +62,7 @@ test "however players come and go, nobody is left waiting without a clock" (seed
     step: Step = if rng.chance(0.5) { :move } else { Step.all[rng.below(Step.all.size)] }
     room.take_step(step, ClientId(rng.below(3)), now, edit rng) catch _ {}
     if step is :time_passes { now += 2m }
-    if room.is_out_of_time(now) { room.stop_waiting() }
+    if room.overdue(now) == :turn { room.stop_waiting() }
     room.advance(now)
     _ = room.take_notices()
     if room.is_deserted() { room = Room("tonga", 2m) }
@@ -73,8 +73,8 @@ test "however players come and go, nobody is left waiting without a clock" (seed
     // Only a player who is here, and has yet to choose, can keep the clock paused.
     if room.clock.state is :paused(Pause { seat: pauser, left, .. }) {
       expect room.seats[pauser].presence is :here(_) and not game.has_chosen(pauser)
-      expect 0s < left <= 2m and not room.is_out_of_time(now + 24h)
-      expect not room.is_overdue(now) and room.is_overdue(now + 5m)
+      expect 0s < left <= 2m and room.overdue(now + 24h) == :pause
+      expect room.overdue(now) is none and room.overdue(now + 5m) == :pause
       continue
     }
 
