@@ -5,12 +5,10 @@
 import clock { FakeRandom }
 import tasks
 import ./game { Game }
-import ./samples
-import ./talk { World }
+import ./samples { pair, trio }
+import ./world { World }
 
 with Random = FakeRandom()
-
-const everyone: [Str; 3] = ["ann", "bob", "cy"]
 
 // The report when just #1, #2, #4, #6 and #8 land.
 const long_chain = """
@@ -37,59 +35,29 @@ const pact_made = "ann and bob have made a pact.\n"
 const waiting_for_cy = "Waiting for cy: 120s left.\n"
 const bound = "! You have a pact, so your landing is settled."
 
-fn at_the_bank() -> World { talk.world_playing(game.at_starfish_bank(), everyone) }
-
-// Types a line that mustn't be refused.
-pub fn play(edit world: World, player: Str, line: Str) {
-  expect not world.send(player, line)[player].lines().any(each => each.starts_with("! "))
-}
-
-// The reply to a line that nobody else may hear of, and that mustn't change what anyone knows.
-pub fn ask(edit world: World, player: Str, line: Str) -> Text {
-  before = everyone.map(each => world.view(each))
-  sent = world.send(player, line)
-  expect sent.all((reader, text) => reader == player or text == "")
-  expect everyone.map(each => world.view(each)) == before
-  sent[player].trim_end()
-}
-
-// Returns what a player is sent on coming back.
-pub fn resume(edit world: World, player: Str) -> Text {
-  key = world.key(player) else panic("they have no seat")
-  world.send(player, "resume tonga {key}")[player]
-}
-
-// Plays on to the next landing.
-fn draft(edit world: World) {
-  for _ in 0..5 {
-    for player in everyone {
-      view = world.view(player) else panic("they have no seat")
-      play(edit world, player, "pick {view.hand[0].name}")
-    }
-  }
-}
+fn at_the_bank() -> World { World.playing(game.at_starfish_bank(), trio) }
 
 test "a forecast is for one player, whatever the others have chosen" {
   var world = at_the_bank()
-  if each(false, true) { play(edit world, "cy", "land 3") }
-  expect ask(edit world, "ann", "try 1 2 4 6 8") == "If just these land:\n{long_chain}"
-  expect ask(edit world, "cy", "try 8 #6 4 2 1 1") == "If just these land:\n{long_chain}"
-  expect ask(edit world, "ann", "try").count("lands nobody") == 3
+  if each(false, true) { world.play("cy", "land 3") }
+  expect world.ask("ann", "try 1 2 4 6 8") == "If just these land:\n{long_chain}"
+  expect world.ask("cy", "try 8 #6 4 2 1 1") == "If just these land:\n{long_chain}"
+  expect world.ask("ann", "try").count("lands nobody") == 3
 }
 
 test "a forecast needs creatures that are aboard, and shares that fit" {
   var world = at_the_bank()
-  expect ask(edit world, "ann", "try 16") == "! There's no creature #16 aboard."
-  expect ask(edit world, each("ann", "cy"), "try 1 6 8 10")
+  expect world.ask("ann", "try 16") == "! There's no creature #16 aboard."
+  expect world.ask(each("ann", "cy"), "try 1 6 8 10")
     == "! ann's share needs 5 space, and each player may land only 4."
 }
 
 test "there's no bargaining before a game, or during a draft" {
   line = each("try", "try 1", "offer 1 2", "withdraw", "accept 1", "decline 1")
-  var world = talk.world_playing(Game(samples.seeded_voyage(3, 1)), everyone)
-  expect ask(edit world, "ann", line) == "! No island is in reach yet. It's time to pick."
-  play(edit world, "di", "join fiji di")
-  expect ask(edit world, "di", line).starts_with("! The game hasn't begun.")
+  var world = World.playing(Game(samples.seeded_voyage(3, 1)), trio)
+  expect world.ask("ann", line) == "! No island is in reach yet. It's time to pick."
+  world.play("di", "join fiji di")
+  expect world.ask("di", line).starts_with("! The game hasn't begun.")
 }
 
 test "an offer is told to its two players, and starts no clock" {
@@ -102,7 +70,7 @@ test "an offer is told to its two players, and starts no clock" {
 
 test "a new offer ends the old, and each player's are numbered apart" {
   var world = at_the_bank()
-  play(edit world, "ann", "offer 1 2 4 6 8")
+  world.play("ann", "offer 1 2 4 6 8")
   second = world.send("ann", "offer 2 4 10")
   expect second["ann"].starts_with("Your offer to bob has ended.\nYou offer bob: #2 moray!, ")
   expect second["bob"].lines() == [
@@ -111,19 +79,19 @@ test "a new offer ends the old, and each player's are numbered apart" {
     "If nobody else lands: ann 1, bob 0. Type accept 2 or decline 2.",
   ]
   answer = each("accept", "decline")
-  expect ask(edit world, "bob", "{answer} 1") == "! No offer 1 is open to you."
-  expect ask(edit world, each("ann", "cy"), "{answer} 2") == "! No offer 2 is open to you."
+  expect world.ask("bob", "{answer} 1") == "! No offer 1 is open to you."
+  expect world.ask(each("ann", "cy"), "{answer} 2") == "! No offer 2 is open to you."
 
   declined = world.send("bob", "decline 2")
   expect declined["ann"] == "bob declines.\nYour offer to bob has ended.\n"
   expect declined["bob"] == "Offer 2 from ann has ended.\n" and declined["cy"] == ""
-  expect ask(edit world, "ann", "withdraw") == "! You have no open offer to withdraw."
+  expect world.ask("ann", "withdraw") == "! You have no open offer to withdraw."
   expect world.send("ann", "offer 6 7 10 12 14")["cy"].starts_with("Offer 1 from ann: #6 shrimp")
 }
 
 test "a rival can't tell an offer that's withdrawn from one that's taken elsewhere" {
   var world = at_the_bank()
-  play(edit world, "ann", "offer 1 2 4 6 8")
+  world.play("ann", "offer 1 2 4 6 8")
   sent = world.send("ann", each("withdraw", "offer 6 7 10 12 14"))
   expect sent["ann"].starts_with("Your offer to bob has ended.\n")
   expect sent["bob"] == "Offer 1 from ann has ended.\n" and not sent["cy"].contains("bob")
@@ -131,7 +99,7 @@ test "a rival can't tell an offer that's withdrawn from one that's taken elsewhe
 
 test "an offer that's refused leaves the old one open, and uses up no number" {
   var world = at_the_bank()
-  play(edit world, "ann", "offer 1 2 4 6 8")
+  world.play("ann", "offer 1 2 4 6 8")
   (line, reason) = each(
     ("offer 1 6", "An offer needs at least one creature of a rival's."),
     ("offer 2 4", "An offer needs at least one creature of yours."),
@@ -140,66 +108,66 @@ test "an offer that's refused leaves the old one open, and uses up no number" {
     ("offer 1 2 6 8 10", "ann's share needs 5 space, and each player may land only 4."),
     ("offer 1 2 16", "There's no creature #16 aboard."),
   )
-  expect ask(edit world, "ann", line) == "! {reason}"
+  expect world.ask("ann", line) == "! {reason}"
   expect world.send("ann", "offer 1 2")["bob"].starts_with("Offer 1 from ann has ended.\nOffer 2 ")
 }
 
 test "an offer outlasts a choice and a lost connection, and is shown again" {
   var world = at_the_bank()
-  play(edit world, "ann", "offer 1 2 4 6 8")
-  play(edit world, "ann", "land 1 6 8")
-  play(edit world, "bob", "land 9")
-  play(edit world, "ann", "quit")
+  world.play("ann", "offer 1 2 4 6 8")
+  world.play("ann", "land 1 6 8")
+  world.play("bob", "land 9")
+  world.play("ann", "quit")
   expect world.send("bob", "look")["bob"].ends_with(long_chain_offer + waiting_for_cy)
-  expect resume(edit world, "ann").ends_with("You offer bob: {long_chain_terms}\n{waiting_for_cy}")
-  expect not ask(edit world, "cy", "look").contains("If nobody else lands")
+  expect world.resume("ann")["ann"].ends_with("You offer bob: {long_chain_terms}\n{waiting_for_cy}")
+  expect not world.ask("cy", "look").contains("If nobody else lands")
 }
 
 test "an offer ends when either player leaves, and can't be made again" {
   var world = at_the_bank()
   (leaver, other) = each(("ann", "bob"), ("bob", "ann"))
-  play(edit world, "ann", "offer 1 2 4 6 8")
+  world.play("ann", "offer 1 2 4 6 8")
   sent = world.send(leaver, "leave")
   expect sent["ann"].starts_with("Your offer to bob has ended.\n")
   expect sent["bob"].starts_with("Offer 1 from ann has ended.\n")
   expect sent["cy"] == "{leaver} leaves, and the autopilot takes over.\n"
-  expect ask(edit world, other, "offer 1 2") == "! {leaver} has left for good."
+  expect world.ask(other, "offer 1 2") == "! {leaver} has left for good."
 }
 
 test "an offer ends silently at the reveal, and the numbers go on at the next island" {
   var world = at_the_bank()
-  play(edit world, "ann", "offer 5 10")
-  for player in ["ann", "cy"] { play(edit world, player, "stay") }
+  world.play("ann", "offer 5 10")
+  for player in ["ann", "cy"] { world.play(player, "stay") }
   sent = world.send("bob", "stay")
   expect sent["cy"].contains("Landfall at") and not sent.any((_, text) => text.contains("ended"))
-  expect everyone.all(player => world.view(player)?.offers == [])
+  expect trio.all(player => world.view(player)?.offers == [])
 
-  draft(edit world)
-  expect ask(edit world, "cy", "decline 1") == "! No offer 1 is open to you."
+  world.draft(trio)
+  expect world.ask("cy", "decline 1") == "! No offer 1 is open to you."
   expect world.send("ann", "offer 5 10")["cy"].starts_with("Offer 2 from ann: ")
 }
 
 // ann and bob have agreed to land the long chain.
 fn with_a_pact() -> World {
   var world = at_the_bank()
-  play(edit world, "ann", "offer 1 2 4 6 8")
-  play(edit world, "bob", "accept 1")
+  world.play("ann", "offer 1 2 4 6 8")
+  world.play("bob", "accept 1")
   world
 }
 
 test "a pact replaces a choice, and binds both players even if one leaves" {
   var world = at_the_bank()
-  play(edit world, "bob", "land 9 11")
-  play(edit world, "ann", "offer 8 6 4 2 1")
+  world.play("bob", "land 9 11")
+  world.play("ann", "offer 8 6 4 2 1")
   expect world.send("bob", "accept 1").values()[..3] == [pact_made, pact_made, pact_made]
 
-  for line in ["stay", "land 1", "offer 3 6"] { expect ask(edit world, "ann", line) == bound }
-  for line in ["stay", "land 9 11", "offer 1 2"] { expect ask(edit world, "bob", line) == bound }
-  expect ask(edit world, "ann", "withdraw") == "! You have no open offer to withdraw."
-  expect ask(edit world, "bob", "decline 1") == "! No offer 1 is open to you."
-  expect ask(edit world, "cy", "offer 3 6") == "! ann already has a pact."
+  for line in ["stay", "land 1", "offer 3 6"] { expect world.ask("ann", line) == bound }
+  for line in ["stay", "land 9 11", "offer 1 2"] { expect world.ask("bob", line) == bound }
+  expect world.ask("ann", "withdraw") == "! You have no open offer to withdraw."
+  expect world.ask("bob", "decline 1") == "! No offer 1 is open to you."
+  expect world.ask("cy", "offer 3 6") == "! ann already has a pact."
 
-  play(edit world, each("ann", "bob"), each("leave", "quit"))
+  world.play(each("ann", "bob"), each("leave", "quit"))
   expect world.send("cy", "stay")["cy"].contains("Landfall at Starfish Bank!\n{long_chain}\n\n")
 }
 
@@ -212,11 +180,11 @@ test "a third player's elder can still take a pact's food" {
 
 test "look shows everyone who has a pact, and only its players its creatures" {
   var world = with_a_pact()
-  expect ask(edit world, "cy", "look")
+  expect world.ask("cy", "look")
     .ends_with("or stay\nann and bob have a pact.\n{waiting_for_cy.trim_end()}")
   (player, partner) = each(("ann", "bob"), ("bob", "ann"))
-  play(edit world, player, "quit")
-  shown = resume(edit world, player)
+  world.play(player, "quit")
+  shown = world.resume(player)[player]
   expect shown.contains("\nYour move is settled by your pact.\n")
   expect shown.ends_with(
     "ann and bob have a pact.\nYour pact with {partner}: {long_chain_terms}\n{waiting_for_cy}"
@@ -225,23 +193,23 @@ test "look shows everyone who has a pact, and only its players its creatures" {
 
 test "a forecast takes no account of a pact" {
   var world = with_a_pact(), fresh = at_the_bank()
-  expect ask(edit world, each(everyone), "try 3") == ask(edit fresh, "cy", "try 3")
+  expect world.ask(each(trio), "try 3") == fresh.ask("cy", "try 3")
 }
 
 test "a pact lasts for one landing" {
   var world = with_a_pact()
-  play(edit world, "cy", "stay")
-  draft(edit world)
-  expect not ask(edit world, "ann", "look").contains("have a pact")
-  play(edit world, "ann", "stay")
+  world.play("cy", "stay")
+  world.draft(trio)
+  expect not world.ask("ann", "look").contains("have a pact")
+  world.play("ann", "stay")
 }
 
 test "the autopilot doesn't answer an offer for a player who is away" {
   absence = each("quit", "say hmm")
   reports = ["offer 1 2 4 6 8", "look"].map(first => {
     var world = at_the_bank()
-    play(edit world, "bob", absence)
-    for line in [first, "land 1 6 8"] { play(edit world, "ann", line) }
+    world.play("bob", absence)
+    for line in [first, "land 1 6 8"] { world.play("ann", line) }
     world.send("cy", "stay")["ann"] + world.wait(2m)["ann"]
   })
 
@@ -250,46 +218,46 @@ test "the autopilot doesn't answer an offer for a player who is away" {
 
 test "a player who was cut off can come back and accept" {
   var world = at_the_bank()
-  play(edit world, "bob", "quit")
-  for line in ["offer 1 2 4 6 8", "land 1 6 8"] { play(edit world, "ann", line) }
-  expect resume(edit world, "bob").ends_with("{long_chain_offer}Waiting for bob, cy: 120s left.\n")
+  world.play("bob", "quit")
+  for line in ["offer 1 2 4 6 8", "land 1 6 8"] { world.play("ann", line) }
+  expect world.resume("bob")["bob"].ends_with("{long_chain_offer}Waiting for bob, cy: 120s left.\n")
   expect world.send("bob", "accept 1")["cy"] == pact_made
 }
 
 test "a pact ends its players' other offers, and starts the clock" {
   var world = at_the_bank()
-  play(edit world, "ann", "offer 1 2 4 6 8")
+  world.play("ann", "offer 1 2 4 6 8")
   expect world.send("cy", "offer 5 13")["bob"].starts_with("Offer 2 from cy: ")
   sent = world.send("bob", "accept 1")
   expect sent["cy"] == "Your offer to bob has ended.\n{pact_made}You have 120s to choose.\n"
   expect sent["bob"] == "Offer 2 from cy has ended.\n{pact_made}" and sent["ann"] == pact_made
-  expect ask(edit world, "bob", "accept 2") == "! No offer 2 is open to you."
+  expect world.ask("bob", "accept 2") == "! No offer 2 is open to you."
 }
 
 test "a pact ends the offer that its accepter made, and those to its maker" {
   var world = at_the_bank()
-  play(edit world, "bob", "offer 1 2 4 6 8")
-  play(edit world, "ann", "offer 3 6")
-  play(edit world, "cy", "offer 5 13")
+  world.play("bob", "offer 1 2 4 6 8")
+  world.play("ann", "offer 3 6")
+  world.play("cy", "offer 5 13")
   expect world.send("ann", "accept 1")["cy"].lines()[..3] == [
     "Offer 1 from ann has ended.",
     "Your offer to bob has ended.",
     "bob and ann have made a pact.",
   ]
-  expect everyone.all(player => world.view(player)?.offers == [])
+  expect trio.all(player => world.view(player)?.offers == [])
 }
 
 test "neither an offer nor a pact buys more time" {
   var world = at_the_bank()
-  play(edit world, "ann", "stay")
+  world.play("ann", "stay")
   _ = tasks.sleep(119s)
-  play(edit world, "ann", "offer 1 2 4 6 8")
-  if each(false, true) { play(edit world, "bob", "accept 1") }
+  world.play("ann", "offer 1 2 4 6 8")
+  if each(false, true) { world.play("bob", "accept 1") }
   expect world.wait(1s)["cy"].contains("Time's up.")
 }
 
 // The bot in cy's seat could score 12 alone.
-fn with_a_bot() -> World { talk.world_playing(game.at_starfish_bank(), ["ann", "bob"]) }
+fn with_a_bot() -> World { World.playing(game.at_starfish_bank(), pair) }
 
 test "a bot declines what it could score alone, and accepts one point more" {
   var world = with_a_bot()
@@ -303,7 +271,7 @@ test "a bot declines what it could score alone, and accepts one point more" {
 
   expect world.send("ann", "offer 6 7 10 12 14")["bob"]
     == "ann and bot-1 have made a pact.\nYou have 120s to choose.\n"
-  expect ask(edit world, "bob", "offer 5 13") == "! bot-1 already has a pact."
+  expect world.ask("bob", "offer 5 13") == "! bot-1 already has a pact."
   expect world.send("bob", "stay")["ann"].lines().filter(line => line.contains(" scores "))
     == ["  ann scores 5:", "  bot-1 scores 13:"]
 }
@@ -312,7 +280,7 @@ test "a bot's answer is the same, whatever a third player has chosen" {
   line = each("offer 1 3 5 6 8 14", "offer 6 7 10 12 14")
   answers = ["stay", "land 9 11 13", "land 2 4"].map(choice => {
     var world = with_a_bot()
-    play(edit world, "bob", choice)
+    world.play("bob", choice)
     Text(world.send("ann", line)["ann"].cut_text("Landfall at").0)
   })
 
@@ -321,18 +289,18 @@ test "a bot's answer is the same, whatever a third player has chosen" {
 
 test "an offer that a bot declines still ends the one before" {
   var world = with_a_bot()
-  play(edit world, "ann", "offer 1 2 4 6 8")
+  world.play("ann", "offer 1 2 4 6 8")
   expect world.send("ann", "offer 1 3")["bob"] == "Offer 1 from ann has ended.\n"
 }
 
 test "a pact with a bot ends the turn, if nobody else is awaited" {
-  var world = talk.world_playing(game.at_starfish_bank(), ["ann"])
+  var world = World.playing(game.at_starfish_bank(), ["ann"])
   expect world.send("ann", "offer 1 2 4 6 8")["ann"]
     .contains("ann and bot-1 have made a pact.\n\nLandfall at")
 }
 
 test "help and rules teach each command" {
   var world = at_the_bank()
-  words = ask(edit world, "ann", each("help", "rules"))
+  words = world.ask("ann", each("help", "rules"))
   expect ["try", "offer", "withdraw", "accept", "decline"].all(verb => words.contains(" {verb}"))
 }

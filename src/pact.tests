@@ -6,12 +6,10 @@ import ./board { Board }
 import ./food_chain { Creature }
 import ./game { Game }
 import ./raft { PlayerCount }
-import ./samples
-import ./talk
+import ./samples { names }
+import ./world { World }
 
 with Random = FakeRandom()
-
-const names: [Str; 6] = ["ann", "bob", "cy", "di", "ed", "flo"]
 
 type Move =
   | land(List<Creature>)
@@ -137,7 +135,7 @@ test "refusals, who is told, and who lands all agree with a plain model" (
   set_time_limit(120s)
   var rng = random.new(seed)
   playing = any_landing(players, edit rng)
-  var model = Model { board: playing.board }, world = talk.world_playing(playing, names[..players])
+  var model = Model { board: playing.board }, world = World.playing(playing, names[..players])
   while model.gone.size < players {
     seat = Size(rng.below(players))
     if model.gone.has(seat) { continue }

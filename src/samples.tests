@@ -6,6 +6,11 @@ import ./raft { Piece, PlayerCount }
 import ./species { Species }
 import ./voyage { Voyage }
 
+// The players in every test, in order of seat.
+pub const names: List<Text> = ["ann", "bob", "cy", "di", "ed", "flo"]
+pub const pair: List<Text> = copy names[..2]
+pub const trio: List<Text> = copy names[..3]
+
 pub fn seeded_voyage(players: PlayerCount, seed: Int) -> Voyage {
   var rng = random.new(seed)
   voyage.draw(players, n => rng.below(n))

@@ -1,7 +1,7 @@
 // What players are sent when one of them talks.
 import clock { FakeRandom }
 import random
-import ./talk
+import ./world { World }
 
 with Random = FakeRandom()
 
@@ -37,7 +37,7 @@ fn folded(text: Str) -> List<Text> {
 test "whatever is said, each line names its speaker, fits a screen and is filled by the rule" (
   seed: Int,
 ) {
-  var rng = random.new(seed), world = talk.empty_world()
+  var rng = random.new(seed), world = World()
   name = "a".repeat(rng.between(1, 12))
   _ = world.send("ann", "join tonga {name}")
   _ = world.send("bob", "join tonga bob")

@@ -54,7 +54,7 @@ fn keep_pace(edit connection: listener.Connection, edit bucket: rate_limit.Bucke
   }
 }
 
-fn handle_line(client: ClientId, line: [u8]) {
+pub fn handle_line(client: ClientId, line: [u8]) {
   carry_out(client, line) catch e {
     shared_state.change(Shared, (state, tx) => state.mail.tell(edit tx, client, "! {e.reason}"))
   }

@@ -2,19 +2,16 @@
 // player mustn't know. Whatever anyone does, that player has to be sent the same text in both.
 import clock { FakeRandom }
 import random
-import shared_state { Tx }
 import ./board { View }
-import ./game { Game }
-import ./lobby { Lobby }
 import ./pact { Terms }
-import ./room { Room }
-import ./samples
+import ./room
+import ./samples { names }
 import ./screen
+import ./world { Sent, World }
 
 with Random = FakeRandom()
 
 const step_count = 700
-const players: List<Text> = ["ann", "bob", "cy", "di", "ed", "flo"]
 
 // `weight` is how often a step is taken.
 table Step    | weight: F64 {
@@ -43,27 +40,14 @@ table Step    | weight: F64 {
   time_passes | 5.0
 }
 
-data Link { player: Text, client: ClientId }
-
-// A server with one room. `links` has the connections that are open, with the newest last.
-pub type World { state: Lobby = lobby.empty(), links: List<Link> = [] }
-
-pub fn empty_world() -> World { World {} }
-
-fn World.room(self) -> Room? { lobby.get_room(@state, "tonga") }
-
-pub fn World.view(self, player: Str) -> View? { room.view_of(try @room(), player) }
-
 fn World.screen(self, player: Str) -> Text? {
   screen.turn(try @view(player), (try @room()).names())
 }
 
-pub fn World.key(self, player: Str) -> Text? { room.key_of(try @room(), player) }
-
 fn World.with_other_secrets(take self, watcher: Str, edit rng: random.Rng) -> World {
   var changed = @room() else return self
   room.change_secrets(edit changed, watcher, edit rng)
-  lobby.put_room(edit @state, "tonga", changed)
+  @put_room(changed)
   self
 }
 
@@ -106,16 +90,6 @@ fn typed(choice: board.Choice) -> Text {
   }
 }
 
-fn World.connect(edit self, edit tx: Tx, player: Str) -> ClientId {
-  client = @state.connect(edit tx)
-  @links.push(Link { player, client })
-  client
-}
-
-fn World.client_of(self, player: Str) -> ClientId? {
-  @links.last_where(link => link.player == player)?.client
-}
-
 // A player's newest connection has no seat if its resume was refused, though an older one may.
 fn World.types_from_seat(self, player: Str) -> Bool {
   table = @room() else return false
@@ -123,92 +97,26 @@ fn World.types_from_seat(self, player: Str) -> Bool {
   table.client_at(seat) is some(client) and client == @client_of(player)
 }
 
-fn World.close(edit self, edit tx: Tx, client: ClientId) {
-  @state.disconnect(edit tx, client)
-  @links.retain(link => link.client != client)
-}
-
-// Returns what each player is sent.
-fn World.take_step(edit self, step: Step, player: Str, take rng: random.Rng) -> Map<Text, Text> {
-  var tx = Tx.for_test()
-  open = @client_of(player)
-  is_reconnecting = step is :resume and rng.chance(0.5)
-  client = if open is some(found) and not is_reconnecting {
-    found
-  } else {
-    @connect(edit tx, player)
-  }
-
-  if step is :drop { @close(edit tx, client) }
-  if step is :time_passes { lobby.check_clock(edit @state, edit tx, "tonga") }
-  if @line_for(step, player, edit rng) is some(line) { @handle(client, line) }
-  @deliver(edit tx)
-}
-
-// Returns what each player is sent when this one types a line.
-pub fn World.send(edit self, player: Str, line: Str) -> Map<Text, Text> {
-  var tx = Tx.for_test()
-  client = @client_of(player) else @connect(edit tx, player)
-  @handle(client, line)
-  @deliver(edit tx)
-}
-
-// Returns what each player is sent when this one resumes their seat without closing its connection.
-pub fn World.move_seat(edit self, player: Str) -> Map<Text, Text> {
-  var tx = Tx.for_test()
-  _ = @connect(edit tx, player)
-  @send(player, "resume tonga {@key(player) else panic("they have no seat")}")
-}
-
-// Returns what each player is sent when this much time has passed.
-pub fn World.wait(edit self, time: Duration) -> Map<Text, Text> {
-  var tx = Tx.for_test()
-  _ = tasks.sleep(time)
-  lobby.check_clock(edit @state, edit tx, "tonga")
-  @deliver(edit tx)
-}
-
-fn World.handle(edit self, client: ClientId, line: Str) {
-  with Shared = lobby.share(@state) {
-    handle_line(client, line)
-    @state = shared_state.read(Shared, state => copy state)
-  }
-}
-
-// A world where these people are partway through this game, with bots in its other seats.
-pub fn world_playing(take playing: Game, people: [Str]) -> World {
-  var world = World {}
-  for player in people { _ = world.send(player, "join tonga {player}") }
-  _ = world.send(people[0], "bots {playing.board.players - people.size}")
-  _ = world.send(people[0], "start")
-
-  var staged = world.room() else panic("they've just joined")
-  room.put_game(edit staged, playing)
-  lobby.put_room(edit world.state, "tonga", staged)
-  world
-}
-
-fn World.deliver(edit self, edit tx: Tx) -> Map<Text, Text> {
-  var sent = Map.of(players, player => (player, Text("")))
-  loop {
-    link = copy @links.first_where(each => @state.mail.has_output(each.client)) else return sent
-    outbox = @state.mail.take_outbox(link.client)
-    sent[link.player] += outbox.text
-    if outbox.is_last { @close(edit tx, link.client) }
-  }
+fn World.take_step(edit self, step: Step, player: Str, take rng: random.Rng) -> Sent {
+  if step is :resume and rng.chance(0.5) { _ = @connect(player) }
+  client = @client_of(player) else @connect(player)
+  if step is :time_passes { return @check_clock() }
+  if step is :drop { @close(client) }
+  line = @line_for(step, player, edit rng) else return @deliver()
+  @send(player, line)
 }
 
 // The leg and the number of picks so far, or none between games.
 fn World.turn(self) -> (Size, Size)? {
-  view = try players.filter_map(player => @view(player)).first()
+  view = try names.filter_map(player => @view(player)).first()
   (view.board.leg(), view.board.picks)
 }
 
 // Chooses the next step and which of `count` players takes it, and lets any time pass.
 fn World.next_step(self, count: Size, edit rng: random.Rng) -> (Step, Text) {
-  seated = players.filter(player => @key(player) is not none)
+  seated = names.filter(player => @key(player) is not none)
   if @turn() is none and rng.chance(0.8) and seated.size < count {
-    return (:join, players[rng.below(count)])
+    return (:join, names[rng.below(count)])
   }
 
   // Most turns are picks, so those are hurried, to leave as many steps for the landings.
@@ -220,19 +128,19 @@ fn World.next_step(self, count: Size, edit rng: random.Rng) -> (Step, Text) {
   }
 
   if is_landing and rng.chance(0.3) {
-    return (if rng.chance(0.7) { :offer } else { :accept }, players[rng.below(count)])
+    return (if rng.chance(0.7) { :offer } else { :accept }, names[rng.below(count)])
   }
 
   step = Step.all[rng.weighted(Step.all.map(each => each.weight)) else panic("there are steps")]
   if step is :time_passes { _ = tasks.sleep(1m * rng.between(1, 3)) }
-  (step, players[rng.below(count)])
+  (step, names[rng.below(count)])
 }
 
 test "the steps reach every kind of refusal, a time-out, a resumed seat and the end of a game" {
   set_time_limit(120s)
   var heard = ""
   for seed in 0..10 {
-    var rng = random.new(seed), world = World {}
+    var rng = random.new(seed), world = World()
     count = 2 + seed % 5
     for _ in 0..step_count {
       (step, actor) = world.next_step(count, edit rng)
@@ -273,7 +181,7 @@ fn before_news(text: Str) -> Str {
 
 test "nothing that a player is sent depends on a rival's hand, choice or key" (seed: Int) {
   set_time_limit(120s)
-  var rng = random.new(seed), real = World {}, twin = World {}, watcher = players[0]
+  var rng = random.new(seed), real = World(), twin = World(), watcher = names[0]
   count = rng.between(2, 6)
   for _ in 0..step_count {
     (step, actor) = real.next_step(count, edit rng)
@@ -290,7 +198,7 @@ test "nothing that a player is sent depends on a rival's hand, choice or key" (s
       expect before_news(sent[watcher]) == before_news(sent_in_twin[watcher])
 
       // A deal or a reveal is meant to tell, so a new pair of worlds starts from here.
-      watcher = players[rng.below(count)]
+      watcher = names[rng.below(count)]
       twin = (copy real).with_other_secrets(watcher, edit rng)
     }
   }
@@ -311,14 +219,14 @@ test "a connection is shown only its own player's cards and key, and chooses onl
   seed: Int,
 ) {
   set_time_limit(120s)
-  var rng = random.new(seed), world = World {}
+  var rng = random.new(seed), world = World()
   count = rng.between(2, 6)
   for _ in 0..step_count {
     (step, actor) = world.next_step(count, edit rng)
     before = copy world
     sent = world.take_step(step, actor, random.new(rng.next()))
     is_same_turn = world.turn() == before.turn()
-    for player in players[..count] {
+    for player in names[..count] {
       if (world.key(player) else before.key(player)) is some(key) {
         expect sent.all((reader, text) => reader == player or not text.contains(key))
       }
@@ -341,18 +249,18 @@ test "the autopilot moves for a connected player only if they've been silent sin
   seed: Int,
 ) {
   set_time_limit(120s)
-  var rng = random.new(seed), world = World {}, silent = Set<Text>()
+  var rng = random.new(seed), world = World(), silent = Set<Text>()
   count = rng.between(2, 6)
   for _ in 0..step_count {
     (step, actor) = world.next_step(count, edit rng)
-    undecided = players.filter(player => world.view(player) is some(view) and view.choice is none)
+    undecided = names.filter(player => world.view(player) is some(view) and view.choice is none)
     is_line = world.line_for(step, actor, edit rng) is not none
     was_seated = world.types_from_seat(actor)
 
     turn = world.turn()
     sent = world.take_step(step, actor, random.new(rng.next()))
     if is_line and (was_seated or world.types_from_seat(actor)) { silent.swap_remove(actor) }
-    silent.extend(players.filter(player => sent[player].contains("Time's up")))
+    silent.extend(names.filter(player => sent[player].contains("Time's up")))
     if world.turn() == turn { continue }
 
     // A time-out counts only in its own game.
@@ -372,7 +280,7 @@ test "the autopilot moves for a connected player only if they've been silent sin
 // Plays a random game. Whenever a step leaves its player's newest connection in their seat,
 // `check` is given the world and that player.
 fn for_seated_players(seed: Int, check: fn(World, Str, edit random.Rng)) {
-  var rng = random.new(seed), world = World {}
+  var rng = random.new(seed), world = World()
   count = rng.between(2, 6)
   for _ in 0..step_count {
     (step, actor) = world.next_step(count, edit rng)
@@ -396,7 +304,7 @@ fn World.expect_harmless(self, player: Str, line: Str) -> (Text, Text) {
 test "no resume or join from a seat costs anything, or advises leaving a game" (seed: Int) {
   set_time_limit(120s)
   for_seated_players(seed, (world, player, edit rng) => {
-    whose = if rng.chance(0.3) { Text(player) } else { players[rng.below(players.size)] }
+    whose = if rng.chance(0.3) { Text(player) } else { names[rng.below(names.size)] }
     place = if rng.chance(0.7) { "tonga" } else { "fiji" }
     is_resume = rng.chance(0.7)
     key = world.key(whose) else "0123"
@@ -421,7 +329,7 @@ test "whatever a rival repeats, on however many connections, a player hears only
   is_under_way: Bool,
 ) {
   set_time_limit(120s)
-  var rng = random.new(seed), world = World {}, seats_used = Set<Int>(), times_heard = 0
+  var rng = random.new(seed), world = World(), seats_used = Set<Int>(), times_heard = 0
   for player in ["ann", "bob"] { _ = world.take_step(:join, player, rng) }
   if is_under_way { _ = world.take_step(:start, "ann", rng) }
 

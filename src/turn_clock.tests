@@ -3,29 +3,13 @@ import clock { FakeRandom }
 import random
 import tasks
 import ./game { Game }
-import ./landing { ask, play, resume }
-import ./samples
+import ./samples { trio }
 import ./species { Species }
-import ./talk { World }
+import ./world { World }
 
 with Random = FakeRandom()
 
-const everyone: [Str; 3] = ["ann", "bob", "cy"]
-
-fn at_first_pick() -> World {
-  talk.world_playing(Game(samples.seeded_voyage(3, 1)), everyone)
-}
-
-// The line that picks the first card in this player's hand.
-fn first_pick(world: World, player: Str) -> Text {
-  view = world.view(player) else panic("they have no seat")
-  "pick {view.hand[0].name}"
-}
-
-// Returns what each player is sent.
-fn pick(edit world: World, player: Str) -> Map<Text, Text> {
-  world.send(player, first_pick(world, player))
-}
+fn at_first_pick() -> World { World.playing(Game(samples.seeded_voyage(3, 1)), trio) }
 
 // Lets time pass, in which nobody may be sent anything.
 fn wait_quietly(edit world: World, time: Duration) {
@@ -35,15 +19,13 @@ fn wait_quietly(edit world: World, time: Duration) {
 // ann picked a card this long ago.
 fn after_a_pick(time: Duration) -> World {
   var world = at_first_pick()
-  _ = pick(edit world, "ann")
+  _ = world.pick("ann")
   wait_quietly(edit world, time)
   world
 }
 
-fn expect_look_to_end(edit world: World, line: Str, readers: [Str] = everyone) {
-  for reader in readers {
-    expect ask(edit world, reader, "look").lines().last() == line
-  }
+fn expect_look_to_end(edit world: World, line: Str, readers: [Text] = trio) {
+  for reader in readers { expect world.ask(reader, "look").lines().last() == line }
 }
 
 // Just these players run out of time, after exactly this long.
@@ -64,9 +46,9 @@ test "look and resume end with who is awaited, and the seconds left" {
   wait_quietly(edit world, 500ms)
   expect_look_to_end(edit world, "Waiting for bob, cy: 75s left.")
 
-  _ = pick(edit world, "cy")
+  _ = world.pick("cy")
   wait_quietly(edit world, 14.5s)
-  expect world.move_seat("bob")["bob"].ends_with("\nWaiting for bob: 60s left.\n")
+  expect world.resume("bob")["bob"].ends_with("\nWaiting for bob: 60s left.\n")
   expect_time_out(edit world, 60s, ["bob"])
 }
 
@@ -78,9 +60,9 @@ test "look shows 0s while a time-out is late" {
 
 test "a player whose return starts the clock is shown it" {
   var world = after_a_pick(45s)
-  play(edit world, "ann", "quit")
+  world.play("ann", "quit")
   expect_look_to_end(edit world, "Your move: pick SPECIES [PIECE]", ["bob", "cy"])
-  expect resume(edit world, "ann").ends_with("\nWaiting for bob, cy: 120s left.\n")
+  expect world.resume("ann")["ann"].ends_with("\nWaiting for bob, cy: 120s left.\n")
 }
 
 const not_paused = "! The clock isn't paused."
@@ -91,17 +73,17 @@ const paused_by_bob = "Waiting for bob, cy: 30s left, paused by bob."
 fn with_a_pause() -> World {
   var world = after_a_pick(90s)
   sent = world.send("bob", "pause")
-  expect everyone.all(player => sent[player] == "bob pauses the clock.\n")
+  expect trio.all(player => sent[player] == "bob pauses the clock.\n")
   world
 }
 
 test "there's nothing to pause before a game, or before anyone has chosen" {
   var world = at_first_pick()
-  play(edit world, "di", "join fiji di")
+  world.play("di", "join fiji di")
   player = each("bob", "di")
-  expect ask(edit world, player, "pause") == "! No clock is running."
-  expect ask(edit world, player, "unpause") == not_paused
-  expect ask(edit world, "di", "look") == "In fiji: di. Type start when everyone is here."
+  expect world.ask(player, "pause") == "! No clock is running."
+  expect world.ask(player, "unpause") == not_paused
+  expect world.ask("di", "look") == "In fiji: di. Type start when everyone is here."
 }
 
 test "a pause stops the clock, which goes on from where it stopped" {
@@ -110,19 +92,19 @@ test "a pause stops the clock, which goes on from where it stopped" {
   expect_look_to_end(edit world, paused_by_bob)
   wait_quietly(edit world, 10s)
   sent = world.send("bob", "unpause")
-  expect everyone.all(player => sent[player] == runs_again)
+  expect trio.all(player => sent[player] == runs_again)
   expect_time_out(edit world, 30s, ["bob", "cy"])
 }
 
 test "only a player who is awaited can pause, and only that player can unpause" {
   var world = after_a_pick(10s)
-  expect ask(edit world, "ann", "pause") == "! You've chosen, so nobody is waiting for you."
-  expect ask(edit world, "bob", "unpause") == not_paused
+  expect world.ask("ann", "pause") == "! You've chosen, so nobody is waiting for you."
+  expect world.ask("bob", "unpause") == not_paused
   wait_quietly(edit world, 10s)
-  play(edit world, "bob", "pause")
+  world.play("bob", "pause")
   wait_quietly(edit world, 5s)
-  expect ask(edit world, each("bob", "cy"), "pause") == "! The clock is already paused, by bob."
-  expect ask(edit world, each("ann", "cy"), "unpause")
+  expect world.ask(each("bob", "cy"), "pause") == "! The clock is already paused, by bob."
+  expect world.ask(each("ann", "cy"), "unpause")
     == "! Only bob, who paused the clock, can unpause it."
   expect_look_to_end(edit world, "Waiting for bob, cy: 100s left, paused by bob.")
 }
@@ -132,13 +114,12 @@ test "a pause ends when its player chooses, but not if the choice is refused" {
   wait_quietly(edit world, 30s)
   view = world.view("bob") else panic("he has a seat")
   missing = Species.all.first_where(card => not view.hand.has(card)) else panic("a hand has six")
-  expect ask(edit world, "bob", "pick {missing.name}")
-    == "! There's no {missing.name} in your hand."
+  expect world.ask("bob", "pick {missing.name}") == "! There's no {missing.name} in your hand."
   expect_look_to_end(edit world, paused_by_bob)
 
   wait_quietly(edit world, 10s)
-  sent = pick(edit world, "bob")
-  expect everyone.all(player => sent[player].ends_with("\n{runs_again}"))
+  sent = world.pick("bob")
+  expect trio.all(player => sent[player].ends_with("\n{runs_again}"))
   expect_time_out(edit world, 30s, ["cy"])
 }
 
@@ -147,17 +128,17 @@ test "talk and choices go on during a pause, and a reveal ends it silently" {
   expect world.send("cy", "say ready?")["bob"] == "<cy> ready?\n"
   view = world.view("ann") else panic("she has a seat")
   card = view.hand.first_where(each => each != view.hand[0]) else panic("a hand is mixed")
-  play(edit world, "ann", "pick {card.name}")
-  _ = pick(edit world, "cy")
+  world.play("ann", "pick {card.name}")
+  _ = world.pick("cy")
   wait_quietly(edit world, 40s)
   expect_look_to_end(edit world, "Waiting for bob: 30s left, paused by bob.")
 
-  sent = pick(edit world, "bob")
-  for player in everyone {
+  sent = world.pick("bob")
+  for player in trio {
     expect sent[player].contains("ann's #1 {card.name} ") and not sent[player].contains("clock")
   }
 
-  expect pick(edit world, "ann")["bob"] == "ann has chosen.\nYou have 120s to choose.\n"
+  expect world.pick("ann")["bob"] == "ann has chosen.\nYou have 120s to choose.\n"
   expect_time_out(edit world, 120s, ["bob", "cy"])
 }
 
@@ -168,17 +149,15 @@ fn eldest(world: World, player: Str) -> Int {
 }
 
 test "a pact ends the pause of either of its players" {
-  players = ["ann", "bob", "cy", "di"]
-  var world = talk.world_playing(Game(samples.seeded_voyage(4, 1)), players)
-  for _ in 0..5 {
-    for player in players { _ = pick(edit world, player) }
-  }
+  players = samples.names[..4]
+  var world = World.playing(Game(samples.seeded_voyage(4, 1)), players)
+  world.draft(players)
 
   terms = [eldest(world, "ann"), eldest(world, "bob")]
-  play(edit world, "cy", "stay")
-  play(edit world, "ann", "offer {terms[0]} {terms[1]}")
+  world.play("cy", "stay")
+  world.play("ann", "offer {terms[0]} {terms[1]}")
   wait_quietly(edit world, 100s)
-  play(edit world, each("ann", "bob"), "pause")
+  world.play(each("ann", "bob"), "pause")
   wait_quietly(edit world, 50s)
   sent = world.send("bob", "accept 1")
   for player in players {
@@ -201,22 +180,22 @@ test "a pause ends if its player leaves or is cut off" {
 
 test "the turn ends if the player who paused goes, and nobody else is awaited" {
   var world = with_a_pause()
-  _ = pick(edit world, "cy")
+  _ = world.pick("cy")
   heard = world.send("bob", each("leave", "quit"))["ann"]
   expect heard.contains("The picks are revealed") and not heard.contains("clock")
 }
 
 test "a pause moves with its seat to a new connection" {
   var world = with_a_pause()
-  expect world.move_seat("bob")["bob"].ends_with("\n{paused_by_bob}\n")
+  expect world.resume("bob")["bob"].ends_with("\n{paused_by_bob}\n")
   expect world.send("bob", "unpause")["bob"] == runs_again
 }
 
 test "a rival can't break a pause by reconnecting" {
   var world = with_a_pause()
-  play(edit world, "ann", "quit")
+  world.play("ann", "quit")
   expect_look_to_end(edit world, paused_by_bob, ["bob", "cy"])
-  expect resume(edit world, "ann").ends_with("\n{paused_by_bob}\n")
+  expect world.resume("ann")["ann"].ends_with("\n{paused_by_bob}\n")
   wait_quietly(edit world, 5m - 1ms)
   expect world.send("bob", "unpause")["ann"] == runs_again
   expect_time_out(edit world, 30s, ["bob", "cy"])
@@ -224,20 +203,20 @@ test "a rival can't break a pause by reconnecting" {
 
 test "no clock runs after a pause if nobody is waiting any more" {
   var world = with_a_pause()
-  play(edit world, "ann", each("leave", "quit"))
+  world.play("ann", each("leave", "quit"))
   expect world.send("bob", "unpause")["cy"]
     == "bob ends the pause. Nobody is waiting, so no clock is running.\n"
   wait_quietly(edit world, 5m)
-  expect pick(edit world, "bob")["cy"] == "bob has chosen.\nYou have 120s to choose.\n"
+  expect world.pick("bob")["cy"] == "bob has chosen.\nYou have 120s to choose.\n"
 }
 
 test "pausing over and over gains no time from rounding" {
   var world = after_a_pick(110s)
   for _ in 0..10 {
     wait_quietly(edit world, 300ms)
-    play(edit world, "bob", "pause")
+    world.play("bob", "pause")
     wait_quietly(edit world, 700ms)
-    play(edit world, "bob", "unpause")
+    world.play("bob", "unpause")
   }
 
   expect_time_out(edit world, 7s, ["bob", "cy"])
@@ -250,38 +229,38 @@ const no_pause_left = "! You've used your five minutes of pause for this turn."
 fn expect_pause_to_run_out(edit world: World, time: Duration, sequel: Str) {
   wait_quietly(edit world, time - 1ms)
   sent = world.wait(1ms)
-  for player in everyone { expect sent[player] == bobs_pause_is_up + sequel }
+  for player in trio { expect sent[player] == bobs_pause_is_up + sequel }
 }
 
 test "each player has five minutes of pause in a turn, which reconnecting doesn't renew" {
   var world = after_a_pick(10s)
-  play(edit world, "bob", "pause")
+  world.play("bob", "pause")
   wait_quietly(edit world, 3m)
   expect world.send("bob", "quit")["ann"].ends_with("\nThe clock runs again: 110s left.\n")
-  _ = resume(edit world, "bob")
+  _ = world.resume("bob")
   wait_quietly(edit world, 10s)
-  play(edit world, "bob", "pause")
+  world.play("bob", "pause")
   expect_pause_to_run_out(edit world, 2m, "The clock runs again: 100s left.\n")
 
   wait_quietly(edit world, 5s)
-  expect ask(edit world, "bob", "pause") == no_pause_left
+  expect world.ask("bob", "pause") == no_pause_left
   wait_quietly(edit world, 5s)
-  play(edit world, "cy", "pause")
+  world.play("cy", "pause")
   wait_quietly(edit world, 5s)
-  for player in ["bob", "cy"] { _ = pick(edit world, player) }
+  for player in ["bob", "cy"] { _ = world.pick(player) }
 
-  _ = pick(edit world, "ann")
-  play(edit world, "bob", "pause")
+  _ = world.pick("ann")
+  world.play("bob", "pause")
   expect_pause_to_run_out(edit world, 5m, "The clock runs again: 120s left.\n")
 }
 
 test "a pause that runs out while nobody is waiting leaves no clock, and isn't renewed" {
   var world = with_a_pause()
-  play(edit world, "ann", "quit")
+  world.play("ann", "quit")
   expect world.wait(5m)["cy"]
     == "{bobs_pause_is_up}bob ends the pause. Nobody is waiting, so no clock is running.\n"
-  expect resume(edit world, "ann").ends_with("\nWaiting for bob, cy: 120s left.\n")
-  expect ask(edit world, "bob", "pause") == no_pause_left
+  expect world.resume("ann")["ann"].ends_with("\nWaiting for bob, cy: 120s left.\n")
+  expect world.ask("bob", "pause") == no_pause_left
 }
 
 test "pausing at 0s, just while the clock is checked, doesn't stretch the five minutes" {
@@ -289,19 +268,19 @@ test "pausing at 0s, just while the clock is checked, doesn't stretch the five m
   _ = tasks.sleep(2m)
   for _ in 0..299 {
     _ = tasks.sleep(990ms)
-    play(edit world, "bob", "pause")
+    world.play("bob", "pause")
     wait_quietly(edit world, 10ms)
-    play(edit world, "bob", "unpause")
+    world.play("bob", "unpause")
   }
 
-  play(edit world, "bob", "pause")
+  world.play("bob", "pause")
   expect_pause_to_run_out(edit world, 1s, "The clock runs again: 0s left.\n")
   expect world.wait(1ms)["bob"].starts_with("Time's up.")
 }
 
 test "help teaches both commands, and the limit" {
   var world = at_first_pick()
-  expect ask(edit world, "ann", "help").contains(each("\n  pause ", "\n  unpause ", "five minutes"))
+  expect world.ask("ann", "help").contains(each("\n  pause ", "\n  unpause ", "five minutes"))
 }
 
 type Trick = pause | unpause | reconnect | move_seat | talk
@@ -312,9 +291,9 @@ fn try_trick(edit world: World, trick: Trick) -> Text {
     :pause | :unpause => world.send("bob", trick.name)["ann"]
     :reconnect => {
       gone = world.send("bob", "quit")["ann"]
-      gone + world.move_seat("bob")["ann"]
+      gone + world.resume("bob")["ann"]
     }
-    :move_seat => world.move_seat("bob")["ann"]
+    :move_seat => world.resume("bob")["ann"]
     :talk => world.send("bob", "say one moment")["ann"]
   }
 }
@@ -361,13 +340,11 @@ type Model {
   away: Set<Text> = Set(),
   left_ms: Int? = none,
   pauser: Text? = none,
-  pause_left_ms: Map<Text, Int> = Map.of(everyone, player => (Text(player), 300_000)),
+  pause_left_ms: Map<Text, Int> = Map.of(trio, player => (player, 300_000)),
 }
 
 fn Model.awaited(self) -> List<Text> {
-  everyone
-    .map(player => Text(player))
-    .filter(player => not @chosen.has(player) and not @away.has(player))
+  trio.filter(player => not @chosen.has(player) and not @away.has(player))
 }
 
 fn Model.is_anyone_waiting(self) -> Bool { @chosen.any(player => not @away.has(player)) }
@@ -397,18 +374,18 @@ fn Model.settle(edit self) {
 
 // Takes a random step in both the model and the world.
 fn Model.take_step(edit self, edit world: World, edit rng: random.Rng) {
-  player = everyone[rng.below(everyone.size)]
+  player = trio[rng.below(trio.size)]
   if @away.has(player) {
-    _ = resume(edit world, player)
+    _ = world.resume(player)
     @away.swap_remove(player)
   } else {
     match rng.below(8) {
       0 => {
-        play(edit world, player, "quit")
+        world.play(player, "quit")
         @away.add(player)
       }
       1 => {
-        _ = pick(edit world, player)
+        _ = world.pick(player)
         @chosen.add(player)
       }
       2..=4 => {
@@ -447,8 +424,8 @@ test "refusals, the time that's shown, and when a turn ends all agree with a pla
     expect (world.view("ann")?.board.picks == 1) == is_over
     if is_over { return }
 
-    for reader in everyone.filter(player => not model.away.has(player)) {
-      shown = ask(edit world, reader, "look")
+    for reader in trio.filter(player => not model.away.has(player)) {
+      shown = world.ask(reader, "look")
       if model.last_line() is some(line) {
         expect shown.ends_with("\n{line}")
       } else {
