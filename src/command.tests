@@ -16,7 +16,7 @@ test "a bad line is refused" {
   line = each(
     "dance",
     "join tonga",
-    "join tonga <bo>",
+    "join tonga <bob>",
     "join thirteenchars ann",
     "bots -1",
     "pick",

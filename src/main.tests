@@ -3,6 +3,7 @@
 import random
 import tasks
 import server/scenarios { checkpoint, close, run_command, send_sigterm, wait, write_bytes }
+import ./samples { pair, trio }
 
 fn with_server(scenario: fn()) {
   scenarios.run(main, settings: ["--listen", "127.0.0.1:8090"], scenario)
@@ -16,13 +17,13 @@ fn send(connection: Str, line: Str) -> Text {
 fn receive(connection: Str) -> Text { write_bytes(connection, "", 1s).bytes().utf8_lossy() }
 
 // Seats these players in the room tonga, each on a connection of the same name.
-fn gather(players: [Str]) {
+fn gather(players: [Text]) {
   for player in players { _ = send(player, "join tonga {player}") }
   for player in players { _ = receive(player) }
 }
 
 // Starts a game, and returns the screen that each player is shown.
-fn set_sail(players: [Str]) -> List<Text> {
+fn set_sail(players: [Text]) -> List<Text> {
   gather(players)
   first = send(players[0], "start")
   [first].list() + players[1..].map(receive)
@@ -44,7 +45,7 @@ fn simple_move(screen: Str) -> Text {
 }
 
 // Plays a leg's five picks from these screens, and returns each player's screen for the landing.
-fn draft(players: [Str], take screens: List<Text>) -> List<Text> {
+fn draft(players: [Text], take screens: List<Text>) -> List<Text> {
   for _ in 0..5 {
     for at, player in players { screens[at] = send(player, simple_move(screens[at])) }
     for at, player in players { screens[at] += receive(player) }
@@ -68,7 +69,7 @@ test "the server doesn't start with a turn limit outside 1s to 30m" with scenari
 test "a player is given the turn limit that the server was started with" with scenarios {
   (limit, seconds) = each(("1s", 1), ("5m", 300), ("30m", 1800))
   scenarios.run(main, settings: ["--listen", "127.0.0.1:8090", "--turn-limit", limit], () => {
-    _ = send("ann", simple_move(set_sail(["ann", "bob"])[0]))
+    _ = send("ann", simple_move(set_sail(pair)[0]))
     expect receive("bob") == "ann has chosen.\nYou have {seconds}s to choose.\n"
   })
 }
@@ -117,23 +118,23 @@ test "a shutdown doesn't wait for an idle player" with scenarios {
 test "players meet in a room, and other rooms don't hear them" with scenarios {
   with_server(() => {
     gather(["ann"])
-    expect send("bo", "say hi").ends_with("! Join a room first: join ROOM NAME\n")
-    expect send("bo", "join tonga ann") == "! Someone in that room has that name.\n"
-    expect send("bo", "join tonga bo").contains("bo joins. In tonga: ann, bo.\n")
-    expect send("bo", "join fiji bo") == "! You're in tonga. Type leave first.\n"
+    expect send("bob", "say hi").ends_with("! Join a room first: join ROOM NAME\n")
+    expect send("bob", "join tonga ann") == "! Someone in that room has that name.\n"
+    expect send("bob", "join tonga bob").contains("bob joins. In tonga: ann, bob.\n")
+    expect send("bob", "join fiji bob") == "! You're in tonga. Type leave first.\n"
     _ = send("cy", "join fiji cy")
 
-    expect send("bo", "say Hello") == "<bo> Hello\n"
-    expect receive("ann") == "bo joins. In tonga: ann, bo.\n<bo> Hello\n"
-    expect send("cy", "rooms") == "Waiting for players:\n  fiji: cy\n  tonga: ann, bo\n"
+    expect send("bob", "say Hello") == "<bob> Hello\n"
+    expect receive("ann") == "bob joins. In tonga: ann, bob.\n<bob> Hello\n"
+    expect send("cy", "rooms") == "Waiting for players:\n  fiji: cy\n  tonga: ann, bob\n"
   })
 }
 
 test "a room closes when its last player has left or been cut off" with scenarios {
   with_server(() => {
-    gather(["ann", "bo"])
-    close("bo")
-    expect receive("ann") == "bo leaves. In tonga: ann.\n"
+    gather(pair)
+    close("bob")
+    expect receive("ann") == "bob leaves. In tonga: ann.\n"
     expect send("ann", "leave") == "You leave the room.\n"
     expect send("ann", "rooms").starts_with("No room is waiting")
   })
@@ -149,17 +150,17 @@ test "of seven players who join at once, six get a seat" with scenarios {
 
 test "the others learn only that a player has chosen, until everyone has" with scenarios {
   with_server(() => {
-    screens = set_sail(["ann", "bo"])
+    screens = set_sail(pair)
     hand = options(screens[0])
-    before = send("bo", "look")
+    before = send("bob", "look")
     expect send("ann", "pick {hand[0]} a")
-      .starts_with("You pick the {hand[0]}, for piece a.\nWaiting for bo.")
-    expect receive("bo") == "ann has chosen.\nYou have 120s to choose.\n"
+      .starts_with("You pick the {hand[0]}, for piece a.\nWaiting for bob.")
+    expect receive("bob") == "ann has chosen.\nYou have 120s to choose.\n"
     _ = send("ann", "pick {hand[5]} b")
-    expect send("bo", "look") == before + "Waiting for bo: 120s left.\n"
+    expect send("bob", "look") == before + "Waiting for bob: 120s left.\n"
 
-    revealed = "ann's #1 {hand[5]} boards b.\n  bo's #2 {options(screens[1])[0]} boards e.\n"
-    next = send("bo", simple_move(screens[1]))
+    revealed = "ann's #1 {hand[5]} boards b.\n  bob's #2 {options(screens[1])[0]} boards e.\n"
+    next = send("bob", simple_move(screens[1]))
     expect next.contains(revealed) and receive("ann").contains(revealed)
     expect options(next) == hand[..5]
   })
@@ -167,12 +168,11 @@ test "the others learn only that a player has chosen, until everyone has" with s
 
 test "players who pick at once see one reveal" with scenarios {
   with_server(() => {
-    players = ["ann", "bo", "cy"]
-    screens = set_sail(players)
+    screens = set_sail(trio)
     replies =
-      simulate(only: [], () => tasks.map_index(3, i => send(players[i], simple_move(screens[i]))))
+      simulate(only: [], () => tasks.map_index(3, i => send(trio[i], simple_move(screens[i]))))
     for i, reply in replies {
-      heard = reply + receive(players[i])
+      heard = reply + receive(trio[i])
       expect heard.count("The picks are revealed") == 1 and heard.count(" boards ") == 3
     }
   })
@@ -181,30 +181,29 @@ test "players who pick at once see one reveal" with scenarios {
 test "a landing party stays secret through a refusal and a resumed seat, until a time-out"
     with scenarios {
   with_server(() => {
-    players = ["ann", "bo", "cy"]
-    first = set_sail(players)
-    own = options(draft(players, first)[0])
-    before = send("bo", "look")
+    first = set_sail(trio)
+    own = options(draft(trio, first)[0])
+    before = send("bob", "look")
 
     expect send("ann", "land {own[0]}").starts_with("You send ashore {own[0]} ")
     expect send("ann", "land 99") == "! You have no creature #99 aboard.\n"
     _ = send("ann", "land {own[1]}")
     close("ann")
-    expect receive("bo")
+    expect receive("bob")
       == "ann has chosen.\nYou have 120s to choose.\n"
         + "ann is cut off, and the autopilot takes over until they're back.\n"
     expect send("phone", resume_line(first[0])).contains("You send ashore {own[1]} ")
-    expect receive("bo") == "ann is back.\nYou have 120s to choose.\n"
+    expect receive("bob") == "ann is back.\nYou have 120s to choose.\n"
 
     // A rival is refused in the same words, whether or not the creature is in the party.
     for number in own {
-      expect send("bo", "land {number}") == "! You have no creature {number} aboard.\n"
+      expect send("bob", "land {number}") == "! You have no creature {number} aboard.\n"
     }
 
-    expect send("bo", "look") == before + "Waiting for bo, cy: 120s left.\n"
-    _ = send("bo", "stay")
+    expect send("bob", "look") == before + "Waiting for bob, cy: 120s left.\n"
+    _ = send("bob", "stay")
     wait(2m)
-    landfall = receive("bo")
+    landfall = receive("bob")
     expect landfall.starts_with("cy is out of time, and the autopilot takes over.\n\nLandfall at")
     expect own.filter(number => landfall.contains("\n    {number} ")) == [own[1]]
   })
@@ -212,12 +211,10 @@ test "a landing party stays secret through a refusal and a resumed seat, until a
 
 test "players who land at once see one landfall, with each one's party" with scenarios {
   with_server(() => {
-    players = ["ann", "bo", "cy"]
-    parties = draft(players, set_sail(players)).map(screen => options(screen)[0])
-    replies =
-      simulate(only: [], () => tasks.map_index(3, i => send(players[i], "land {parties[i]}")))
+    parties = draft(trio, set_sail(trio)).map(screen => options(screen)[0])
+    replies = simulate(only: [], () => tasks.map_index(3, i => send(trio[i], "land {parties[i]}")))
     for i, reply in replies {
-      heard = reply + receive(players[i])
+      heard = reply + receive(trio[i])
       expect heard.count("Landfall at") == 1 and heard.count("\n    #") == 3
       expect parties.all(number => heard.contains("\n    {number} "))
       until_then = heard.cut_text("Landfall at").0
@@ -229,16 +226,15 @@ test "players who land at once see one landfall, with each one's party" with sce
 test "an acceptance that races a change of mind binds to the terms it named, or not at all"
     with scenarios {
   with_server(() => {
-    players = ["ann", "bo", "cy"]
-    own = draft(players, set_sail(players)).map(screen => options(screen))
+    own = draft(trio, set_sail(trio)).map(screen => options(screen))
     _ = send("ann", "offer {own[0][0]} {own[1][0]}")
     lines = [each("withdraw", "offer {own[0][1]} {own[1][1]}", "land {own[0][1]}"), "accept 1"]
-    replies = simulate(only: [], () => tasks.map_index(2, i => send(players[i], lines[i])))
-    has_pact = replies[1].contains("ann and bo have made a pact.")
+    replies = simulate(only: [], () => tasks.map_index(2, i => send(trio[i], lines[i])))
+    has_pact = replies[1].contains("ann and bob have made a pact.")
     expect has_pact == not replies[1].contains("! No offer 1 is open to you.")
     expect has_pact or not lines[0].starts_with("land")
 
-    for player in players[..2] {
+    for player in trio[..2] {
       expect send(player, "stay").contains("! You have a pact") == has_pact
     }
 
@@ -252,10 +248,9 @@ test "an acceptance that races a change of mind binds to the terms it named, or 
 test "of three offers round the table that are accepted at once, one becomes a pact"
     with scenarios {
   with_server(() => {
-    players = ["ann", "bo", "cy"]
-    own = draft(players, set_sail(players)).map(screen => options(screen)[0])
-    for i, player in players { _ = send(player, "offer {own[i]} {own[(i + 1) % 3]}") }
-    replies = simulate(only: [], () => tasks.map(players, player => send(player, "accept 1")))
+    own = draft(trio, set_sail(trio)).map(screen => options(screen)[0])
+    for i, player in trio { _ = send(player, "offer {own[i]} {own[(i + 1) % 3]}") }
+    replies = simulate(only: [], () => tasks.map(trio, player => send(player, "accept 1")))
     expect replies.count(reply => reply.contains("! No offer 1 is open to you.")) == 2
     expect replies.all(reply => reply.count("have made a pact.") == 1)
   })
@@ -290,8 +285,8 @@ test "a game needs two to six players, and takes no more once it has begun" with
       expect send("ann", line) == "! A game is under way in tonga.\n"
     }
 
-    expect send("bo", "join tonga bo").ends_with("! A game is under way in tonga.\n")
-    expect send("bo", "rooms").starts_with("No room is waiting")
+    expect send("bob", "join tonga bob").ends_with("! A game is under way in tonga.\n")
+    expect send("bob", "rooms").starts_with("No room is waiting")
   })
 }
 
@@ -303,7 +298,7 @@ fn piece_rows(screen: Str) -> List<Text> {
 
 test "screens say when a hand goes no further, and when the raft no longer matters" with scenarios {
   with_server(() => {
-    var screens = set_sail(["ann", "bob"]), shown = List<Text>()
+    var screens = set_sail(pair), shown = List<Text>()
     for turn in 0..24 {
       shown.push(screens[0])
       moves = screens.map(screen => if turn % 6 == 5 { "stay" } else { simple_move(screen) })
@@ -326,32 +321,32 @@ test "screens say when a hand goes no further, and when the raft no longer matte
 
 test "a game goes on to its end when a player leaves, and the room can play again" with scenarios {
   with_server(() => {
-    screens = set_sail(["ann", "bo"])
+    screens = set_sail(pair)
     _ = send("ann", simple_move(screens[0]))
-    _ = send("bo", "leave")
+    _ = send("bob", "leave")
     var screen = receive("ann")
-    expect screen.starts_with("bo leaves, and the autopilot takes over.\n\nThe picks are revealed")
+    expect screen.starts_with("bob leaves, and the autopilot takes over.\n\nThe picks are revealed")
     for _ in 1..24 { screen = send("ann", simple_move(screen)) }
     expect screen.contains("== The voyage is over ==")
     expect screen.ends_with("In tonga: ann. Type start to sail again.\n")
 
-    _ = send("bo", "join tonga bo")
-    expect send("bo", "start").contains("== Leg 1 of 4")
+    _ = send("bob", "join tonga bob")
+    expect send("bob", "start").contains("== Leg 1 of 4")
   })
 }
 
 test "a player who is cut off comes back to the same hand" with scenarios {
   with_server(() => {
-    screens = set_sail(["ann", "bo"])
+    screens = set_sail(pair)
     expect resume_line(screens[0]) != resume_line(screens[1])
     close("ann")
-    close("bo")
+    close("bob")
 
     // The autopilot hasn't played on in the empty room.
     back = send("phone", resume_line(screens[1]))
-    expect back.contains("bo is back.") and options(back) == options(screens[1])
+    expect back.contains("bob is back.") and options(back) == options(screens[1])
 
-    // It does play for ann, now that bo would be kept waiting.
+    // It does play for ann, now that bob would be kept waiting.
     expect send("phone", simple_move(back)).contains("ann's #1 ")
     expect send("ann", resume_line(screens[0])).contains("pick 2 of 5")
   })
@@ -359,21 +354,21 @@ test "a player who is cut off comes back to the same hand" with scenarios {
 
 test "a key moves a seat to a new connection, and closes the old one" with scenarios {
   with_server(() => {
-    screens = set_sail(["ann", "bo"])
+    screens = set_sail(pair)
     expect send("ann", resume_line(screens[0])) == send("ann", "look")
     line = "{resume_line(screens[0])}\n"
     closed =
       simulate(only: [], () => tasks.map_index(2, i => write_bytes("new{i}", line, 1s).is_closed()))
     expect write_bytes("ann", "", 1s).is_closed()
     expect closed.sorted() == [false, true]
-    expect receive("bo") == "ann is back.\nann is back.\n"
+    expect receive("bob") == "ann is back.\nann is back.\n"
   })
 }
 
 test "a resume for the seat that a connection already holds does just what look does"
     with scenarios {
   with_server(() => {
-    screens = set_sail(["ann", "bob"])
+    screens = set_sail(pair)
     line = resume_line(screens[1])
     close("bob")
     _ = receive("ann")
@@ -393,9 +388,8 @@ test "a resume for the seat that a connection already holds does just what look 
 
 // At the first landing, ann stays aboard and bob pauses. Returns the game's first screens.
 fn pause_at_a_landing() -> List<Text> {
-  players = ["ann", "bob"]
-  first = set_sail(players)
-  _ = draft(players, first)
+  first = set_sail(pair)
+  _ = draft(pair, first)
   _ = send("ann", "stay")
   _ = send("bob", "pause")
   _ = receive("ann")
@@ -411,7 +405,7 @@ test "any other resume or join from a seat is refused, and costs nothing" with s
     }
 
     expect receive("ann") == ""
-    for player in ["ann", "bob"] { expect send(player, "look").ends_with(", paused by bob.\n") }
+    for player in pair { expect send(player, "look").ends_with(", paused by bob.\n") }
 
     _ = send("di", "join fiji di")
     expect send("di", "resume tonga 0123") == "! You're in fiji. Type leave first.\n"
@@ -435,8 +429,8 @@ test "when a seat's old and new connections both resume it, one keeps it and its
 
 test "a wrong key, or the key of a seat that was given up, closes the connection" with scenarios {
   with_server(() => {
-    screens = set_sail(["ann", "bo"])
-    _ = send("bo", "leave")
+    screens = set_sail(pair)
+    _ = send("bob", "leave")
     line = each("resume tonga 00", "resume fiji 00", resume_line(screens[1]))
     reply = write_bytes("eve", "{line}\n", 1s)
     expect reply.bytes().ends_with("! No seat has that key. The game may be over.\n")
@@ -446,7 +440,7 @@ test "a wrong key, or the key of a seat that was given up, closes the connection
 
 test "a key that's nearly right, or is for another room, shows nothing of the seat" with scenarios {
   with_server(() => {
-    key = Text(resume_line(set_sail(["ann", "bo"])[0]).trim_prefix("  resume tonga "))
+    key = Text(resume_line(set_sail(pair)[0]).trim_prefix("  resume tonga "))
     expect key.size == 32
     _ = send("cy", "join fiji cy")
     _ = receive("eve")
@@ -464,9 +458,9 @@ test "a key that's nearly right, or is for another room, shows nothing of the se
 
 test "keys follow their players into the next game, when the seats have shifted" with scenarios {
   with_server(() => {
-    first = set_sail(["ann", "bob", "cy"])
+    first = set_sail(trio)
     close("ann")
-    players = ["bob", "cy"]
+    players = trio[1..]
     var screens = copy first[1..]
     for _ in 0..4 {
       _ = draft(players, screens)
@@ -494,11 +488,11 @@ test "keys follow their players into the next game, when the seats have shifted"
 
 test "a player who has chosen ends the turn by coming back to an empty room" with scenarios {
   with_server(() => {
-    screens = set_sail(["ann", "bo"])
+    screens = set_sail(pair)
     _ = send("ann", simple_move(screens[0]))
     close("ann")
-    _ = receive("bo")
-    close("bo")
+    _ = receive("bob")
+    close("bob")
     wait(1s)
     (until_then, rest) = send("ann", resume_line(screens[0])).cut_text("The picks are revealed")
     expect options(until_then) == options(screens[0])
@@ -508,49 +502,48 @@ test "a player who has chosen ends the turn by coming back to an empty room" wit
 
 test "a silent player holds up one turn for two minutes, and can come back" with scenarios {
   with_server(() => {
-    screens = set_sail(["ann", "bo"])
+    screens = set_sail(pair)
 
     // There's no clock until someone is waiting.
     wait(10m)
-    expect receive("bo") == ""
+    expect receive("bob") == ""
     _ = send("ann", simple_move(screens[0]))
 
     // Talking doesn't buy more time.
     wait(110s)
-    expect not send("bo", "say hmm").contains("Time's up")
+    expect not send("bob", "say hmm").contains("Time's up")
     wait(12s)
-    expect receive("bo").starts_with("Time's up.")
+    expect receive("bob").starts_with("Time's up.")
     second = receive("ann")
-    expect second.contains("bo is out of time") and second.contains("pick 2 of 5")
+    expect second.contains("bob is out of time") and second.contains("pick 2 of 5")
 
     third = send("ann", simple_move(second))
     expect third.contains("pick 3 of 5")
-    expect send("bo", "look").contains("bo is back.")
-    expect send("ann", simple_move(third)).contains("Waiting for bo.")
+    expect send("bob", "look").contains("bob is back.")
+    expect send("ann", simple_move(third)).contains("Waiting for bob.")
   })
 }
 
 test "a player who ran out of time is waited for again, even if their move is refused"
     with scenarios {
   with_server(() => {
-    screens = set_sail(["ann", "bo"])
+    screens = set_sail(pair)
     _ = send("ann", simple_move(screens[0]))
     wait(122s)
     second = receive("ann")
-    _ = receive("bo")
+    _ = receive("bob")
 
-    reply = send("bo", "stay")
-    expect send("ann", simple_move(second)).contains("Waiting for bo.")
-    expect reply == "bo is back.\n! No island is in reach yet. It's time to pick.\n"
+    reply = send("bob", "stay")
+    expect send("ann", simple_move(second)).contains("Waiting for bob.")
+    expect reply == "bob is back.\n! No island is in reach yet. It's time to pick.\n"
   })
 }
 
 test "a new game waits for a player who ran out of time at the end of the last" with scenarios {
   with_server(() => {
-    players = ["ann", "bob"]
-    var screens = set_sail(players)
+    var screens = set_sail(pair)
     for leg in 1..=4 {
-      _ = draft(players, screens)
+      _ = draft(pair, screens)
       _ = send("ann", "stay")
       if leg == 4 { wait(122s) }
       screens[1] = if leg == 4 { receive("bob") } else { send("bob", "stay") }
@@ -572,11 +565,11 @@ test "a new game waits for a player who ran out of time at the end of the last" 
 test "when two players run out of time, each hears of the other, and of nobody's cards"
     with scenarios {
   with_server(() => {
-    screens = set_sail(["ann", "bo", "cy"])
+    screens = set_sail(trio)
     _ = send("ann", simple_move(screens[0]))
     wait(121s)
     expect receive("ann").starts_with("""
-      bo is out of time, and the autopilot takes over.
+      bob is out of time, and the autopilot takes over.
       cy is out of time, and the autopilot takes over.
 
       The picks are revealed:
@@ -584,7 +577,7 @@ test "when two players run out of time, each hears of the other, and of nobody's
     expect receive("cy").starts_with("""
       ann has chosen.
       You have 120s to choose.
-      bo is out of time, and the autopilot takes over.
+      bob is out of time, and the autopilot takes over.
       Time's up. The autopilot plays for you until you're back. Type look to return.
 
       The picks are revealed:
@@ -595,47 +588,47 @@ test "when two players run out of time, each hears of the other, and of nobody's
 test "the clock stops if the player who was waiting is cut off, and their choice stands"
     with scenarios {
   with_server(() => {
-    screens = set_sail(["ann", "bo"])
+    screens = set_sail(pair)
     card = options(screens[0])[5]
     _ = send("ann", "pick {card} a")
     close("ann")
     wait(5m)
-    expect not receive("bo").contains("Time's up")
-    expect send("bo", simple_move(screens[1])).contains("ann's #1 {card} boards a.")
+    expect not receive("bob").contains("Time's up")
+    expect send("bob", simple_move(screens[1])).contains("ann's #1 {card} boards a.")
   })
 }
 
 test "of two players who pause at once, one does" with scenarios {
   with_server(() => {
-    _ = send("ann", simple_move(set_sail(["ann", "bo", "cy"])[0]))
-    players = ["bo", "cy"]
+    _ = send("ann", simple_move(set_sail(trio)[0]))
+    players = trio[1..]
     replies = simulate(only: [], () => tasks.map(players, player => send(player, "pause")))
     is_refused = replies.map(reply => reply.contains("! The clock is already paused"))
     expect is_refused.sorted() == [false, true]
-    expect receive("ann") == "{if is_refused[0] { "cy" } else { "bo" }} pauses the clock.\n"
+    expect receive("ann") == "{if is_refused[0] { "cy" } else { "bob" }} pauses the clock.\n"
   })
 }
 
 test "a pause at the deadline either prevents the time-out or is refused" with scenarios {
   with_server(() => {
-    _ = send("ann", simple_move(set_sail(["ann", "bo"])[0]))
+    _ = send("ann", simple_move(set_sail(pair)[0]))
     wait(119.5s + 250ms * each(0..8))
-    reply = send("bo", "pause")
+    reply = send("bob", "pause")
     wait(1m)
-    has_paused = reply.contains("bo pauses the clock.")
+    has_paused = reply.contains("bob pauses the clock.")
     expect has_paused != reply.contains("! No clock is running.")
-    expect has_paused != receive("ann").contains("bo is out of time")
+    expect has_paused != receive("ann").contains("bob is out of time")
     if not has_paused { return }
 
-    _ = send("bo", "unpause")
+    _ = send("bob", "unpause")
     wait(2s)
-    expect receive("ann").contains("bo is out of time")
+    expect receive("ann").contains("bob is out of time")
   })
 }
 
 // ann picks, and 90s later bob pauses.
 fn pause_with_30s_left() {
-  _ = send("ann", simple_move(set_sail(["ann", "bob"])[0]))
+  _ = send("ann", simple_move(set_sail(pair)[0]))
   wait(90s)
   _ = send("bob", "pause")
 }
@@ -646,7 +639,7 @@ test "a silent player's pause ends after five minutes, and the game goes on" wit
     wait(299s)
     expect send("ann", "look").ends_with("\nWaiting for bob: 30s left, paused by bob.\n")
     wait(1s)
-    for player in ["ann", "bob"] {
+    for player in pair {
       expect receive(player)
         == "bob's five minutes of pause are up.\nThe clock runs again: 30s left.\n"
     }
@@ -671,24 +664,24 @@ test "a backlog of blank lines on a closed connection doesn't prolong a pause" w
 
 test "an hour of silence cuts a player off even in a pause, and the game goes on" with scenarios {
   with_server(() => {
-    screens = set_sail(["ann", "bo", "cy"])
+    screens = set_sail(trio)
     _ = send("cy", "look")
 
     // What the others say doesn't keep cy's connection open.
     wait(55m)
-    for player in ["bo", "ann"] { _ = send(player, "say hello?") }
+    for player in ["bob", "ann"] { _ = send(player, "say hello?") }
     _ = send("ann", simple_move(screens[0]))
     wait(90s)
-    _ = send("bo", "pause")
+    _ = send("bob", "pause")
     wait(209s)
-    expect send("ann", "look").ends_with("\nWaiting for bo, cy: 30s left, paused by bo.\n")
+    expect send("ann", "look").ends_with("\nWaiting for bob, cy: 30s left, paused by bob.\n")
     wait(2s)
     expect receive("ann") == "cy is cut off, and the autopilot takes over until they're back.\n"
     wait(121s)
     expect receive("ann").starts_with("""
-      bo's five minutes of pause are up.
+      bob's five minutes of pause are up.
       The clock runs again: 30s left.
-      bo is out of time, and the autopilot takes over.
+      bob is out of time, and the autopilot takes over.
 
       The picks are revealed:
       """)
@@ -697,9 +690,9 @@ test "an hour of silence cuts a player off even in a pause, and the game goes on
 
 test "an abandoned game is kept for half an hour" with scenarios {
   with_server(() => {
-    screens = set_sail(["ann", "bo"])
+    screens = set_sail(pair)
     close("ann")
-    close("bo")
+    close("bob")
     minutes = each(29, 31)
     wait(1m * minutes)
     expect send("ann", resume_line(screens[0])).contains("ann is back.") == (minutes < 30)
@@ -709,7 +702,7 @@ test "an abandoned game is kept for half an hour" with scenarios {
 test "talk has its spaces squeezed, and goes out in short lines that each name the speaker"
     with scenarios {
   with_server(() => {
-    _ = set_sail(["ann", "bob"])
+    _ = set_sail(pair)
     crabs = List.filled(20, Text("crab"))
     full = "x".repeat(60)
     cases: List<(Text, List<Text>)> = [
@@ -728,11 +721,11 @@ test "talk has its spaces squeezed, and goes out in short lines that each name t
 
 test "a flood of talk is slowed, and none of it is lost" with scenarios {
   with_server(() => {
-    gather(["ann", "bo"])
+    gather(pair)
     since = checkpoint()
     _ = write_bytes("ann", "say spam\n".repeat(100), 1s)
     var heard = ""
-    while heard.size < 100 * "<ann> spam\n".size { heard += receive("bo") }
+    while heard.size < 100 * "<ann> spam\n".size { heard += receive("bob") }
     expect heard == "<ann> spam\n".repeat(100)
     elapsed_ms = checkpoint().at - since.at
     expect elapsed_ms >= 6000
@@ -742,11 +735,11 @@ test "a flood of talk is slowed, and none of it is lost" with scenarios {
 test "a rival can't cut off a slow reader by flooding from one new connection after another"
     with scenarios {
   with_server(() => {
-    screens = set_sail(["ann", "bo"])
+    screens = set_sail(pair)
     flood = "{resume_line(screens[0])}\n" + "say {"x".repeat(500)}\n".repeat(39)
     for at in 0..10 { _ = write_bytes("new{at}", flood, 1s) }
-    expect not write_bytes("bo", "", 1s).is_closed()
-    expect send("bo", simple_move(screens[1])).contains("Waiting for ann.")
+    expect not write_bytes("bob", "", 1s).is_closed()
+    expect send("bob", simple_move(screens[1])).contains("Waiting for ann.")
   })
 }
 
@@ -824,7 +817,7 @@ test "no refused line of up to 8,192 bytes costs a seat, a connection or a pause
 test "a long line brings back a player who ran out of time, as any refused line does"
     with scenarios {
   with_server(() => {
-    _ = send("ann", simple_move(set_sail(["ann", "bob"])[0]))
+    _ = send("ann", simple_move(set_sail(pair)[0]))
     wait(122s)
     _ = receive("bob")
     expect send("bob", each(" ", "x").repeat(513)) == "bob is back.\n{too_long}"

@@ -1,9 +1,7 @@
 import ./game { Game }
 import ./raft { Piece }
-import ./samples
+import ./samples { pair }
 import ./species { Species }
-
-const names: List<Text> = ["ann", "bo"]
 
 fn board_with(aboard: [(Size, Species, Piece)]) -> Board {
   var board = Game(samples.seeded_voyage(2, 1)).board
@@ -19,12 +17,12 @@ test "each pick boards, moves over or is washed away" {
     Boarding { creature, wanted: :a, piece: :e },
     Boarding { creature, wanted: none, piece: none },
   ]
-  expect report(:picks(outcomes), names) == """
+  expect report(:picks(outcomes), pair) == """
 
     The picks are revealed:
-      bo's #7 crab boards a.
-      bo's #7 crab is crowded off a, and boards e.
-      bo's #7 crab finds no room, and is washed away.
+      bob's #7 crab boards a.
+      bob's #7 crab is crowded off a, and boards e.
+      bob's #7 crab finds no room, and is washed away.
     """
 }
 
@@ -36,21 +34,21 @@ test "a landfall accounts for every point and every loss" {
     (0, :sargassum, :a),
     (0, :turtle, :e),
   ])
-  expect report(:landfall(board.make_landfall([[1], [2, 3]])), names) == """
+  expect report(:landfall(board.make_landfall([[1], [2, 3]])), pair) == """
 
     Landfall at Shrimp Lagoon!
       ann scores 2:
         #1 algae settles for 1, and 1 for feeding rivals
-      bo scores 5:
+      bob scores 5:
         #2 shrimp settles for 5
         #3 moray starves for lack of fish
     Piece a sinks, taking ann's #4 sargassum.
     Starved on the raft: ann's #5 turtle.
     """
 
-  expect report(:landfall(board.make_landfall([[], []])), names).contains("  bo lands nobody.")
-  expect final_scores(board, names)
-    == "\n== The voyage is over ==\n  bo   5  = 5 + 0\n  ann  2  = 2 + 0\nbo wins!"
+  expect report(:landfall(board.make_landfall([[], []])), pair).contains("  bob lands nobody.")
+  expect final_scores(board, pair)
+    == "\n== The voyage is over ==\n  bob  5  = 5 + 0\n  ann  2  = 2 + 0\nbob wins!"
 }
 
-expect final_scores(board_with([]), names).ends_with("\nann and bo share the win!")
+expect final_scores(board_with([]), pair).ends_with("\nann and bob share the win!")

@@ -1,8 +1,6 @@
 import ./game { Game }
-import ./samples
+import ./samples { pair }
 import ./species { Species }
-
-const names: List<Text> = ["ann", "bo"]
 
 // Ann's view on the way to Crab Key.
 fn sample_view(picks: Size) -> View {
@@ -22,7 +20,7 @@ fn sample_view(picks: Size) -> View {
 }
 
 test "a turn of the draft" {
-  expect turn(sample_view(3), names) == """
+  expect turn(sample_view(3), pair) == """
 
     == Leg 1 of 4, to Crab Key: pick 4 of 5 ==
       piece  space  float  after this island
@@ -34,9 +32,9 @@ test "a turn of the draft" {
     Aboard (! is short of food):
       ann  0 pts  #1 sargassum on a  #3 shrimp on b  #4 coral on e!
                   #5 limpet on e
-      bo   0 pts  #2 moray on e!
+      bob  0 pts  #2 moray on e!
     Spare food: 3 weed, 2 shellfish, 2 crustaceans
-    Your hand (the rest go to bo):
+    Your hand (the rest go to bob):
       species  space  needs          gives   points
       algae        1  -              2 weed       1
       wrasse       2  2 crustaceans  2 fish       6
@@ -45,7 +43,7 @@ test "a turn of the draft" {
 }
 
 test "a landing lists the player's creatures by number" {
-  expect turn(sample_view(5), names).lines().last_items(8).join("\n") == """
+  expect turn(sample_view(5), pair).lines().last_items(8).join("\n") == """
     You may land 4 space. Each crab scores +3 here.
       species       space  needs       gives          points
       #1 sargassum      2  -           5 weed              2
@@ -79,7 +77,7 @@ test "the outlook for a piece comes true" {
 test "the route shows the colonies on the islands that have been passed" {
   var board = sample_view(5).board
   _ = board.make_landfall([[1, 3], [2]])
-  lines = route(board, names).lines()
+  lines = route(board, pair).lines()
   expect lines[2..4] == ["  1. Crab Key: 4 space each, crab +3", "       ann: sargassum, shrimp"]
   expect lines.size == 7
 }
