@@ -88,17 +88,8 @@ test "a bot accepts just the offers that beat every party that it could land alo
   }
 }
 
-// Picks any card for any piece, or lands any party. The game may refuse it.
-fn any_choice(view: View, edit rng: random.Rng) -> Choice {
-  if rng.choice(view.hand) is some(card) {
-    return :pick(card, rng.choice(view.board.raft.pieces_afloat()))
-  }
-
-  :land(rng.sample(view.board.creatures_of(view.seat), rng.below(6)).map(each => each.number))
-}
-
 // Returns the final board, and the creatures that were reported lost. The first `random_seats`
-// players choose at random when they can.
+// players replace the autopilot's choice with a random one.
 fn play(players: PlayerCount, seed: Int, random_seats: Int) -> (Board, List<Creature>) {
   var game = Game(samples.seeded_voyage(players, seed)), rng = random.new(seed)
   var lost = List<Creature>()
@@ -106,7 +97,7 @@ fn play(players: PlayerCount, seed: Int, random_seats: Int) -> (Board, List<Crea
     for seat in 0..players {
       game.choose(seat, choose(game.view(seat)))
       if seat < random_seats {
-        game.choose(seat, any_choice(game.view(seat), edit rng)) catch _ {}
+        game.choose(seat, samples.allowed_choice(game.view(seat), edit rng, max_party: 5))
       }
     }
 
@@ -142,7 +133,7 @@ test "in a whole game, each pick meets just one fate" (
 
 test "it nearly always beats a player who chooses at random" {
   wins = List.filled_by(50, seed => play(2, seed, 1).0.leaders()).count(leaders => leaders == [1])
-  expect wins >= 45
+  expect wins >= 46
 }
 
 test "it copes with the most creatures that a player can have, on the largest shore" {

@@ -61,6 +61,11 @@ fn Game.pick_firsts(edit self, piece: Piece? = none) -> List<Boarding> {
   boardings
 }
 
+// Plays a leg's five picks that way.
+fn Game.draft_firsts(edit self, piece: Piece? = none) {
+  for _ in 0..5 { _ = @pick_firsts(piece) }
+}
+
 test "picks are revealed together, and can be changed until then" {
   var game = game_with([[:algae, :crab], [:diatoms, :moray]])
   game.choose(0, :pick(:algae, none))
@@ -96,7 +101,7 @@ test "a pick has to be in the hand, and fit on the piece that it names" {
 
 test "the draft ends after five picks, and the last card is dropped" {
   var game = game_with([six(:algae), six(:crab)])
-  for _ in 0..5 { _ = game.pick_firsts() }
+  game.draft_firsts()
   expect game.view(0).hand == []
   expect game.choose(0, :pick(:crab, none)) fails :not_now(:landing)
 }
@@ -104,7 +109,7 @@ test "the draft ends after five picks, and the last card is dropped" {
 // Both players draft these cards in order onto the given piece.
 fn game_at_first_island(cards: Hand, piece: Piece?) -> Game {
   var game = game_with([cards, cards])
-  for _ in 0..5 { _ = game.pick_firsts(piece) }
+  game.draft_firsts(piece)
   game
 }
 
@@ -171,7 +176,7 @@ test "pieces sink after the landing, and before the raft feeds" {
 test "the next leg has new hands, which pass the other way" {
   var game = game_with([six(:algae), six(:crab), six(:moray)])
   expect game.choose(0, :land([])) fails :not_now(:drafting)
-  for _ in 0..5 { _ = game.pick_firsts() }
+  game.draft_firsts()
   _ = game.land([[], [], []])
   expect game.view(1).hand == six(:crab)
   _ = game.pick_firsts()
@@ -181,7 +186,7 @@ test "the next leg has new hands, which pass the other way" {
 test "the game ends at the fourth island" {
   var game = game_with([six(:algae), six(:algae)])
   for _ in 0..4 {
-    for _ in 0..5 { _ = game.pick_firsts() }
+    game.draft_firsts()
     _ = game.land([[:algae], []])
   }
 
@@ -192,7 +197,7 @@ test "the game ends at the fourth island" {
 
 test "the player who is behind boards first" {
   var game = game_with([six(:algae), six(:algae), six(:algae)])
-  for _ in 0..5 { _ = game.pick_firsts() }
+  game.draft_firsts()
   _ = game.land([[:algae], [], [:algae]])
   expect game.pick_firsts().map(each => each.creature.owner) == [1, 2, 0]
   expect game.pick_firsts().map(each => each.creature.owner) == [1, 0, 2]
@@ -200,7 +205,7 @@ test "the player who is behind boards first" {
 
 test "two neighbors who are tied for last at a full table take turns to board first" {
   var game = game_with(List.filled(6, six(:algae)))
-  for _ in 0..5 { _ = game.pick_firsts() }
+  game.draft_firsts()
   _ = game.land([[:algae], [:algae], [:algae], [], [], [:algae]])
   expect List.filled_by(5, _ => game.pick_firsts()[0].creature.owner) == [4, 3, 4, 3, 4]
 }

@@ -26,9 +26,10 @@ pub fn wild_choice(view: View, edit rng: random.Rng) -> Choice {
   :pick(card, if rng.chance(0.5) { rng.choice(Piece.all) } else { none })
 }
 
-pub fn allowed_choice(view: View, edit rng: random.Rng) -> Choice {
+pub fn allowed_choice(view: View, edit rng: random.Rng, max_party: Size = 4) -> Choice {
   loop {
-    own = rng.sample(view.board.creatures_of(view.seat), rng.below(5)).map(each => each.number)
+    party = rng.sample(view.board.creatures_of(view.seat), rng.below(max_party + 1))
+    own = party.map(each => each.number)
     choice: Choice = if rng.chance(0.5) { :land(own) } else { wild_choice(view, edit rng) }
     if view.board.objection(view.seat, view.hand, choice) is none { return choice }
   }
