@@ -46,7 +46,7 @@ data Options is cli.Cli {
 }
 
 // The exit code is 2 for a bad option, and 1 for any other failure.
-fn main() {
+pub fn main() {
   Options { listen: address, turn_limit } = cli.read<Options>("pumice")
   with Shared = lobby.new(turn_limit) {
     has_listened = listener.serve(
