@@ -4,7 +4,7 @@ part secrecy, proofs/room
 
 import sha256
 import ./autopilot
-import ./board { Choice, Objection, View }
+import ./board { Choice, Objection }
 import ./command { Name }
 import ./game { Game, Report }
 import ./mail { ClientId, Notice }
@@ -234,23 +234,7 @@ fn screens(seats: [Seat], game: Game, names: [Text]) -> List<Text?> {
 
 pub fn Room.look(edit self, seat: Size, now: MonotonicTime) {
   game = @game else return @tell(seat, "{@roster()} Type start when everyone is here.")
-  @tell(
-    seat,
-    overview(
-      game.view(seat),
-      @awaited(),
-      screen.clock_reading(@clock.state, now, @names()),
-      @names(),
-    ),
-  )
-}
-
-fn overview(view: View, awaited: [Size], clock_reading: Text?, names: [Text]) -> Text {
-  var lines = [screen.route(view.board, names), screen.turn(view, names)].list()
-  if view.choice is some(choice) { lines.push(screen.choice(view, choice)) }
-  lines.extend(screen.dealings(view, names))
-  if clock_reading is some(reading) { lines.push("{waiting_for(awaited, names)}: {reading}.") }
-  lines.join("\n")
+  @tell(seat, screen.overview(game.view(seat), @awaited(), @clock.state, now, @names()))
 }
 
 fn Room.object(self, objection: Objection) -> never {
@@ -265,12 +249,8 @@ pub fn Room.choose(edit self, seat: Size, choice: Choice) {
 
   awaited = @awaited()
   if awaited.is_empty() { return }
-  @tell(seat, "{waiting_for(awaited, @names())}. You can change your mind until then.")
+  @tell(seat, "{screen.waiting_for(awaited, @names())}. You can change your mind until then.")
   if not had_chosen { @tell_others(seat, "{@seats[seat].name} has chosen.") }
-}
-
-fn waiting_for(awaited: [Size], names: [Text]) -> Text {
-  "Waiting for {awaited.map(seat => names[seat]).join(", ")}"
 }
 
 pub fn Room.forecast(edit self, seat: Size, numbers: List<Int>) {

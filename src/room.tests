@@ -1,4 +1,5 @@
 import random
+import ./board { View }
 import ./turn_clock { Pause }
 
 // These find a seat by its player's name, and so don't rely on how the code matches it to a client.

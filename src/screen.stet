@@ -15,6 +15,39 @@ const creatures_per_line = 3
 const bargaining_hint =
   "Type try NUMBER... to preview a landing, or offer NUMBER... to propose a pact."
 
+// What `look` shows during a game.
+pub fn overview(
+  view: View,
+  awaited: [Size],
+  clock: ClockState,
+  now: MonotonicTime,
+  names: [Text],
+) -> Text {
+  var lines = [route(view.board, names), turn(view, names)].list()
+  if view.choice is some(chosen) { lines.push(choice(view, chosen)) }
+  lines.extend(dealings(view, names))
+  if clock_reading(clock, now, names) is some(reading) {
+    lines.push("{waiting_for(awaited, names)}: {reading}.")
+  }
+
+  lines.join("\n")
+}
+
+pub fn waiting_for(awaited: [Size], names: [Text]) -> Text {
+  "Waiting for {awaited.map(seat => names[seat]).join(", ")}"
+}
+
+// What a player sees on the clock, unless it's off.
+fn clock_reading(clock: ClockState, now: MonotonicTime, names: [Text]) -> Text? {
+  match clock {
+    :off => none
+    :running(deadline) => seconds_left(turn_clock.time_left(deadline, now))
+    :paused(pause) => "{seconds_left(pause.left)}, paused by {names[pause.seat]}"
+  }
+}
+
+pub fn seconds_left(left: Duration) -> Text { "{left.round_up(1s).seconds()}s left" }
+
 // What a player is shown at the start of each turn.
 pub fn turn(view: View, names: [Text]) -> Text {
   board = view.board
@@ -151,7 +184,7 @@ pub fn choice(view: View, chosen: Choice) -> Text {
 }
 
 // Who has a pact, the terms of the player's own, and their open offers.
-pub fn dealings(view: View, names: [Text]) -> List<Text> {
+fn dealings(view: View, names: [Text]) -> List<Text> {
   var lines = List<Text>()
   for seat, partners in view.partners {
     if partners is some(Partners { maker, rival }) and seat == maker {
@@ -222,17 +255,6 @@ pub fn objection(reason: Objection, names: [Text]) -> Text {
     :rival_bound(rival) => "{names[rival]} already has a pact."
   }
 }
-
-// What a player sees on the clock, unless it's off.
-pub fn clock_reading(clock: ClockState, now: MonotonicTime, names: [Text]) -> Text? {
-  match clock {
-    :off => none
-    :running(deadline) => seconds_left(turn_clock.time_left(deadline, now))
-    :paused(pause) => "{seconds_left(pause.left)}, paused by {names[pause.seat]}"
-  }
-}
-
-pub fn seconds_left(left: Duration) -> Text { "{left.round_up(1s).seconds()}s left" }
 
 pub fn pause_objection(reason: PauseObjection, names: [Text]) -> Text {
   match reason {
