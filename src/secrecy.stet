@@ -34,23 +34,6 @@ spec fn games_look_alike(one: Game?, other: Game?, seats: [Seat], client: Client
   }
 }
 
-spec fn is_held_by(seat: Seat, client: ClientId) -> Bool {
-  seat.presence == :here(client) or seat.presence == :dozing(client)
-}
-
-spec fn sent_to(notices: [Notice], client: ClientId) -> [Notice] {
-  opaque
-  notices.filter(notice => notice.client == client)
-}
-
-// Someone is here, and everyone who is here has chosen. Only then may a turn be revealed.
-spec fn is_ready(room: Room) -> Bool {
-  playing = room.game else return false
-  room.seats.any(seat => seat.presence is :here(_)) and every at, seat in room.seats {
-    if seat.presence is :here(_) { game.noted(playing, at) is not none }
-  }
-}
-
 // Runs a change as the lobby does: if it's refused, the room stays as it was.
 fn refusal_of(edit room: Room, change: fn(edit Room) fails refusal.Refusal) -> Text? {
   var draft = copy room

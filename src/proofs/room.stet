@@ -1,26 +1,9 @@
-// The terms and lemmas that the proofs in room.stet and secrecy.stet use along the way.
+// The lemmas that the proofs in secrecy.stet use along the way.
 part of room
-
-spec fn held(seats: [Seat], client: ClientId) -> [Bool] {
-  seats.map(seat => is_held_by(seat, client))
-}
 
 proof fn same_table(one: Room, other: Room, client: ClientId) {
   require seats_look_alike(one.seats, other.seats, client)
   claim one.names() == other.names() and held(one.seats, client) == held(other.seats, client)
-}
-
-// What `tell_each` sends to a client, given which of the seats it holds.
-spec fn meant_for(is_held: [Bool], lines: [Text?], client: ClientId) -> [Notice] {
-  opaque
-  if lines.size == 0 { return [] }
-  last = lines.size - 1
-  earlier = meant_for(is_held, lines[..last], client)
-  if lines[last] is some(text) and last < is_held.size and is_held[last] {
-    earlier + [Notice(client, text)]
-  } else {
-    earlier
-  }
 }
 
 proof fn only_own_lines_matter(
@@ -41,18 +24,6 @@ proof fn only_own_lines_matter(
   if lines.size > 0 {
     only_own_lines_matter(is_held, lines[..lines.size - 1], other_lines[..lines.size - 1], client)
   }
-}
-
-// What `tell_all` sends to a client.
-spec fn announced(is_held: [Bool], lines: Str, client: ClientId) -> [Notice] {
-  opaque
-  meant_for(is_held, is_held.map(_ => some(Text(lines))), client)
-}
-
-// What `tell_ended` sends to a client.
-spec fn told_of(is_held: [Bool], ended: [Offer?], names: [Text], client: ClientId) -> [Notice] {
-  opaque
-  meant_for(is_held, endings(ended, names), client)
 }
 
 spec fn offers_look_alike(is_held: [Bool], one: [Offer?], other: [Offer?]) -> Bool {
@@ -104,15 +75,6 @@ proof fn others_offers_end_unheard(
   claim told_of(is_held, ended, names, client) == []
 
   silence_is_not_sent(is_held, endings(ended, names), client)
-}
-
-spec fn undecided(seats: [Seat], playing: Game?) -> [Int] {
-  current = playing else return []
-  range_list(0, seats.size).filter(at => is_awaited(seats, current, at))
-}
-
-spec fn is_awaited(seats: [Seat], playing: Game, at: Int) -> Bool {
-  0 <= at < seats.size and seats[at].presence is :here(_) and game.noted(playing, at) is none
 }
 
 proof fn same_are_awaited(
