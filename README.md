@@ -116,15 +116,15 @@ It's only tested that the room sends just those lines, under the right name, and
 - An offer that's replaced by one to someone else looks to its rival just like one that's withdrawn.
 - A room finds a seat for a key only if it's exactly that seat's key.
 
-The proof of secrecy stops at the room, and says nothing of how long a reply takes. It's only tested that a connection acts for just its own seat, needs the key to resume one, and is sent just its own lines. It's also only tested that a bot's yes or no depends on no secret, though the bot is given just the board and the terms. src/talk.tests plays random games in two worlds that differ only in secrets, and compares what a player is sent.
+The proof of secrecy stops at the room, and says nothing of how long a reply takes. It's only tested that a connection acts for just its own seat, needs the key to resume one, and is sent just its own lines. It's also only tested that a bot's yes or no depends on no secret, though the bot is given just the board and the terms. src/session.tests plays random games in two worlds that differ only in secrets, and compares what a player is sent.
 
 ## What's only tested
 
 The deal, how tied players take turns to board, reading commands, the autopilot's play, and that each pick meets just one fate over a whole game. So is whether the screens and reports say what happened, including the seconds left, which src/turn_clock.tests compares with a plain model. Rooms, making keys, the pace of lines, timing a player out at the deadline and waiting for them again, and so that nobody can hold up a game for good by leaving or falling silent, even in a pause, are tested on a simulated network with players acting at once. src/lobby.tests limits a command's work on a full server. test/run.stet plays forty full tables on the built server.
 
-It's only tested that no `resume`, `join` or refused line of up to 8,192 bytes costs a seated player their seat, connection or pause. src/talk.tests tries drawn rooms and keys all through random games, and src/main.tests draws long lines.
+It's only tested that no `resume`, `join` or refused line of up to 8,192 bytes costs a seated player their seat, connection or pause. src/session.tests tries drawn rooms and keys all through random games, and src/main.tests draws long lines.
 
-These parts of bargaining are only tested too: that an offer names just two players' creatures, how offers are numbered, that both players are told when one ends, and when a bot accepts. src/landing.tests has worked cases, and src/pact.tests compares people's random bargaining with a plain model.
+These parts of bargaining are only tested too: that an offer names just two players' creatures, how offers are numbered, that both players are told when one ends, and when a bot accepts. src/bargaining.tests has worked cases, and src/pact.tests compares people's random bargaining with a plain model.
 
 ## Where things are
 
@@ -137,5 +137,5 @@ All of it is in src/.
 | pact, bargaining | offers and pacts, and who may know of them |
 | screen, narration, speech, guide, command, refusal | what players read and type |
 | autopilot | the computer player |
-| room, turn_clock, lobby, directory, mail, pace, talk, main | seats, clocks and connections |
+| room, turn_clock, lobby, directory, mail, pace, session, main | seats, clocks and connections |
 | secrecy, proofs/ | the proof that a room keeps secrets, and lemmas |

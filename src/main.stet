@@ -6,7 +6,7 @@ import server/listener
 import ./lobby { Shared }
 import ./mail { Notice }
 import ./room { Room }
-import ./talk
+import ./session
 
 // A room speaks only in these, and secrecy.stet proves that none of them gives a secret away.
 // Before you list another, give it a method of Twins there.
@@ -52,10 +52,10 @@ pub fn main() {
     has_listened = listener.serve(
       address.host,
       address.port,
-      talk.options,
+      session.options,
       port => Console.line("listening on {address.line_with_port(port)}"),
-      connection => talk.handle_connection(edit connection),
-      talk.send_goodbye,
+      connection => session.handle_connection(edit connection),
+      session.send_goodbye,
       background: lobby.keep_time,
     )
     if not has_listened { tasks.quit(1) }

@@ -212,7 +212,7 @@ pub fn Twins.update_clock(edit self, now: MonotonicTime) -> Bool fails nothing {
   proof same_are_awaited(@one.seats, @one.game, @other.seats, @other.game, @client)
   @one.update_clock(now)
   @other.update_clock(now)
-  @one.turn() == @other.turn()
+  @one.waiting() == @other.waiting()
 }
 
 pub fn Twins.pause(edit self, seat: Size, now: MonotonicTime) -> Bool fails nothing {

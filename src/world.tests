@@ -8,7 +8,7 @@ import ./lobby { Lobby, Shared }
 import ./mail { ClientId }
 import ./room { Room }
 import ./samples
-import ./talk
+import ./session
 
 // What each player is sent, by name.
 pub type Sent = Map<Text, Text>
@@ -76,7 +76,7 @@ pub fn World.deliver(edit self) -> Sent {
 pub fn World.send(edit self, player: Str, line: Str) -> Sent {
   client = @client_of(player) else @connect(player)
   with Shared = lobby.share(@state) {
-    talk.handle_line(client, line)
+    session.handle_line(client, line)
     @state = shared_state.read(Shared, state => copy state)
   }
 

@@ -25,7 +25,7 @@ pub fn Room.update_clock(edit self, now: MonotonicTime) {
   claim turn_clock.keeps_pauses(old @clock, @clock, now)
 
   awaited = @awaited()
-  change = @clock.update(awaited, @turn() is :waiting, now) else return
+  change = @clock.update(awaited, @waiting() is :for_others, now) else return
   match change {
     :started => @tell_each(warnings(awaited, @seats.size, @clock.limit))
     :pause_ended(ended) => @tell_pause_ended(ended)
@@ -72,7 +72,7 @@ pub fn Room.unpause(edit self, seat: Size, now: MonotonicTime) {
   claim identical(@game, old @game) and @seats == old @seats
   claim turn_clock.keeps_pauses(old @clock, @clock, now)
 
-  ended = @clock.unpause(seat, @turn() is :waiting, now) catch objection {
+  ended = @clock.unpause(seat, @waiting() is :for_others, now) catch objection {
     refuse(screen.pause_objection(objection, @names()))
   }
 

@@ -83,17 +83,18 @@ spec fn is_awaited(seats: [Seat], playing: Game, at: Int) -> Bool {
   0 <= at < seats.size and seats[at].presence is :here(_) and game.noted(playing, at) is none
 }
 
-type Turn = idle | waiting | ready
+// Whether anyone who is here has chosen, and if so, what they're waiting for.
+type Waiting = nobody | for_others | for_reveal
 
-fn Room.turn(self) -> Turn {
-  claim (result is :ready) == is_ready(self)
-  claim (result is :waiting) == is_anyone_kept_waiting(self)
+fn Room.waiting(self) -> Waiting {
+  claim (result is :for_reveal) == is_ready(self)
+  claim (result is :for_others) == is_anyone_kept_waiting(self)
 
-  game = @game else return :idle
+  game = @game else return :nobody
   is_anyone_waiting = any at, seat in @seats { seat.is_present() and game.has_chosen(at) }
   is_anyone_awaited = any at, seat in @seats { seat.is_present() and not game.has_chosen(at) }
-  if not is_anyone_waiting { return :idle }
-  if is_anyone_awaited { :waiting } else { :ready }
+  if not is_anyone_waiting { return :nobody }
+  if is_anyone_awaited { :for_others } else { :for_reveal }
 }
 
 // Someone is here, and everyone who is here has chosen. Only then may a turn be revealed.
@@ -119,7 +120,7 @@ pub fn Room.advance(edit self, now: MonotonicTime) {
 
   @note_abandonment(now)
   @update_clock(now)
-  if @turn() is :ready { @end_turn() }
+  if @waiting() is :for_reveal { @end_turn() }
 }
 
 fn Room.end_turn(edit self) {
