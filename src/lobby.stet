@@ -57,30 +57,13 @@ pub fn Lobby.disconnect(edit self, edit tx: Tx, client: ClientId) {
 // so that a refusal of the line doesn't undo it.
 pub fn Lobby.hear(edit self, edit tx: Tx, client: ClientId) {
   name = @places.get(client) else return
-  @change_room(edit tx, name, (edit room) => {
-    count_line(edit room, client)
-    room.wake(room.seat_of(client))
-  })
-}
-
-// Every line that comes from a seat or takes one counts toward that seat's pace.
-fn count_line(edit room: Room, client: ClientId) {
-  room.paces.count_line(room.seat_of(client), Clock.monotonic())
+  @change_room(edit tx, name, (edit room) => room.hear(client, Clock.monotonic()))
 }
 
 pub fn Lobby.obey(edit self, edit tx: Tx, client: ClientId, command: Command) {
   match command {
     :rooms => @mail.tell(edit tx, client, @list_rooms())
-    :join(name, player) => {
-      @refuse_if_seated(client)
-      @places.put(client, name)
-      if not @rooms.has(name) { @open_room(name) }
-      key = codec.hex(Random.bytes(16))
-      @change_room(edit tx, name, (edit room) => {
-        room.join(client, player, key)
-        count_line(edit room, client)
-      })
-    }
+    :join(name, player) => @join(edit tx, client, name, player)
     :bots(count) => @at_seat(edit tx, client, (edit room, _) => room.set_bots(count))
     :start => @at_seat(edit tx, client, (edit room, _) => room.start(n => Random.below(n)))
     :choose(choice) => @at_seat(edit tx, client, (edit room, seat) => room.choose(seat, choice))
@@ -121,6 +104,13 @@ fn Lobby.list_rooms(self) -> Text {
   "Waiting for players:\n{lines.join("\n")}"
 }
 
+fn Lobby.join(edit self, edit tx: Tx, client: ClientId, name: Name, player: Name) {
+  @refuse_if_seated(client)
+  if not @rooms.has(name) { @open_room(name) }
+  key = codec.hex(Random.bytes(16))
+  @take_seat(edit tx, client, name, (edit room) => room.join(client, player, key))
+}
+
 // When there are too many rooms, the game that has been abandoned for longest makes way.
 fn Lobby.open_room(edit self, name: Name) {
   if @rooms.size() >= max_rooms {
@@ -150,29 +140,49 @@ fn Lobby.look(edit self, edit tx: Tx, client: ClientId) {
   @at_seat(edit tx, client, (edit room, seat) => room.look(seat, Clock.monotonic()))
 }
 
-// The old connection may be dead without the server knowing it yet, so the new one replaces it.
 fn Lobby.resume(edit self, edit tx: Tx, client: ClientId, name: Name, key: Str) {
   // If one that was just replaced took the seat back, both connections would close.
   if @mail.is_closing(client) { return }
-
-  found = @rooms.get(name)?.seat_with_key(key)
-  holder = if found is some(held) { @rooms.at(name).client_at(held) } else { none }
-  if holder == client { return @look(edit tx, client) }
+  if @is_own_key(client, name, key) { return @look(edit tx, client) }
   @refuse_if_seated(client)
 
-  seat = found
+  seat = @rooms.get(name)?.seat_with_key(key)
     else return @mail.hang_up(edit tx, client, "! No seat has that key. The game may be over.")
-  @places.put(client, name)
-  if holder is some(replaced) {
-    @places.remove(replaced)
-    @mail.hang_up(edit tx, replaced, "Your seat was resumed on another connection.")
-  }
-
-  @change_room(edit tx, name, (edit room) => {
+  @hang_up_on_seat(edit tx, name, seat)
+  @take_seat(edit tx, client, name, (edit room) => {
     now = Clock.monotonic()
     room.resume(seat, client, now)
     room.look(seat, now)
-    count_line(edit room, client)
+  })
+}
+
+// Whether this is the room and the key of the seat that the client already holds.
+fn Lobby.is_own_key(self, client: ClientId, name: Name, key: Str) -> Bool {
+  if @places.get(client) != name { return false }
+  room = @rooms.at(name)
+  room.seat_with_key(key) == room.seat_of(client)
+}
+
+// A seat's old connection may be dead without the server knowing it yet, so a new one replaces it.
+fn Lobby.hang_up_on_seat(edit self, edit tx: Tx, name: Name, seat: Size) {
+  replaced = @rooms.at(name).client_at(seat) else return
+  @places.remove(replaced)
+  @mail.hang_up(edit tx, replaced, "Your seat was resumed on another connection.")
+}
+
+// Every way into a room goes through here. The room hears the line that took the seat, as it will
+// each later one.
+fn Lobby.take_seat<E>(
+  edit self,
+  edit tx: Tx,
+  client: ClientId,
+  name: Name,
+  sit: fn(edit Room) fails E,
+) {
+  @places.put(client, name)
+  @change_room(edit tx, name, (edit room) => {
+    sit(edit room)
+    room.hear(client, Clock.monotonic())
   })
 }
 

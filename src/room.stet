@@ -46,7 +46,7 @@ pub type Room {
   game: Game? = none,
   pub readonly abandoned_at: MonotonicTime? = none,
   notices: List<Notice> = [],
-  pub paces: SeatPaces = SeatPaces(),
+  paces: SeatPaces = SeatPaces(),
 }
 
 pub fn Room.new(take name: Name, turn_limit: Duration) -> Room {
@@ -144,8 +144,15 @@ fn bot_seats(count: Size) -> List<Seat> {
   List.filled_by(count, at => Seat { name: "bot-{at + 1}", presence: :bot })
 }
 
-// Any line from a seat shows that its player is paying attention again.
-pub fn Room.wake(edit self, seat: Size) {
+// Any line that comes from a seat, or takes one, counts toward that seat's pace. It also shows that
+// its player is paying attention again.
+pub fn Room.hear(edit self, client: ClientId, now: MonotonicTime) {
+  seat = @seat_of(client)
+  @paces.count_line(seat, now)
+  @wake(seat)
+}
+
+fn Room.wake(edit self, seat: Size) {
   :dozing(client) = @seats[seat].presence else return
   @seats[seat].presence = :here(client)
   @tell_all("{@seats[seat].name} is back.")
