@@ -4,7 +4,11 @@ import ./raft { Piece }
 import ./refusal { Refusal, refuse }
 import ./species { Species }
 
+// A line of over `max_line_size` bytes is refused. Only one of over `max_read_size` closes its
+// connection.
 const max_line_size = 512
+pub const max_read_size = 8_192
+
 pub const max_name_size = 12
 
 // The name of a room or of a player. Everyone sees it, so it mustn't be able to pass for more.
@@ -32,15 +36,20 @@ pub type Command =
   | species
   | help
   | quit
+  | malformed(reason: Text)
 
-// A blank line gets no reply, unless it's too long.
-pub fn is_ignored(line: [u8]) -> Bool { line.size <= max_line_size and line.trim().is_empty() }
-
-pub fn parse(line: [u8]) -> Command {
+// Returns none for a blank line, which is ignored. Any other line counts as a sign of its player,
+// so a malformed one is a command too, which the lobby refuses once it has heard it.
+pub fn of_line(line: [u8]) -> Command? {
   if line.size > max_line_size {
-    refuse("That line is too long. The most is {max_line_size} bytes.")
+    return :malformed("That line is too long. The most is {max_line_size} bytes.")
   }
 
+  if line.trim().is_empty() { return none }
+  parse(line) catch refusal { :malformed(refusal.reason) }
+}
+
+fn parse(line: [u8]) -> Command {
   text = (line.utf8() else refuse("That isn't UTF-8 text.")).trim()
   lower = text.lower_ascii()
   words = lower.words().list()

@@ -12,6 +12,11 @@ expect parse("accept 1") == :accept(1)
 expect parse("decline 2") == :decline(2)
 expect parse([0xff]) fails Refusal { .. }
 
+expect of_line("help") == :help
+expect of_line("") is none and of_line(" ".repeat(512)) is none
+expect of_line(" ".repeat(513)) == :malformed("That line is too long. The most is 512 bytes.")
+expect of_line("bots two") == :malformed("That takes a number.")
+
 test "a bad line is refused" {
   line = each(
     "dance",

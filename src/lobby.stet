@@ -89,6 +89,7 @@ pub fn Lobby.obey(edit self, edit tx: Tx, client: ClientId, command: Command) {
     :species => @mail.tell(edit tx, client, guide.cards(Species.all))
     :help => @mail.tell(edit tx, client, guide.help)
     :quit => @mail.hang_up(edit tx, client, "Fair winds!")
+    :malformed(reason) => refuse(reason)
   }
 }
 

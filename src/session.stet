@@ -4,13 +4,10 @@ import rate_limit
 import shared_state
 import tasks
 import server/listener
-import ./command
+import ./command { Command }
 import ./lobby { Shared }
 import ./mail { ClientId }
 import ./pace
-
-// Only a longer line closes the connection. A shorter one that's too long to obey is refused.
-const max_read_size = 8_192
 
 pub const options: listener.Options = listener.Options {
   idle_timeout: 1h,
@@ -37,13 +34,13 @@ pub fn handle_connection(edit connection: listener.Connection) {
 
     connection.mark_idle()
     line = connection.read_line_or(
-      max_read_size,
+      command.max_read_size,
       mail.arrival(session.client),
       () => shared_state.read(Shared, state => state.mail.has_output(session.client)),
     ) else continue
 
     keep_pace(edit connection, edit bucket)
-    if not command.is_ignored(line) { handle_line(session.client, line) }
+    handle_line(session.client, line)
   }
 }
 
@@ -55,14 +52,15 @@ fn keep_pace(edit connection: listener.Connection, edit bucket: rate_limit.Bucke
 }
 
 pub fn handle_line(client: ClientId, line: [u8]) {
-  carry_out(client, line) catch e {
+  request = command.of_line(line) else return
+  carry_out(client, request) catch e {
     shared_state.change(Shared, (state, tx) => state.mail.tell(edit tx, client, "! {e.reason}"))
   }
 }
 
-fn carry_out(client: ClientId, line: [u8]) {
+fn carry_out(client: ClientId, request: Command) {
   shared_state.change(Shared, (state, tx) => state.hear(edit tx, client))
-  shared_state.change(Shared, (state, tx) => state.obey(edit tx, client, command.parse(line)))
+  shared_state.change(Shared, (state, tx) => state.obey(edit tx, client, request))
 }
 
 // The listener calls this whenever a connection ends, unless handle_connection returned normally.
