@@ -186,6 +186,15 @@ spec fn have_ended(before: [Offer?], seats: [Size], ended: [Offer?], after: [Off
     }
 }
 
+// The two players in each pact, in the order of the makers' seats.
+fn Game.partners(self) -> List<Partners> {
+  by_maker = List.filled_by(@pacts.size, seat => {
+    if @pacts[seat] is some(terms) and terms.maker == seat { some(terms.partners()) } else { none }
+  })
+
+  by_maker.filter_map(partners => partners)
+}
+
 // The same seats have pacts with each other in both games, on whatever terms.
 spec fn have_same_partners(one: Game, other: Game) -> Bool {
   one.pacts.size == other.pacts.size and every at, terms in one.pacts {

@@ -191,6 +191,19 @@ test "look shows everyone who has a pact, and only its players its creatures" {
   )
 }
 
+test "look lists each pact once, in the order of its maker's seat" {
+  players = samples.names[..5]
+  var world = World.playing(Game(samples.seeded_voyage(5, 1)), players)
+  world.draft(players)
+  for (maker, rival) in [("di", "ann"), ("bob", "cy")] {
+    world.play(maker, "offer {world.eldest(maker)} {world.eldest(rival)}")
+    world.play(rival, "accept 1")
+  }
+
+  expect world.ask("ed", "look").lines().filter(line => line.ends_with(" have a pact."))
+    == ["bob and cy have a pact.", "di and ann have a pact."]
+}
+
 test "a forecast takes no account of a pact" {
   var world = with_a_pact(), fresh = at_the_bank()
   expect world.ask(each(trio), "try 3") == fresh.ask("cy", "try 3")

@@ -132,10 +132,9 @@ pub data View {
   seat: Size,
   hand: Hand,
   choice: Choice?,
-  has_chosen: List<Bool>,
   offers: List<KnownOffer>,
   pact: Terms?,
-  partners: List<Partners?>,
+  partners: List<Partners>,
 }
 
 pub type Objection =
@@ -321,6 +320,8 @@ pub fn Board.forecast(self, numbers: List<Int>) -> Landfall fails Objection {
   @rehearse(numbers)
 }
 
+// A creature goes ashore only if its own owner names it, and a party's size counts only its owner's
+// creatures. So if every seat names all the numbers, each lands just its own share of them.
 fn Board.rehearse(self, numbers: List<Int>) -> Landfall {
   proved require every owner in 0..@players { fits(self, owner, numbers) }
   proved require @leg() < @route.size

@@ -5,7 +5,7 @@ part bargaining
 import ./board { Board, Boarding, Choice, Landfall, Objection, View }
 import ./food_chain
 import ./island
-import ./pact { Offer, Terms }
+import ./pact { Offer, Partners, Terms }
 import ./raft { Passenger, Piece, Raft }
 import ./voyage { Hand, Voyage }
 
@@ -83,16 +83,14 @@ pub fn Game.new(take voyage: Voyage) -> Game {
 pub fn Game.has_chosen(self, seat: Size) -> Bool { @choices[seat] is not none }
 
 pub fn Game.view(self, seat: Size) -> View {
-  has_chosen = @choices.map(choice => choice is not none)
   View {
     board: @board,
     seat,
     hand: @hands[seat],
     choice: @choices[seat],
-    has_chosen,
     offers: pact.known_to(@offers, seat),
     pact: @pacts[seat],
-    partners: @pacts.map(terms => terms?.partners()),
+    partners: @partners(),
   }
 }
 

@@ -71,13 +71,13 @@ test "picks are revealed together, and can be changed until then" {
   game.choose(0, :pick(:algae, none))
   game.choose(0, :pick(:crab, :b))
   expect game.reveal() is none
-  expect game.view(1).has_chosen == [true, false] and game.board.raft.passengers == []
+  expect game.has_chosen(0) and not game.has_chosen(1) and game.board.raft.passengers == []
 
   game.choose(1, :pick(:moray, none))
   :picks(boardings) = game.reveal() else panic("the picks weren't revealed")
   expect boardings.map(each => (each.creature.species, each.piece)) == [(:crab, :b), (:moray, :e)]
   expect game.view(0).hand == [:diatoms] and game.view(1).hand == [:algae]
-  expect game.view(1).has_chosen == [false, false]
+  expect not game.has_chosen(0) and not game.has_chosen(1)
 }
 
 test "hands go round the table, and a different player boards first each time" {

@@ -4,7 +4,7 @@ import ./board { Board, Choice, Objection, View }
 import ./food_chain { Creature }
 import ./guide
 import ./island { favor_bonus }
-import ./pact { KnownOffer, Offer, Partners, Terms }
+import ./pact { KnownOffer, Offer, Terms }
 import ./raft { Piece }
 import ./species { Food }
 import ./turn_clock { ClockState, PauseObjection }
@@ -185,13 +185,7 @@ pub fn choice(view: View, chosen: Choice) -> Text {
 
 // Who has a pact, the terms of the player's own, and their open offers.
 fn dealings(view: View, names: [Text]) -> List<Text> {
-  var lines = List<Text>()
-  for seat, partners in view.partners {
-    if partners is some(Partners { maker, rival }) and seat == maker {
-      lines.push("{names[maker]} and {names[rival]} have a pact.")
-    }
-  }
-
+  var lines = view.partners.map(pair => "{names[pair.maker]} and {names[pair.rival]} have a pact.")
   if view.pact is some(terms) {
     partner = names[terms.partner_of(view.seat)]
     lines.push("Your pact with {partner}: {prospects(view.board, terms, names)}")

@@ -142,18 +142,12 @@ test "talk and choices go on during a pause, and a reveal ends it silently" {
   expect_time_out(edit world, 120s, ["bob", "cy"])
 }
 
-// The number of this player's eldest creature.
-fn eldest(world: World, player: Str) -> Int {
-  view = world.view(player) else panic("they have no seat")
-  view.board.creatures_of(view.seat)[0].number
-}
-
 test "a pact ends the pause of either of its players" {
   players = samples.names[..4]
   var world = World.playing(Game(samples.seeded_voyage(4, 1)), players)
   world.draft(players)
 
-  terms = [eldest(world, "ann"), eldest(world, "bob")]
+  terms = [world.eldest("ann"), world.eldest("bob")]
   world.play("cy", "stay")
   world.play("ann", "offer {terms[0]} {terms[1]}")
   wait_quietly(edit world, 100s)

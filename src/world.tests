@@ -41,6 +41,12 @@ pub fn World.put_room(edit self, take changed: Room) {
 
 pub fn World.view(self, player: Str) -> View? { room.view_of(try @room(), player) }
 
+// The number of this player's eldest creature.
+pub fn World.eldest(self, player: Str) -> Int {
+  view = @view(player) else panic("they have no seat")
+  view.board.creatures_of(view.seat)[0].number
+}
+
 pub fn World.key(self, player: Str) -> Text? { room.key_of(try @room(), player) }
 
 // The newest connection of this player's, which is the one that they type on.
