@@ -275,6 +275,12 @@ pub fn Board.make_landfall(edit self, parties: [List<Int>]) -> Landfall {
 
   landed = @raft.disembark(parties)
 
+  // Those of a seat's creatures that land are the ones whose space was checked.
+  prove every seat, party in parties {
+    landed.sum(creature => if creature.owner == seat { creature.species.space } else { 0 })
+      == (old self).party_space(seat, party)
+  }
+
   var landfall = Landfall { landed, settlement: island.settle(@stop().island, landed) }
   if not @is_last_leg() {
     spec stayed = @raft.passengers

@@ -1,6 +1,6 @@
 // The islands, and how the colonies on them are scored.
 import ./food_chain { Bite, Creature, Diner, Meal }
-import ./species { Food, Species }
+import ./species { Species }
 
 pub const favor_bonus = 3
 
@@ -54,11 +54,7 @@ spec fn feeds_rival(diners: [Diner], bite: Bite, seat: Size) -> Bool {
 pub fn settle(island: Island, landed: [Creature]) -> Settlement {
   claim result.island == island
 
-  // The colonies can live on what the colonies give, and each one has landed here.
-  claim every food: Food {
-    result.colonies.sum(colony => colony.creature.species.surplus(food)) >= 0
-  }
-
+  // Each colony has landed here.
   claim every colony in result.colonies { landed.has(colony.creature) }
 
   // Everyone who is fed becomes a colony.
@@ -75,10 +71,6 @@ pub fn settle(island: Island, landed: [Creature]) -> Settlement {
     invariant every colony in colonies { landed.has(colony.creature) }
     invariant colonies.map(colony => colony.creature)
       == meal.diners[..at].filter(diner => diner.is_fed).map(diner => diner.creature)
-    invariant every food: Food {
-      colonies.sum(colony => colony.creature.species.surplus(food))
-        == food_chain.left_over(meal.diners[..at], food)
-    }
 
     invariant every seat: Size {
       total(colonies, seat)

@@ -1,4 +1,5 @@
 import random
+import ./species { Food }
 
 // Returns the scores of seats 0 and 1.
 fn scores(island: Island, cards: [(Size, Species)]) -> (Int, Int) {

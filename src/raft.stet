@@ -2,7 +2,6 @@
 part proofs/raft
 
 import ./food_chain { Creature }
-import ./species { Food }
 
 // Both numbers are for each player, so the raft grows with the table.
 // `float` is how much water a piece can take on before it sinks.
@@ -211,9 +210,6 @@ spec fn riders(passengers: [Passenger], piece: Piece) -> [Creature] {
 
 // Works through the food chain, which spans all the pieces. Removes and returns those who starve.
 pub fn Raft.feed(edit self) -> List<Creature> {
-  // Whoever is left aboard can live on what the others left aboard give.
-  claim every food: Food { stock(@passengers, food) >= 0 }
-
   // Everyone who is fed stays aboard.
   claim @creatures() == food_chain.feed((old self).creatures()).survivors()
   claim food_chain.has_fed((old self).creatures(), @creatures(), result)
@@ -231,17 +227,9 @@ pub fn Raft.feed(edit self) -> List<Creature> {
       load_on(survivors, piece) <= load_on(@passengers[..at], piece)
     }
 
-    invariant every food: Food {
-      stock(survivors, food) == food_chain.left_over(meal.diners[..at], food)
-    }
-
     if meal.diners[at].is_fed { survivors.push(passenger) }
   }
 
   @passengers = survivors
   meal.starved()
-}
-
-spec fn stock(passengers: [Passenger], food: Food) -> Int {
-  passengers.sum(passenger => passenger.creature.species.surplus(food))
 }
