@@ -164,12 +164,8 @@ pub fn Twins.choose(edit self, seat: Size, choice: Choice) -> Bool fails nothing
 
   proof same_are_awaited(@one.seats, @one.game, @other.seats, @other.game, @client)
 
-  // These take a refusal and a last choice apart from the rest, which keeps the search short.
+  // This takes a refusal apart from the rest, which keeps the search short.
   prove if first is not none {
-    sent_to(@one.notices, @client) == sent_to(@other.notices, @client)
-  }
-
-  prove if undecided(@one.seats, @one.game).size == 0 {
     sent_to(@one.notices, @client) == sent_to(@other.notices, @client)
   }
 
